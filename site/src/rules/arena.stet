@@ -49,4 +49,8 @@ pub fn Bout.has(self, player: Player) -> Bool {
   @winner.player == player or @loser.player == player
 }
 
+pub fn Bout.is_win(self, us: Character, them: Character) -> Bool {
+  @winner.character == us and @loser.character == them
+}
+
 expect Set.of(handles).size == player_count
