@@ -44,6 +44,7 @@ pub data Side { player: Player, character: Character }
 
 // A one-on-one match. `match` is a keyword, so the code calls it a bout. There are no draws.
 pub data Bout { winner: Side, loser: Side, update: Update, stage: Stage }
+  where winner.player != loser.player
 
 pub fn Bout.has(self, player: Player) -> Bool {
   @winner.player == player or @loser.player == player
@@ -51,6 +52,12 @@ pub fn Bout.has(self, player: Player) -> Bool {
 
 pub fn Bout.is_win(self, us: Character, them: Character) -> Bool {
   @winner.character == us and @loser.character == them
+}
+
+// Whether `player` played `us` against `them`, whoever won.
+pub fn Bout.fields(self, player: Player, us: Character, them: Character) -> Bool {
+  (@is_win(us, them) and @winner.player == player)
+    or (@is_win(them, us) and @loser.player == player)
 }
 
 expect Set.of(handles).size == player_count

@@ -12,6 +12,14 @@ pub fn Tally.flipped(self) -> Tally {
   Tally { wins: @losses, losses: @wins, expected: whole * @played() - @expected }
 }
 
+pub fn Tally.minus(self, part: Tally) -> Tally {
+  Tally {
+    wins: @wins - part.wins,
+    losses: @losses - part.losses,
+    expected: @expected - part.expected,
+  }
+}
+
 // Rates and edges are in tenths of a percent. A tally with no matches is even.
 pub fn Tally.win_rate(self) -> Int { rate_of(whole * @wins, @played()) }
 
@@ -33,7 +41,7 @@ pub fn Tally.edge(self, lens: Lens) -> Int {
   @win_rate() - if lens == :raw { even_chance } else { @predicted_rate() }
 }
 
-spec fn expected_wins(rated: Rated, us: Character, them: Character) -> Int {
+pub spec fn expected_wins(rated: Rated, us: Character, them: Character) -> Int {
   Int(rated.bout.is_win(us, them)) * rated.winner_chance
     + Int(rated.bout.is_win(them, us)) * (whole - rated.winner_chance)
 }
