@@ -18,9 +18,20 @@ pub fn Matchup.without(self, player: Player) -> Tally {
   @total.minus(@as_us[player]).minus(@as_them[player])
 }
 
-pub fn Matchup.our_players(self) -> Int { @as_us.count(part => part.played() > 0) }
+pub fn Matchup.our_players(self) -> Int { count_players(@as_us) }
 
-pub fn Matchup.their_players(self) -> Int { @as_them.count(part => part.played() > 0) }
+pub fn Matchup.their_players(self) -> Int { count_players(@as_them) }
+
+fn count_players(parts: [Tally; player_count]) -> Int {
+  claim result == range_list(0, player_count).count(player => parts[player].played() > 0)
+
+  var count = 0
+  for player in 0..player_count {
+    if parts[player].played() > 0 { count += 1 }
+  }
+
+  count
+}
 
 // Whether a player's figures in a matchup are the ones that `history` gives.
 pub spec fn Matchup.is_true_to(self, history: [Rated], player: Player) -> Bool {

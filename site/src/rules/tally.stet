@@ -28,6 +28,8 @@ pub fn Tally.predicted_rate(self) -> Int { rate_of(@expected, @played()) }
 // Rounds the distance from 50%, and not the rate itself, so that two opponents' rates always add up
 // to exactly 100%.
 fn rate_of(total: Int, played: Int) -> Int {
+  claim if played > 0 { -played <= 2 * (result * played - total) <= played }
+
   if played <= 0 { return even_chance }
   surplus = total - even_chance * played
   distance = (2 * surplus.abs() + played) / (2 * played)

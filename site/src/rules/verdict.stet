@@ -1,0 +1,114 @@
+// Decides whether one character really counters another.
+import ./arena { Character, Player, player_count }
+import ./matchup { Matchup }
+import ./ratings { Rated }
+import ./tally { Lens, Tally, expected_wins, tally }
+
+pub const min_bouts = 40
+pub const min_players = 4  // Each of the two characters needs this many.
+pub const min_edge = 50
+
+// What has to be left of an advantage without any one player. These are lower than the bars above,
+// so that a result which only just passes those isn't blamed on whoever tips it.
+pub const min_bouts_left = 20
+pub const min_edge_left = 30
+
+// The edge that it takes to stand out from luck in this many matches. That's two and a half
+// standard errors of a fair coin, which a truly even pairing reaches about once in 160 tries.
+pub fn needed_edge(played: Int) -> Int {
+  claim result >= min_edge
+
+  (1250.0 / F64(max(played, 1)).sqrt()).ceil().to_int_clamped(min_edge, 1250)
+}
+
+// Whether there's an apparent advantage.
+pub fn leads(total: Tally, lens: Lens) -> Bool {
+  total.played() >= min_bouts and total.edge(lens) >= needed_edge(total.played())
+}
+
+pub fn holds_up(rest: Tally, lens: Lens) -> Bool {
+  claim if result and lens == :adjusted { 1000 * rest.wins > rest.expected }
+
+  rest.played() >= min_bouts_left and rest.edge(lens) >= min_edge_left
+}
+
+// The player without whom the advantage doesn't hold up. If there are several, it's the one with
+// the most matches in the pairing.
+pub fn linchpin(matchup: Matchup, lens: Lens) -> Player? {
+  claim (result is none) == every player: Player { holds_up(matchup.without(player), lens) }
+  claim if result is some(player) { not holds_up(matchup.without(player), lens) }
+
+  var found: Player? = none
+  for player in 0..player_count {
+    rest = matchup.without(player)
+    if holds_up(rest, lens) { continue }
+    if found is some(other) and matchup.without(other).played() <= rest.played() { continue }
+    found = player
+  }
+
+  found
+}
+
+pub type Verdict =
+  | mirror
+  | too_few_matches
+  | no_edge
+  | just_skill          // It wins more often, but the ratings account for that.
+  | one_player(Player)  // It beats the ratings, but not without this player.
+  | too_few_players
+  | counter
+
+pub fn judge(matchup: Matchup) -> Verdict {
+  claim (result == :counter)
+    == (matchup.us != matchup.them
+      and leads(matchup.total, :adjusted)
+      and min(matchup.our_players(), matchup.their_players()) >= min_players
+      and every player: Player { holds_up(matchup.without(player), :adjusted) })
+
+  if matchup.us == matchup.them { return :mirror }
+  if matchup.total.played() < min_bouts { return :too_few_matches }
+  if not leads(matchup.total, :adjusted) {
+    return if leads(matchup.total, :raw) { :just_skill } else { :no_edge }
+  }
+
+  if linchpin(matchup, :adjusted) is some(player) { return :one_player(player) }
+  if min(matchup.our_players(), matchup.their_players()) < min_players { return :too_few_players }
+  :counter
+}
+
+spec fn players_of(history: [Rated], us: Character, them: Character) -> Int {
+  range_list(0, player_count)
+    .count(player => history.count(it => it.bout.fields(player, us, them)) > 0)
+}
+
+spec fn beats_predictions(history: [Rated], us: Character, them: Character) -> Bool {
+  1000 * history.count(it => it.bout.is_win(us, them))
+    > history.sum(it => expected_wins(it, us, them))
+}
+
+pub type Ruling { pub readonly matchup: Matchup, pub readonly verdict: Verdict }
+
+pub fn Ruling.new(history: [Rated], us: Character, them: Character) -> Ruling {
+  claim result.matchup.us == us and result.matchup.them == them
+  claim result.matchup.total == tally(history, us, them)
+
+  // The evidence behind a counter, counted in the history itself.
+  spec is_counter = result.verdict == :counter
+  claim if is_counter {
+    history.count(it => it.bout.is_win(us, them)) + history.count(it => it.bout.is_win(them, us))
+      >= 40
+  }
+
+  claim if is_counter {
+    players_of(history, us, them) >= 4 and players_of(history, them, us) >= 4
+  }
+
+  claim if is_counter {
+    every player: Player {
+      beats_predictions(history.filter(it => not it.bout.has(player)), us, them)
+    }
+  }
+
+  matchup = Matchup(history, us, them)
+  Ruling { matchup, verdict: judge(matchup) }
+}

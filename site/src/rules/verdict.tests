@@ -1,0 +1,65 @@
+import ./arena { Bout }
+import ./helpers { beat, crowd, series }
+import ./ratings { rate }
+
+fn verdict(history: [Rated]) -> Verdict { judge(Matchup(history, :vex, :gale)) }
+
+expect [40, 100, 400, 625, 10_000].map(needed_edge) == [198, 125, 63, 50, 50]
+
+test "a counter needs 40 matches" {
+  history = crowd(4, :vex, :gale, 9, 1)
+  expect verdict(history) == :counter
+  expect verdict(history[1..]) == :too_few_matches
+  expect verdict([]) == :too_few_matches
+  expect judge(Matchup(history, :gale, :vex)) == :no_edge
+}
+
+test "a counter needs four players on each side" {
+  three = crowd(3, :vex, :gale, 18, 2)
+  expect verdict(three) == :too_few_players
+  expect verdict(three + series(3, :vex, 24, :gale, 1, 0)) == :too_few_players
+  expect verdict(three + series(0, :vex, 27, :gale, 1, 0)) == :too_few_players
+  expect verdict(three + series(3, :vex, 27, :gale, 1, 0)) == :counter
+}
+
+test "an edge that luck could explain is no counter" {
+  expect verdict(crowd(10, :vex, :gale, 6, 4)) == :no_edge
+  expect verdict(crowd(20, :vex, :gale, 6, 4)) == :counter
+}
+
+test "an edge under five points is no counter, however many matches there are" {
+  expect verdict(crowd(20, :vex, :gale, 54, 46)) == :no_edge
+  expect verdict(crowd(20, :vex, :gale, 55, 45)) == :counter
+}
+
+test "one player can't make a counter, from either side" {
+  var specialist = crowd(8, :vex, :gale, 3, 3), victim = crowd(8, :vex, :gale, 3, 3)
+  for other in 0..8 {
+    specialist += series(20, :vex, 24 + other, :gale, 6, 0)
+    victim += series(other, :vex, 40, :gale, 6, 0)
+  }
+
+  expect verdict(specialist) == :one_player(20)
+  expect verdict(victim) == :one_player(40)
+}
+
+test "a few token wins by others don't make one player's edge a counter" {
+  history = crowd(5, :vex, :gale, 1, 0) + series(20, :vex, 24, :gale, 60, 0)
+  expect verdict(history) == :one_player(24)
+}
+
+test "wins that the ratings predicted are put down to skill" {
+  // Players 0 to 3 prove themselves in mirror matches, and then win three in four with Vex.
+  var history = List<Bout>()
+  for round in 0..400 {
+    (strong, weak) = (round % 4, 24 + round % 4)
+    rival = if round < 200 { Character.vex } else { Character.gale }
+    is_upset = round / 4 % 4 == 0
+    history.push(
+      if is_upset { beat(weak, rival, strong, :vex) } else { beat(strong, :vex, weak, rival) }
+    )
+  }
+
+  expect verdict(rate(history)) == :just_skill
+  expect judge(Matchup(rate(history), :vex, :vex)) == :mirror
+}
