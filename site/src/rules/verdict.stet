@@ -23,6 +23,8 @@ pub fn needed_edge(played: Int) -> Int {
 
 // Whether there's an apparent advantage.
 pub fn leads(total: Tally, lens: Lens) -> Bool {
+  claim if result and lens == :adjusted { 1000 * total.wins > total.expected }
+
   total.played() >= min_bouts and total.edge(lens) >= needed_edge(total.played())
 }
 

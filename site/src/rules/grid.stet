@@ -1,0 +1,34 @@
+// Every character against every other.
+import ./arena { Character }
+import ./ratings { Rated }
+import ./tally { Lens, Tally, tally }
+import ./verdict { Ruling }
+
+pub const cast_size = 8
+
+expect Character.all.size == cast_size
+
+pub type Grid { rows: List<List<Ruling>> }
+  where rows.size == cast_size and rows.all(row => row.size == cast_size)
+
+pub fn Grid.at(self, us: Character, them: Character) -> read Ruling { @rows[Int(us)][Int(them)] }
+
+pub fn Grid.total(self, us: Character, them: Character) -> Tally { @at(us, them).matchup.total }
+
+pub fn Grid.is_counter(self, us: Character, them: Character) -> Bool {
+  @at(us, them).verdict == :counter
+}
+
+pub fn Grid.new(history: [Rated]) -> Grid {
+  claim every us: Character {
+    every them: Character { result.total(us, them) == tally(history, us, them) }
+  }
+
+  claim every us: Character {
+    every them: Character {
+      not (result.is_counter(us, them) and result.is_counter(them, us))
+    }
+  }
+
+  Grid { rows: Character.all.map(us => Character.all.map(them => Ruling(history, us, them))) }
+}
