@@ -11,6 +11,8 @@ pub table Character | label: Str {
   mochi             | "Mochi"
 }
 
+pub const cast_size = 8
+
 pub table Update | label: Str {
   launch         | "1.0"
   hotfix         | "1.1"
@@ -61,3 +63,4 @@ pub fn Bout.fields(self, player: Player, us: Character, them: Character) -> Bool
 }
 
 expect Set.of(handles).size == player_count
+expect Character.all.size == cast_size

@@ -1,6 +1,5 @@
 // Finds circles of counters, in which each character beats the next and the last beats the first.
-import ./arena { Character }
-import ./grid { cast_size }
+import ./arena { Character, cast_size }
 
 // A pair is a character and then the one that it counters.
 pub type Counters = List<(Character, Character)>

@@ -1,12 +1,9 @@
 // Every character against every other.
-import ./arena { Character }
+import ./arena { Character, cast_size }
+import ./circles { Counters }
 import ./ratings { Rated }
 import ./tally { Lens, Tally, tally }
 import ./verdict { Ruling }
-
-pub const cast_size = 8
-
-expect Character.all.size == cast_size
 
 pub type Grid { rows: List<List<Ruling>> }
   where rows.size == cast_size and rows.all(row => row.size == cast_size)
@@ -31,4 +28,19 @@ pub fn Grid.new(history: [Rated]) -> Grid {
   }
 
   Grid { rows: Character.all.map(us => Character.all.map(them => Ruling(history, us, them))) }
+}
+
+pub fn Grid.counters(self) -> Counters {
+  claim every us: Character {
+    every them: Character { result.has((us, them)) == @is_counter(us, them) }
+  }
+
+  pairings().filter(((us, them)) => @is_counter(us, them))
+}
+
+// Every ordered pair of characters, mirrors included.
+pub fn pairings() -> List<(Character, Character)> {
+  claim every pair: (Character, Character) { result.has(pair) }
+
+  Character.all.flat_map(us => Character.all.map(them => (us, them)))
 }

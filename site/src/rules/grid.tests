@@ -4,7 +4,7 @@ import ./ratings { rate }
 
 test "a counter is in its own row, and not in its victim's" {
   grid = Grid(crowd(4, :vex, :gale, 9, 1))
-  expect grid.is_counter(:vex, :gale) and not grid.is_counter(:gale, :vex)
+  expect grid.counters() == [(:vex, :gale)]
   expect grid.total(:gale, :vex) == Tally { wins: 4, losses: 36, expected: 20_000 }
 }
 

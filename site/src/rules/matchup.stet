@@ -11,6 +11,8 @@ pub type Matchup {
   pub readonly total: Tally,
   pub readonly as_us: [Tally; player_count],
   pub readonly as_them: [Tally; player_count],
+  pub readonly our_players: Int,
+  pub readonly their_players: Int,
 }
 
 // What's left once a player's matches are taken out, whichever side they were on.
@@ -18,9 +20,11 @@ pub fn Matchup.without(self, player: Player) -> Tally {
   @total.minus(@as_us[player]).minus(@as_them[player])
 }
 
-pub fn Matchup.our_players(self) -> Int { count_players(@as_us) }
-
-pub fn Matchup.their_players(self) -> Int { count_players(@as_them) }
+// How many different people played `us` against `them`.
+pub spec fn players_of(history: [Rated], us: Character, them: Character) -> Int {
+  range_list(0, player_count)
+    .count(player => history.count(it => it.bout.fields(player, us, them)) > 0)
+}
 
 fn count_players(parts: [Tally; player_count]) -> Int {
   claim result == range_list(0, player_count).count(player => parts[player].played() > 0)
@@ -47,6 +51,8 @@ pub spec fn Matchup.is_true_to(self, history: [Rated], player: Player) -> Bool {
 pub fn Matchup.new(history: [Rated], us: Character, them: Character) -> Matchup {
   claim result.us == us and result.them == them
   claim result.total == tally(history, us, them)
+  claim if us != them { result.our_players == players_of(history, us, them) }
+  claim if us != them { result.their_players == players_of(history, them, us) }
   claim if us != them {
     every player: Player { result.is_true_to(history, player) }
   }
@@ -74,5 +80,13 @@ pub fn Matchup.new(history: [Rated], us: Character, them: Character) -> Matchup 
     }
   }
 
-  Matchup { us, them, total: tally(history, us, them), as_us, as_them }
+  Matchup {
+    us,
+    them,
+    total: tally(history, us, them),
+    as_us,
+    as_them,
+    our_players: count_players(as_us),
+    their_players: count_players(as_them),
+  }
 }

@@ -12,5 +12,5 @@ test "a player is left out on whichever side they played" {
   expect (matchup.total.wins, matchup.total.losses) == (2, 1)
   expect (matchup.without(0).wins, matchup.without(0).losses) == (1, 0)
   expect matchup.without(4) == matchup.total
-  expect (matchup.our_players(), matchup.their_players()) == (2, 3)
+  expect (matchup.our_players, matchup.their_players) == (2, 3)
 }

@@ -1,6 +1,6 @@
 // Decides whether one character really counters another.
 import ./arena { Character, Player, player_count }
-import ./matchup { Matchup }
+import ./matchup { Matchup, players_of }
 import ./ratings { Rated }
 import ./tally { Lens, Tally, expected_wins, tally }
 
@@ -8,10 +8,7 @@ pub const min_bouts = 40
 pub const min_players = 4  // Each of the two characters needs this many.
 pub const min_edge = 50
 
-// What has to be left of an advantage without any one player. These are lower than the bars above,
-// so that a result which only just passes those isn't blamed on whoever tips it.
-pub const min_bouts_left = 20
-pub const min_edge_left = 30
+pub const min_bouts_left = 20  // This many have to be left without any one player.
 
 // The edge that it takes to stand out from luck in this many matches. That's two and a half
 // standard errors of a fair coin, which a truly even pairing reaches about once in 160 tries.
@@ -21,29 +18,38 @@ pub fn needed_edge(played: Int) -> Int {
   (1250.0 / F64(max(played, 1)).sqrt()).ceil().to_int_clamped(min_edge, 1250)
 }
 
+spec fn is_ahead(total: Tally) -> Bool { 1000 * total.wins > total.expected }
+
 // Whether there's an apparent advantage.
 pub fn leads(total: Tally, lens: Lens) -> Bool {
-  claim if result and lens == :adjusted { 1000 * total.wins > total.expected }
+  claim if result and lens == :adjusted { is_ahead(total) }
 
   total.played() >= min_bouts and total.edge(lens) >= needed_edge(total.played())
 }
 
-pub fn holds_up(rest: Tally, lens: Lens) -> Bool {
-  claim if result and lens == :adjusted { 1000 * rest.wins > rest.expected }
+// Whether an advantage is still there without one player. Half of it is enough, so that a result
+// which only just leads isn't blamed on whoever tips it. So is a rest that leads by itself.
+pub fn holds_up(matchup: Matchup, player: Player, lens: Lens) -> Bool {
+  claim if result and lens == :adjusted { is_ahead(matchup.without(player)) }
 
-  rest.played() >= min_bouts_left and rest.edge(lens) >= min_edge_left
+  rest = matchup.without(player)
+  keeps_half = 2 * rest.edge(lens) >= max(matchup.total.edge(lens), min_edge)
+  leads(rest, lens) or (rest.played() >= min_bouts_left and keeps_half)
 }
 
 // The player without whom the advantage doesn't hold up. If there are several, it's the one with
 // the most matches in the pairing.
 pub fn linchpin(matchup: Matchup, lens: Lens) -> Player? {
-  claim (result is none) == every player: Player { holds_up(matchup.without(player), lens) }
-  claim if result is some(player) { not holds_up(matchup.without(player), lens) }
+  claim (result is none) == every player: Player { holds_up(matchup, player, lens) }
+  claim if result is some(player) { not holds_up(matchup, player, lens) }
+  claim if result is none and lens == :adjusted {
+    every player: Player { is_ahead(matchup.without(player)) }
+  }
 
   var found: Player? = none
   for player in 0..player_count {
+    if holds_up(matchup, player, lens) { continue }
     rest = matchup.without(player)
-    if holds_up(rest, lens) { continue }
     if found is some(other) and matchup.without(other).played() <= rest.played() { continue }
     found = player
   }
@@ -64,8 +70,8 @@ pub fn judge(matchup: Matchup) -> Verdict {
   claim (result == :counter)
     == (matchup.us != matchup.them
       and leads(matchup.total, :adjusted)
-      and min(matchup.our_players(), matchup.their_players()) >= min_players
-      and every player: Player { holds_up(matchup.without(player), :adjusted) })
+      and min(matchup.our_players, matchup.their_players) >= min_players
+      and every player: Player { holds_up(matchup, player, :adjusted) })
 
   if matchup.us == matchup.them { return :mirror }
   if matchup.total.played() < min_bouts { return :too_few_matches }
@@ -74,13 +80,8 @@ pub fn judge(matchup: Matchup) -> Verdict {
   }
 
   if linchpin(matchup, :adjusted) is some(player) { return :one_player(player) }
-  if min(matchup.our_players(), matchup.their_players()) < min_players { return :too_few_players }
+  if min(matchup.our_players, matchup.their_players) < min_players { return :too_few_players }
   :counter
-}
-
-spec fn players_of(history: [Rated], us: Character, them: Character) -> Int {
-  range_list(0, player_count)
-    .count(player => history.count(it => it.bout.fields(player, us, them)) > 0)
 }
 
 spec fn beats_predictions(history: [Rated], us: Character, them: Character) -> Bool {

@@ -63,3 +63,12 @@ test "wins that the ratings predicted are put down to skill" {
   expect verdict(rate(history)) == :just_skill
   expect judge(Matchup(rate(history), :vex, :vex)) == :mirror
 }
+
+test "an edge has to keep half its size without a player, unless the rest leads by itself" {
+  star = series(20, :vex, 40, :gale, 20, 0) + series(20, :vex, 41, :gale, 20, 0)
+
+  // With the star, these three have edges of 21.4, 25 and 16.7. Without, they have 10, 15 and 7.1.
+  expect verdict(star + crowd(5, :vex, :gale, 12, 8)) == :one_player(20)
+  expect verdict(star + crowd(5, :vex, :gale, 13, 7)) == :counter
+  expect verdict(star.repeat(3) + crowd(15, :vex, :gale, 16, 12)) == :counter
+}
