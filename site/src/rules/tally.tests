@@ -1,4 +1,3 @@
-import ./arena { Bout }
 import ./helpers { beat }
 import ./ratings { rate }
 

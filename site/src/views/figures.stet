@@ -1,0 +1,23 @@
+// How numbers are written. Rates and edges arrive in tenths of a percent.
+import ../rules/tally { Lens, Tally }
+
+pub fn points(tenths: Int) -> Text { "{tenths.abs() / 10}.{tenths.abs() % 10}" }
+
+pub fn percent(tenths: Int) -> Text { "{points(tenths)}%" }
+
+pub fn signed(tenths: Int) -> Text {
+  sign = if tenths > 0 { "+" } else if tenths < 0 { "−" } else { "" }
+  "{sign}{points(tenths)}"
+}
+
+// The one figure that stands for a tally: its win rate, or its edge over the ratings.
+pub fn score(total: Tally, lens: Lens) -> Text {
+  if lens == :raw { percent(total.win_rate()) } else { signed(total.edge(:adjusted)) }
+}
+
+pub fn matches(count: Int) -> Text {
+  if count == 1 { "1 match" } else { "{count.with_commas()} matches" }
+}
+
+expect [signed(142), signed(-5), signed(0), percent(1000)] == ["+14.2", "−0.5", "0.0", "100.0%"]
+expect [matches(1), matches(32_000)] == ["1 match", "32,000 matches"]

@@ -1,0 +1,65 @@
+// The bar that chooses which matches the whole page is about.
+import ../rules/arena { Stage, Update }
+import ../rules/scope { Band, Scope }
+import ./figures { matches }
+
+pub view Filters(scope: Scope, count: Int, on.change: Scope) {
+  <section class="filters" aria-label="Filters">
+    <Choices
+      title="Update"
+      all_label="All updates"
+      items={Update.all}
+      chosen={scope.update}
+      on.choose={on.change(Scope { ..scope, update: value })}
+    >
+      view label(update) { {update.label} }
+    </Choices>
+    <Choices
+      title="Stage"
+      all_label="All stages"
+      items={Stage.all}
+      chosen={scope.stage}
+      on.choose={on.change(Scope { ..scope, stage: value })}
+    >
+      view label(stage) { {stage.label} }
+    </Choices>
+    <Choices
+      title="Skill"
+      all_label="All skill bands"
+      items={Band.all}
+      chosen={scope.band}
+      on.choose={on.change(Scope { ..scope, band: value })}
+    >
+      view label(band) {
+        <span data-tip="The two players' ratings average {band.ratings}">{band.label}</span>
+      }
+    </Choices>
+    <div class="summary">
+      <span class="count" role="status">{matches(count)}</span>
+      <button class="ghost small" disabled={scope == Scope {}} on.click={on.change(Scope {})}>
+        "Reset"
+      </button>
+    </div>
+  </section>
+}
+
+view Choices<T: Equal + Owned + Copy>(
+  title: Str,
+  all_label: Str,
+  items: [T],
+  chosen: T?,
+  on.choose: T?,
+  label: view(T),
+) {
+  <div class="group" role="group" aria-label={title}>
+    <span class="eyebrow">{title}</span>
+    <div class="choices">
+      <button aria-label={all_label} aria-pressed={chosen is none} on.click={on.choose(none)}>
+        "All"
+      </button>
+      for i, item in items key i {
+        <button aria-pressed={chosen == some(item)} on.click={on.choose(item)}>label(item)</button>
+      }
+    </div>
+  </div>
+}

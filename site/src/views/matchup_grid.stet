@@ -1,0 +1,127 @@
+// The grid of every character against every other.
+import icons { Icon }
+import ../rules/arena { Character, cast_size, handle }
+import ../rules/grid { Grid }
+import ../rules/tally { Lens }
+import ../rules/verdict { Ruling, min_bouts }
+import ./cast { Emblem }
+import ./figures { matches, score }
+
+pub view MatchupGrid(
+  grid: Grid,
+  edit lens: Lens,
+  us: Character,
+  them: Character,
+  on.pick: (Character, Character),
+) {
+  fn step(down: Int, right: Int) {
+    row = Character.all[(Int(us) + down).clamp(0, cast_size - 1)]
+    column = Character.all[(Int(them) + right).clamp(0, cast_size - 1)]
+    on.pick((row, column))
+    Window.focus("cell-{row.name}-{column.name}")
+  }
+
+  <section class="panel" id="matchups">
+    <header>
+      <hgroup>
+        <h2>"Matchup grid"</h2>
+        <p>
+          if @lens == :raw {
+            "How often each row beat each column, whoever was playing."
+          } else {
+            "Each row's wins per 100 matches, above or below what ratings predicted."
+          }
+        </p>
+      </hgroup>
+      <div class="choices" role="group" aria-label="Figures in the grid">
+        <button aria-pressed={@lens == :raw} on.click={@lens = :raw}>"Raw wins"</button>
+        <button aria-pressed={@lens == :adjusted} on.click={@lens = :adjusted}>
+          "Skill removed"
+        </button>
+      </div>
+    </header>
+    <div
+      class="matrix"
+      role="grid"
+      aria-label="Matchups"
+      on.keydown.up.prevent={step(-1, 0)}
+      on.keydown.down.prevent={step(1, 0)}
+      on.keydown.left.prevent={step(0, -1)}
+      on.keydown.right.prevent={step(0, 1)}
+    >
+      <div role="row">
+        <div role="columnheader"><span class="sr-only">"Character"</span></div>
+        for column in Character.all {
+          <div role="columnheader"><Heading character={column}/></div>
+        }
+      </div>
+      for row in Character.all {
+        <div role="row">
+          <div role="rowheader"><Heading character={row}/></div>
+          for column in Character.all {
+            <Cell
+              ruling={grid.at(row, column)}
+              lens={@lens}
+              is_picked={row == us and column == them}
+              on.pick={on.pick((row, column))}
+            />
+          }
+        </div>
+      }
+    </div>
+    <ul class="key note">
+      <li><span class="swatch counter"><Icon name={icons.swords}/></span>"Real counter"</li>
+      <li><span class="swatch one_player"><Icon name={icons.user}/></span>"Rests on one player"</li>
+      <li><span class="swatch too_few_matches"></span>"Under {min_bouts} matches"</li>
+      <li><span class="ramp"></span>"Behind to ahead"</li>
+    </ul>
+  </section>
+}
+
+view Heading(character: Character) {
+  <Emblem character={character}/>
+  <span class="label">{character.label}</span>
+}
+
+// An edge of this many tenths gets the strongest color.
+const full_color_edge = 250
+
+view Cell(ruling: Ruling, lens: Lens, is_picked: Bool, on.pick) {
+  live total = ruling.matchup.total
+  live is_judged = ruling.verdict is not :mirror | :too_few_matches
+  live edge = if @is_judged { @total.edge(lens) } else { 0 }
+  live figure = if @total.played() == 0 { "–" } else { score(@total, lens) }
+
+  (us, them) = (ruling.matchup.us, ruling.matchup.them)
+
+  <div role="gridcell" aria-selected={is_picked}>
+    <button
+      id="cell-{us.name}-{them.name}"
+      class="cell {ruling.verdict.name}"
+      class.negative={@edge < 0}
+      style.--heat="{min(@edge.abs(), full_color_edge) * 55 / full_color_edge}%"
+      tabindex={if is_picked { 0 } else { -1 }}
+      aria-label="{us.label} against {them.label}: {@figure}, {remark(ruling)}"
+      data-tip="{us.label} against {them.label}: {remark(ruling)}"
+      on.click={on.pick()}
+    >
+      {@figure}
+      match ruling.verdict {
+        :counter => <Icon name={icons.swords}/>
+        :one_player(_) => <Icon name={icons.user}/>
+        else => {}
+      }
+    </button>
+  </div>
+}
+
+fn remark(ruling: Ruling) -> Text {
+  played = matches(ruling.matchup.total.played())
+  match ruling.verdict {
+    :mirror => "a mirror match"
+    :too_few_matches => "only {played}"
+    :counter => "a real counter over {played}"
+    :one_player(player) => "rests on {handle(player)}"
+    :no_edge | :just_skill | :too_few_players => played
+  }
+}
