@@ -33,6 +33,7 @@ body {
   font-variant-numeric: tabular-nums;
 }
 
+h1, h2, h3, p { margin: 0 }
 h1, h2, h3 { font-family: var(--font-heading); font-weight: 700 }
 h1, h2 { font-style: italic; text-transform: uppercase; letter-spacing: 0.01em }
 h2 { font-size: 1.6rem; line-height: 1.1 }

@@ -1,6 +1,6 @@
 // The dashboard. What's chosen on it is kept in the address, so a finding can be shared as a link.
 import widgets/tooltips
-import ./rules/arena { Character, Stage, Update, player_count }
+import ./rules/arena { Character, Player, Stage, Update, player_count }
 import ./rules/grid { Grid }
 import ./rules/ratings { rate }
 import ./rules/scope { Band, Scope }
@@ -8,6 +8,7 @@ import ./rules/tally { Lens }
 import ./season/season { play_season }
 import ./views/figures { matches }
 import ./views/filters { Filters }
+import ./views/inspector { Inspector }
 import ./views/matchup_grid { MatchupGrid }
 
 view Dashboard(
@@ -15,17 +16,18 @@ view Dashboard(
   edit update: Update? = none,
   edit stage: Stage? = none,
   edit band: Band? = none,
+  edit benched: Player? = none,
   edit lens: Lens = :adjusted,
   edit us: Character = :brakka,
   edit them: Character = :vex,
 ) at "/" {
   live history = rate(play_season(season))
-  live scope = Scope { update: @update, stage: @stage, band: @band }
+  live scope = Scope { update: @update, stage: @stage, band: @band, benched: @benched }
   live chosen = @scope.select(@history)
   live grid = Grid(@chosen)
 
   fn narrow(next: Scope) {
-    (@update, @stage, @band) = (next.update, next.stage, next.band)
+    (@update, @stage, @band, @benched) = (next.update, next.stage, next.band, next.benched)
   }
 
   <title>"Strong Character or Strong Player"</title>
@@ -46,6 +48,7 @@ view Dashboard(
         them={@them}
         on.pick={(@us, @them) = value}
       />
+      <Inspector ruling={@grid.leading_side(@us, @them)} scope={@scope} on.narrow={narrow(value)}/>
     </div>
     <tooltips.Tooltips/>
   </main>

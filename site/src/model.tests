@@ -58,10 +58,22 @@ pub fn edge(rows: [Seat]) -> Text {
   "{sign}{(tenths.abs() / 10.0).to_fixed(1)}"
 }
 
+pub fn predicted_rate(rows: [Seat]) -> Text {
+  "{(50.0 + above_half(rows.map(it => it.chance)) / 10.0).to_fixed(1)}%"
+}
+
+pub fn pairing(rows: [Seat], us: Character, them: Character) -> List<Seat> {
+  rows.filter(it => it.us == us and it.them == them)
+}
+
+pub fn without(rows: [Seat], player: Int) -> List<Seat> {
+  rows.filter(it => it.player != player and it.rival != player)
+}
+
 // The grid's 64 figures, row by row.
 pub fn cells(rows: [Seat], figure: fn([Seat]) -> Text) -> List<Text> {
   Character.all.flat_map(us => Character.all.map(them => {
-    pairing = rows.filter(it => it.us == us and it.them == them)
-    if pairing.is_empty() { "–" } else { figure(pairing) }
+    found = pairing(rows, us, them)
+    if found.is_empty() { "–" } else { figure(found) }
   }))
 }

@@ -42,6 +42,8 @@ const handles: [Str; player_count] = [
 
 pub fn handle(player: Player) -> Str { handles[player] }
 
+pub fn everyone() -> List<Player> { List.filled_by(player_count, player => player) }
+
 pub data Side { player: Player, character: Character }
 
 // A one-on-one match. `match` is a keyword, so the code calls it a bout. There are no draws.

@@ -3,7 +3,7 @@ import ./arena { Character, cast_size }
 import ./circles { Counters }
 import ./ratings { Rated }
 import ./tally { Lens, Tally, tally }
-import ./verdict { Ruling }
+import ./verdict { Ruling, Verdict }
 
 pub type Grid { rows: List<List<Ruling>> }
   where rows.size == cast_size and rows.all(row => row.size == cast_size)
@@ -43,4 +43,18 @@ pub fn pairings() -> List<(Character, Character)> {
   claim every pair: (Character, Character) { result.has(pair) }
 
   Character.all.flat_map(us => Character.all.map(them => (us, them)))
+}
+
+// A pairing from the side that has something to show for it, or else as it was asked for.
+pub fn Grid.leading_side(self, us: Character, them: Character) -> read Ruling {
+  is_reversed = weight(@at(them, us).verdict) > weight(@at(us, them).verdict)
+  if is_reversed { @at(them, us) } else { @at(us, them) }
+}
+
+fn weight(verdict: Verdict) -> Int {
+  match verdict {
+    :counter | :one_player(_) | :too_few_players => 2
+    :just_skill => 1
+    :mirror | :too_few_matches | :no_edge => 0
+  }
 }

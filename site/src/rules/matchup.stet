@@ -1,5 +1,5 @@
 // One character's results against another, and each player's part in them.
-import ./arena { Character, Player, player_count }
+import ./arena { Character, Player, everyone, player_count }
 import ./ratings { Rated }
 import ./tally { Tally, expected_wins, tally }
 
@@ -89,4 +89,9 @@ pub fn Matchup.new(history: [Rated], us: Character, them: Character) -> Matchup 
     our_players: count_players(as_us),
     their_players: count_players(as_them),
   }
+}
+
+// Everyone who played either side.
+pub fn Matchup.players(self) -> List<Player> {
+  everyone().filter(player => @as_us[player].played() + @as_them[player].played() > 0)
 }

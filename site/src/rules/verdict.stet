@@ -61,10 +61,15 @@ pub type Verdict =
   | mirror
   | too_few_matches
   | no_edge
-  | just_skill          // It wins more often, but the ratings account for that.
+  | just_skill          // It wins more often, but the ratings account for most of that.
   | one_player(Player)  // It beats the ratings, but not without this player.
   | too_few_players
   | counter
+
+// The lens through which a matchup with this verdict is at its most impressive.
+pub fn Verdict.lens(self) -> Lens {
+  if self == :just_skill { :raw } else { :adjusted }
+}
 
 pub fn judge(matchup: Matchup) -> Verdict {
   claim (result == :counter)
@@ -76,7 +81,8 @@ pub fn judge(matchup: Matchup) -> Verdict {
   if matchup.us == matchup.them { return :mirror }
   if matchup.total.played() < min_bouts { return :too_few_matches }
   if not leads(matchup.total, :adjusted) {
-    return if leads(matchup.total, :raw) { :just_skill } else { :no_edge }
+    is_mostly_predicted = 2 * matchup.total.edge(:adjusted) < matchup.total.edge(:raw)
+    return if leads(matchup.total, :raw) and is_mostly_predicted { :just_skill } else { :no_edge }
   }
 
   if linchpin(matchup, :adjusted) is some(player) { return :one_player(player) }

@@ -72,3 +72,15 @@ test "an edge has to keep half its size without a player, unless the rest leads 
   expect verdict(star + crowd(5, :vex, :gale, 13, 7)) == :counter
   expect verdict(star.repeat(3) + crowd(15, :vex, :gale, 16, 12)) == :counter
 }
+
+test "a lead that the ratings barely dent isn't put down to skill" {
+  // One earlier win makes player 0 a slight favorite, which takes the edge just under the bar.
+  favored = rate([beat(0, :vex, 24, :vex), beat(0, :vex, 24, :gale)])[1]
+  matchup = Matchup(
+    crowd(9, :vex, :gale, 6, 4) + crowd(1, :vex, :gale, 0, 1) + [favored].repeat(9),
+    :vex,
+    :gale,
+  )
+  expect leads(matchup.total, :raw) and not leads(matchup.total, :adjusted)
+  expect judge(matchup) == :no_edge
+}

@@ -1,4 +1,5 @@
 // How numbers are written. Rates and edges arrive in tenths of a percent.
+import ../rules/ratings { even_chance }
 import ../rules/tally { Lens, Tally }
 
 pub fn points(tenths: Int) -> Text { "{tenths.abs() / 10}.{tenths.abs() % 10}" }
@@ -10,10 +11,12 @@ pub fn signed(tenths: Int) -> Text {
   "{sign}{points(tenths)}"
 }
 
-// The one figure that stands for a tally: its win rate, or its edge over the ratings.
-pub fn score(total: Tally, lens: Lens) -> Text {
-  if lens == :raw { percent(total.win_rate()) } else { signed(total.edge(:adjusted)) }
+// An edge over a coin toss is shown as a win rate, and one over the ratings as it is.
+pub fn figure(edge: Int, lens: Lens) -> Text {
+  if lens == :raw { percent(even_chance + edge) } else { signed(edge) }
 }
+
+pub fn score(total: Tally, lens: Lens) -> Text { figure(total.edge(lens), lens) }
 
 pub fn matches(count: Int) -> Text {
   if count == 1 { "1 match" } else { "{count.with_commas()} matches" }

@@ -17,6 +17,10 @@
 .summary { margin-left: auto }
 .count { font-weight: 600; white-space: nowrap }
 
+.bench { flex: none; border: 1px solid #ffc24b77; background: none; color: var(--lone) }
+.bench:hover { background: #ffc24b22 }
+.benched { border: 0; background: var(--lone); color: var(--night); font-weight: 600 }
+
 @media (max-width: 40rem) {
   .filters { position: static; padding: 0.6rem }
   .group { width: 100% }

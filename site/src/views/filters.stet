@@ -1,5 +1,6 @@
 // The bar that chooses which matches the whole page is about.
-import ../rules/arena { Stage, Update }
+import icons { Icon }
+import ../rules/arena { Player, Stage, Update, handle }
 import ../rules/scope { Band, Scope }
 import ./figures { matches }
 
@@ -35,6 +36,15 @@ pub view Filters(scope: Scope, count: Int, on.change: Scope) {
       }
     </Choices>
     <div class="summary">
+      if scope.benched is some(player) {
+        <button
+          class="benched small"
+          aria-label="Without {handle(player)}: bring them back"
+          on.click={on.change(Scope { ..scope, benched: none })}
+        >
+          "Without {handle(player)}"<Icon name={icons.x}/>
+        </button>
+      }
       <span class="count" role="status">{matches(count)}</span>
       <button class="ghost small" disabled={scope == Scope {}} on.click={on.change(Scope {})}>
         "Reset"
@@ -62,4 +72,12 @@ view Choices<T: Equal + Owned + Copy>(
       }
     </div>
   </div>
+}
+
+// Takes one player's matches out of the whole page. The bench only has room for one.
+pub view BenchButton(player: Player, scope: Scope, on.narrow: Scope) {
+  <button class="bench small" on.click={on.narrow(Scope { ..scope, benched: player })}>
+    <Icon name={icons.user_minus}/>
+    if scope.benched is none { "Bench {handle(player)}" } else { "Bench {handle(player)} instead" }
+  </button>
 }

@@ -1,0 +1,63 @@
+// A dot for each player, placed at what the matchup would look like without them.
+import ../rules/arena { Player, handle, player_count }
+import ../rules/matchup { Matchup }
+import ../rules/tally { Lens }
+import ../rules/verdict { leads, linchpin }
+import ./figures { figure, matches, score }
+import ./scale { Scale }
+
+const tick_step = 50
+
+pub view Absences(matchup: Matchup, lens: Lens, action: view(Player)) {
+  // A player who was in every match leaves nothing to plot.
+  live players = matchup.players().filter(player => matchup.without(player).played() > 0)
+  live edges = @players.map(player => matchup.without(player).edge(lens))
+  live scale = Scale.around(@edges + [matchup.total.edge(lens)], tick_step, 5.0, 95.0)
+  live lone = if leads(matchup.total, lens) { linchpin(matchup, lens) } else { none }
+
+  <figure class="absences">
+    <figcaption>
+      <span class="eyebrow">"Leave one player out"</span>
+      <span class="note">
+        "Each dot is {matchup.us.label}'s {if lens == :raw { "win rate" } else { "edge" }} without one player."
+      </span>
+    </figcaption>
+    <div class="plot" aria-hidden="true">
+      for tick in @scale.ticks(tick_step, 7) {
+        <span class="tick" class.zero={tick == 0} style.left="{@scale.at(tick)}%">
+          {tick_label(tick, lens)}
+        </span>
+      }
+      for player in @players {
+        rest = matchup.without(player)
+        <span
+          class="dot"
+          class.linchpin={@lone == player}
+          style.left="{@scale.at(rest.edge(lens))}%"
+          style.top="{12 + player * 29 % player_count * 76 / player_count}%"
+          data-tip="Without {handle(player)}: {score(rest, lens)} in {matches(rest.played())}"
+        ></span>
+      }
+    </div>
+    if @lone is some(player) {
+      <div class="outlier">
+        <p class="lone">{what_is_left(matchup, player, lens)}</p>action(player)
+      </div>
+    } else if @edges.min() is some(lowest) and @edges.max() is some(highest) {
+      <p class="range note">
+        "Whoever is left out, it stays between {figure(lowest, lens)} and {figure(highest, lens)}."
+      </p>
+    }
+  </figure>
+}
+
+fn tick_label(edge: Int, lens: Lens) -> Text { figure(edge, lens).replace(".0", "") }
+
+fn what_is_left(matchup: Matchup, player: Player, lens: Lens) -> Text {
+  rest = matchup.without(player)
+  if rest.played() == 0 {
+    return "{handle(player)} played in every one of these matches."
+  }
+
+  "Without {handle(player)}, it's {score(rest, lens)} in {matches(rest.played())}."
+}

@@ -1,0 +1,33 @@
+.inspector > header { align-items: center }
+h3 { display: flex; flex-wrap: wrap; gap: 0.5rem; align-items: center; font-size: 1.45rem; --emblem-size: 1.9rem }
+.versus { color: var(--dim); font-size: 1rem; font-style: italic }
+
+.stamp {
+  padding: 0.25rem 0.7rem;
+  background: var(--rule);
+  font-size: 0.75rem;
+  font-weight: 700;
+  letter-spacing: 0.06em;
+  text-transform: uppercase;
+  transform: skewX(-10deg);
+}
+
+.stamp.counter { background: var(--ahead); color: var(--night) }
+.stamp.one_player, .stamp.just_skill { background: var(--lone); color: var(--night) }
+
+.finding { font-size: 1rem }
+
+.rates { display: grid; grid-template-columns: 1fr; gap: 0.35rem; margin: 0 }
+.rates > div { display: grid; grid-template-columns: 8.5rem 1fr; align-items: center }
+dt { color: var(--dim) }
+dd { display: grid; grid-template-columns: 1fr 3.6rem; align-items: center; margin: 0; font-weight: 700; text-align: right }
+
+.track { position: relative; height: 0.9rem; border-radius: 3px; background: var(--well) }
+.track::after { content: ""; position: absolute; inset: -3px 50%; border-left: 1px solid var(--dim) }
+.bar { display: block; height: 100%; border-radius: 3px; background: var(--ink); transition: width 0.35s }
+.predicted .bar { background: #6f7dff }
+
+.checklist { margin: 0; padding: 0; list-style: none }
+.checklist li { display: flex; gap: 0.5rem; align-items: center; margin: 0; padding: 0.35rem 0; border-top: 1px solid var(--rule) }
+.checklist li > span { display: flex }
+.checklist strong { margin-left: auto; text-align: right }

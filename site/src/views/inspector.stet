@@ -1,0 +1,133 @@
+// The case for and against one matchup being a counter.
+import icons { Icon }
+import ../rules/arena { handle }
+import ../rules/matchup { Matchup }
+import ../rules/scope { Scope }
+import ../rules/tally { Tally }
+import ../rules/verdict { Ruling, Verdict, leads, linchpin, min_bouts, min_players, needed_edge }
+import ./absences { Absences }
+import ./cast { Name }
+import ./figures { matches, percent, signed }
+import ./filters { BenchButton }
+
+pub view Inspector(ruling: Ruling, scope: Scope, on.narrow: Scope) {
+  matchup = ruling.matchup
+
+  <section class="panel inspector" id="inspector" aria-label="The chosen matchup">
+    <header>
+      <h3>
+        <Name character={matchup.us}/>
+        <span class="versus">" vs "</span>
+        <Name character={matchup.them}/>
+      </h3>
+      <span class="stamp {ruling.verdict.name}">{stamp(ruling.verdict)}</span>
+    </header>
+    <p class="finding">{finding(ruling)}</p>
+    if ruling.verdict != :mirror and matchup.total.played() > 0 {
+      <Rates total={matchup.total}/>
+      <Checklist matchup={matchup}/>
+      <Absences matchup={matchup} lens={ruling.verdict.lens()}>
+        view action(player) {
+          <BenchButton player={player} scope={scope} on.narrow={on.narrow(value)}/>
+        }
+      </Absences>
+    }
+  </section>
+}
+
+table stamp(verdict: Verdict) -> Str {
+  :mirror          => "Mirror"
+  :too_few_matches => "Too few matches"
+  :no_edge         => "No clear edge"
+  :just_skill      => "Just skill"
+  :one_player(_)   => "One player"
+  :too_few_players => "Too few players"
+  :counter         => "Real counter"
+}
+
+fn finding(ruling: Ruling) -> Text {
+  (us, them, total) = (ruling.matchup.us.label, ruling.matchup.them.label, ruling.matchup.total)
+  if total.played() == 0 { return "These two never met here. Try a wider filter." }
+  match ruling.verdict {
+    // A mirror match is counted from both seats, so there's one win for each match.
+    :mirror =>
+      "In {matches(total.wins)}, every win for {us} was a loss for {us}. A mirror favors nobody."
+    :too_few_matches =>
+      "Only {matches(total.played())}, which is too few to call. Try a wider filter."
+    :no_edge => "Neither is far enough ahead of what the ratings predicted to call it a counter."
+    :just_skill => "{us} wins more often, but had the better players. The ratings saw it coming."
+    :one_player(player) =>
+      "{us} beats the predictions, but that doesn't hold up without {handle(player)}."
+    :too_few_players =>
+      "{us} beats the predictions, but too few people have played this to trust it."
+    :counter => "{us} counters {them}. Skill doesn't explain it, and neither does any one player."
+  }
+}
+
+view Rates(total: Tally) {
+  <dl class="rates">
+    <Rate
+      label="Won {total.wins.with_commas()}, lost {total.losses.with_commas()}"
+      rate={total.win_rate()}
+    />
+    <Rate label="Ratings predicted" rate={total.predicted_rate()} class="predicted"/>
+  </dl>
+}
+
+view Rate(label: Str, rate: Int, ...div) {
+  <div ...>
+    <dt>{label}</dt>
+    <dd>
+      <span class="track"><span class="bar" style.width="{F64(rate) / 10.0}%"></span></span>
+      {percent(rate)}
+    </dd>
+  </div>
+}
+
+view Checklist(matchup: Matchup) {
+  total = matchup.total
+  has_edge = leads(total, :adjusted)
+  fewest_players = min(matchup.our_players, matchup.their_players)
+
+  <ul class="checklist" aria-label="What a counter needs">
+    <Check
+      is_met={total.played() >= min_bouts}
+      need="At least {min_bouts} matches"
+      found={total.played().with_commas()}
+    />
+    <Check
+      is_met={fewest_players >= min_players}
+      need="At least {min_players} players on each side"
+      found="{matchup.our_players} and {matchup.their_players}"
+    />
+    if total.played() >= min_bouts {
+      <Check
+        is_met={has_edge}
+        need="An edge of {signed(needed_edge(total.played()))} over the ratings"
+        found={signed(total.edge(:adjusted))}
+      />
+    }
+    if has_edge {
+      lone = linchpin(matchup, :adjusted)
+      <Check
+        is_met={lone is none}
+        need="Holds up without any one player"
+        found={if lone is some(player) { "Needs {handle(player)}" } else { "Yes" }}
+      />
+    }
+  </ul>
+}
+
+view Check(is_met: Bool, need: Str, found: Str) {
+  <li>
+    <span
+      class={if is_met { "ahead" } else { "behind" }}
+      role="img"
+      aria-label={if is_met { "Met" } else { "Not met" }}
+    >
+      <Icon name={if is_met { icons.check } else { icons.x }}/>
+    </span>
+    "{need} "
+    <strong>{found}</strong>
+  </li>
+}

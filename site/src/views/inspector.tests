@@ -1,0 +1,66 @@
+import test_tabs { css, open_tab }
+import ../model { cells, edge, pairing, predicted_rate, seats, win_rate, without }
+import ../season/secrets { champion, specialist }
+
+with test_tabs
+
+test "a counter shows its evidence, from the winner's side" {
+  rows = pairing(seats(), :vex, :thorn)
+  wins = rows.count(it => it.won)
+  (ours, theirs) = (Set.of(rows.map(it => it.player)), Set.of(rows.map(it => it.rival)))
+  tab = open_tab("/")
+  tab.click(css("#cell-thorn-vex"))
+  expect tab.texts(css(".inspector .name")) == ["Vex", "Thorn"]
+  expect tab.texts(css(".inspector .stamp")) == ["Real counter"]
+  expect tab.texts(css(".rates dt")) == ["Won {wins}, lost {rows.size - wins}", "Ratings predicted"]
+  expect tab.texts(css(".rates dd")) == [win_rate(rows), predicted_rate(rows)]
+  expect tab.texts(css(".checklist strong"))
+    == [rows.size.with_commas(), "{ours.size} and {theirs.size}", edge(rows), "Yes"]
+  expect tab.count(css(".checklist .ahead")) == 4
+
+  players = Set.of(rows.flat_map(it => [it.player, it.rival]))
+  var edges = List<Text>()
+  for player in players { edges.push(edge(without(rows, player))) }
+  edges.sort()
+  expect tab.count(css(".absences .dot")) == players.size
+  expect tab.texts(css(".range"))
+    == ["Whoever is left out, it stays between {edges[0]} and {edges[edges.size - 1]}."]
+}
+
+test "an advantage that rests on one player goes when they're benched, and comes back" {
+  all = seats()
+  rest = without(pairing(all, :mochi, :marina), specialist)
+  tab = open_tab("/")
+  tab.click(css("#cell-mochi-marina"))
+  expect tab.texts(css(".inspector .stamp")) == ["One player"]
+  expect tab.texts(css(".outlier p"))
+    == ["Without Quasar, it's {edge(rest)} in {rest.size} matches."]
+
+  // The edge without Quasar is −0.3, on an axis that puts −5 at 5% and +15 at 95%.
+  expect tab.attribute(css(".dot.linchpin"), "style")?.contains("left: 26.2%") == true
+
+  tab.click(css(".inspector .bench"))
+  expect tab.texts(css(".cell")) == cells(without(all, specialist), edge)
+  expect tab.texts(css(".inspector .stamp")) == ["No clear edge"]
+  tab.click("Without Quasar: bring them back")
+  expect tab.texts(css(".cell")) == cells(all, edge)
+}
+
+test "the champion's wins are put down to skill, and shown as raw wins" {
+  rest = without(pairing(seats(), :sovereign, :gale), champion)
+  tab = open_tab("/?us=sovereign&them=gale")
+  expect tab.texts(css(".inspector .stamp")) == ["Just skill"]
+  expect tab.texts(css(".outlier p"))
+    == ["Without Halcyon, it's {win_rate(rest)} in {rest.size} matches."]
+}
+
+test "a mirror counts each match once, and a pairing with no matches says so" {
+  mirrors = pairing(seats(), :vex, :vex).size / 2
+  tab = open_tab("/?us=vex&them=vex")
+  expect tab.has_text(css(".finding"), "In {mirrors} matches, every win for Vex was a loss")
+  tab.visit("/?us=sovereign&them=mochi&update=launch&stage=dojo&band=elite&benched=0")
+  expect tab.has_text(css(".finding"), "Only 1 match, which is too few to call.")
+  tab.click(css("#cell-sovereign-sovereign"))
+  expect tab.texts(css("#cell-sovereign-sovereign")) == ["–"]
+  expect tab.texts(css(".finding")) == ["These two never met here. Try a wider filter."]
+}
