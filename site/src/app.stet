@@ -6,6 +6,7 @@ import ./rules/ratings { rate }
 import ./rules/scope { Band, Scope }
 import ./rules/tally { Lens }
 import ./season/season { play_season }
+import ./views/circle_chart { CircleChart }
 import ./views/figures { matches }
 import ./views/filters { Filters }
 import ./views/inspector { Inspector }
@@ -30,6 +31,11 @@ view Dashboard(
     (@update, @stage, @band, @benched) = (next.update, next.stage, next.band, next.benched)
   }
 
+  fn inspect(pair: (Character, Character)) {
+    (@us, @them) = pair
+    Window.scroll_into_view("inspector")
+  }
+
   <title>"Strong Character or Strong Player"</title>
   <main class="page dark">
     <header class="masthead">
@@ -49,6 +55,9 @@ view Dashboard(
         on.pick={(@us, @them) = value}
       />
       <Inspector ruling={@grid.leading_side(@us, @them)} scope={@scope} on.narrow={narrow(value)}/>
+    </div>
+    <div class="pair level">
+      <CircleChart grid={@grid} on.inspect={inspect(value)}/>
     </div>
     <tooltips.Tooltips/>
   </main>

@@ -68,3 +68,8 @@ fn lengthen(counters: Counters, chains: [List<Character>]) -> List<List<Characte
       .map(next => path + [next])
   )
 }
+
+// The counters that make up a circle, ending with the one that closes it.
+pub fn arrows(circle: [Character]) -> Counters {
+  List.filled_by(circle.size, i => (circle[i], circle[(i + 1) % circle.size]))
+}

@@ -1,0 +1,43 @@
+import test_tabs { css, open_tab }
+import ../model { edge, pairing, seats }
+
+with test_tabs
+
+const second_circle = "Thorn beats Gale, Gale beats Marina, Marina beats Cinder, Cinder beats Thorn"
+
+test "the shortest circle is picked out, with the edge on each of its arrows" {
+  rows = seats()
+  tab = open_tab("/")
+  expect tab.has_text(css("#circles header"), "10 real counters, making 5 circles.")
+  expect tab.count(css(".arrow")) == tab.count(css(".cell.counter"))
+  expect tab.texts(css(".spelled-out"))
+    == ["Brakka beats Vex, Vex beats Thorn, Thorn beats Brakka."]
+  expect tab.texts(css(".node.lit")) == ["Brakka", "Vex", "Thorn"]
+  expect tab.texts(css(".arrow.lit text")) == [
+    edge(pairing(rows, :brakka, :vex)),
+    edge(pairing(rows, :vex, :thorn)),
+    edge(pairing(rows, :thorn, :brakka)),
+  ]
+
+  // Brakka sits at the upper right and Vex below, so this arrow starts at Brakka and goes
+  // down.
+  arrow = css(".arrow[data-tip^='Brakka counters Vex'] g")
+  expect tab.attribute(arrow, "transform") == "translate(107 -93) rotate(90)"
+}
+
+test "a picked circle gives way while a filter breaks it" {
+  tab = open_tab("/")
+  tab.click(second_circle)
+  expect tab.texts(css(".node.lit")) == ["Thorn", "Cinder", "Marina", "Gale"]
+  tab.click("1.0")
+  expect tab.has_text(css("#circles header"), "6 real counters, making 1 circle.")
+  expect tab.texts(css(".node.lit")) == ["Brakka", "Vex", "Thorn"]
+  tab.click("2.1")
+  expect tab.texts(css(".spelled-out")) == ["{second_circle}."]
+}
+
+test "with too little evidence there are no arrows, and the chart says why" {
+  tab = open_tab("/?update=launch&stage=dojo&band=rookie")
+  expect tab.count(css(".arrow")) == 0
+  expect tab.has_text(css("#circles header"), "Nothing here has the evidence to be a counter.")
+}
