@@ -11,6 +11,7 @@ import ./views/figures { matches }
 import ./views/filters { Filters }
 import ./views/inspector { Inspector }
 import ./views/matchup_grid { MatchupGrid }
+import ./views/mirage_list { MirageList }
 
 view Dashboard(
   season: Int = 1,
@@ -58,6 +59,12 @@ view Dashboard(
     </div>
     <div class="pair level">
       <CircleChart grid={@grid} on.inspect={inspect(value)}/>
+      <MirageList
+        grid={@grid}
+        scope={@scope}
+        on.inspect={inspect(value)}
+        on.narrow={narrow(value)}
+      />
     </div>
     <tooltips.Tooltips/>
   </main>

@@ -12,6 +12,14 @@ pub fn Tally.flipped(self) -> Tally {
   Tally { wins: @losses, losses: @wins, expected: whole * @played() - @expected }
 }
 
+pub fn Tally.plus(self, more: Tally) -> Tally {
+  Tally {
+    wins: @wins + more.wins,
+    losses: @losses + more.losses,
+    expected: @expected + more.expected,
+  }
+}
+
 pub fn Tally.minus(self, part: Tally) -> Tally {
   Tally {
     wins: @wins - part.wins,

@@ -27,6 +27,11 @@ pub fn leads(total: Tally, lens: Lens) -> Bool {
   total.played() >= min_bouts and total.edge(lens) >= needed_edge(total.played())
 }
 
+// The lens in which a matchup's advantage shows. That's the raw one only if it shows nowhere else.
+pub fn apparent_lens(total: Tally) -> Lens {
+  if leads(total, :raw) and not leads(total, :adjusted) { :raw } else { :adjusted }
+}
+
 // Whether an advantage is still there without one player. Half of it is enough, so that a result
 // which only just leads isn't blamed on whoever tips it. So is a rest that leads by itself.
 pub fn holds_up(matchup: Matchup, player: Player, lens: Lens) -> Bool {
@@ -65,11 +70,6 @@ pub type Verdict =
   | one_player(Player)  // It beats the ratings, but not without this player.
   | too_few_players
   | counter
-
-// The lens through which a matchup with this verdict is at its most impressive.
-pub fn Verdict.lens(self) -> Lens {
-  if self == :just_skill { :raw } else { :adjusted }
-}
 
 pub fn judge(matchup: Matchup) -> Verdict {
   claim (result == :counter)

@@ -4,7 +4,9 @@ import ../rules/arena { handle }
 import ../rules/matchup { Matchup }
 import ../rules/scope { Scope }
 import ../rules/tally { Tally }
-import ../rules/verdict { Ruling, Verdict, leads, linchpin, min_bouts, min_players, needed_edge }
+import ../rules/verdict {
+  Ruling, Verdict, apparent_lens, leads, linchpin, min_bouts, min_players, needed_edge,
+}
 import ./absences { Absences }
 import ./cast { Name }
 import ./figures { matches, percent, signed }
@@ -26,7 +28,7 @@ pub view Inspector(ruling: Ruling, scope: Scope, on.narrow: Scope) {
     if ruling.verdict != :mirror and matchup.total.played() > 0 {
       <Rates total={matchup.total}/>
       <Checklist matchup={matchup}/>
-      <Absences matchup={matchup} lens={ruling.verdict.lens()}>
+      <Absences matchup={matchup} lens={apparent_lens(matchup.total)}>
         view action(player) {
           <BenchButton player={player} scope={scope} on.narrow={on.narrow(value)}/>
         }

@@ -1,0 +1,91 @@
+// The advantages that vanish, under the player whom each of them rests on.
+import ../rules/arena { Character, handle }
+import ../rules/grid { Grid }
+import ../rules/mirages { Culprit, Mirage, find_culprits }
+import ../rules/scope { Scope }
+import ../rules/verdict { min_bouts_left }
+import ./cast { Emblem }
+import ./figures { matches, score }
+import ./filters { BenchButton }
+import ./scale { Scale }
+
+pub view MirageList(
+  grid: Grid,
+  scope: Scope,
+  on.inspect: (Character, Character),
+  on.narrow: Scope,
+) {
+  live culprits = find_culprits(grid)
+  live edges = @culprits.flat_map(culprit => culprit.mirages.flat_map(it => [
+    it.total.edge(it.lens),
+    edge_left(it) else 0,
+  ]))
+  live scale = Scale.around(@edges, 10, 4.0, 96.0)
+
+  <section class="panel" id="mirages">
+    <header>
+      <hgroup>
+        <h2>"Gone without one player"</h2>
+        <p>"Each lead shrinks from the hollow dot to the solid one. The upright line is even."</p>
+      </hgroup>
+    </header>
+    if @culprits.is_empty() {
+      <p class="nothing">"No advantage here rests on a single player."</p>
+    }
+    for culprit in @culprits {
+      <div class="culprit">
+        <header>
+          <hgroup>
+            <h3>"Without " <span class="lone">{handle(culprit.player)}</span></h3>
+            <p class="note">{own_record(culprit)}</p>
+          </hgroup>
+          <BenchButton player={culprit.player} scope={scope} on.narrow={on.narrow(value)}/>
+        </header>
+        for mirage in culprit.mirages key (mirage.us, mirage.them) {
+          <Row mirage={mirage} scale={@scale} on.click={on.inspect((mirage.us, mirage.them))}/>
+        }
+      </div>
+    }
+  </section>
+}
+
+fn own_record(culprit: Culprit) -> Text {
+  (wins, losses) =
+    (culprit.mirages.sum(it => it.own.wins), culprit.mirages.sum(it => it.own.losses))
+  "who won {wins.with_commas()} of these matches and lost {losses.with_commas()}"
+}
+
+// A handful of matches would give a wild figure, so there's none for those.
+fn edge_left(mirage: Mirage) -> Int? {
+  if mirage.rest.played() < min_bouts_left { return none }
+  mirage.rest.edge(mirage.lens)
+}
+
+view Row(mirage: Mirage, scale: Scale, on.click) {
+  before = scale.at(mirage.total.edge(mirage.lens))
+
+  <button class="mirage plain" on.click={on.click()}>
+    <span class="pairing">
+      <Emblem character={mirage.us}/>"{mirage.us.label} over {mirage.them.label}"
+    </span>
+    <span class="track" aria-hidden="true">
+      <span class="even" style.left="{scale.at(0)}%"></span>
+      if edge_left(mirage) is some(edge) {
+        after = scale.at(edge)
+        <span class="fall" style.left="{after}%" style.right="{100.0 - before}%"></span>
+        <span class="after" style.left="{after}%"></span>
+      }
+      <span class="before" style.left="{before}%"></span>
+    </span>
+    <span class="change">
+      <span class="note">
+        "{if mirage.lens == :raw { "wins" } else { "edge" }} {score(mirage.total, mirage.lens)} → "
+      </span>
+      if edge_left(mirage) is none {
+        {matches(mirage.rest.played())}
+      } else {
+        {score(mirage.rest, mirage.lens)}
+      }
+    </span>
+  </button>
+}
