@@ -2,6 +2,7 @@
 import widgets/tooltips
 import ./rules/arena { Character, Player, Stage, Update, player_count }
 import ./rules/grid { Grid }
+import ./rules/popularity { Picks }
 import ./rules/ratings { rate }
 import ./rules/scope { Band, Scope }
 import ./rules/tally { Lens }
@@ -12,6 +13,7 @@ import ./views/filters { Filters }
 import ./views/inspector { Inspector }
 import ./views/matchup_grid { MatchupGrid }
 import ./views/mirage_list { MirageList }
+import ./views/popularity_chart { PopularityChart }
 
 view Dashboard(
   season: Int = 1,
@@ -26,6 +28,7 @@ view Dashboard(
   live history = rate(play_season(season))
   live scope = Scope { update: @update, stage: @stage, band: @band, benched: @benched }
   live chosen = @scope.select(@history)
+  live picks = Picks(@chosen)
   live grid = Grid(@chosen)
 
   fn narrow(next: Scope) {
@@ -47,6 +50,9 @@ view Dashboard(
       </p>
     </header>
     <Filters scope={@scope} count={@chosen.size} on.change={narrow(value)}/>
+    <div class="pair">
+      <PopularityChart picks={@picks}/>
+    </div>
     <div class="pair">
       <MatchupGrid
         grid={@grid}

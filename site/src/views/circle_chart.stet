@@ -114,7 +114,8 @@ view Node(character: Character, is_lit: Bool) {
   </g>
 }
 
-// An arrow is drawn along the x axis, and then turned to face its target.
+// An arrow is drawn along the x axis, and then turned to face its target. Clicking it is only a
+// shortcut, since the keyboard can reach the same matchup in the grid.
 view Arrow(from: Character, to: Character, edge: Int, is_lit: Bool, on.click) {
   (start, end) = (seat(from), seat(to))
   (dx, dy) = (end.x - start.x, end.y - start.y)
@@ -125,6 +126,7 @@ view Arrow(from: Character, to: Character, edge: Int, is_lit: Bool, on.click) {
     class="arrow"
     class.lit={is_lit}
     data-tip="{from.label} counters {to.label} by {signed(edge)}"
+    role="presentation"
     on.click={on.click()}
   >
     <g transform="translate({start.x.round()} {start.y.round()}) rotate({angle})">

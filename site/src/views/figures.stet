@@ -6,6 +6,10 @@ pub fn points(tenths: Int) -> Text { "{tenths.abs() / 10}.{tenths.abs() % 10}" }
 
 pub fn percent(tenths: Int) -> Text { "{points(tenths)}%" }
 
+pub fn share(part: Int, all: Int) -> Text {
+  percent(if all == 0 { 0 } else { (2000 * part + all) / (2 * all) })
+}
+
 pub fn signed(tenths: Int) -> Text {
   sign = if tenths > 0 { "+" } else if tenths < 0 { "−" } else { "" }
   "{sign}{points(tenths)}"
@@ -24,3 +28,4 @@ pub fn matches(count: Int) -> Text {
 
 expect [signed(142), signed(-5), signed(0), percent(1000)] == ["+14.2", "−0.5", "0.0", "100.0%"]
 expect [matches(1), matches(32_000)] == ["1 match", "32,000 matches"]
+expect [share(1, 3), share(2, 3), share(0, 0)] == ["33.3%", "66.7%", "0.0%"]

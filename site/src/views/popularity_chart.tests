@@ -1,0 +1,47 @@
+import test_tabs { BrowserTab, css, open_tab }
+import ../model { Seat, seats }
+import ../rules/arena { Character, handle }
+
+with test_tabs
+
+fn percent(part: Int, all: Int) -> F64 { (1000.0 * F64(part) / F64(all)).round() / 10.0 }
+
+fn expect_chart(tab: BrowserTab, rows: [Seat]) {
+  ranking = Character.all.sorted_by(character => -rows.count(it => it.us == character))
+  most = rows.count(it => it.us == ranking[0])
+  expect tab.texts(css(".bars .name")) == ranking.map(it => Text(it.label))
+  for place, character in ranking {
+    picked = rows.filter(it => it.us == character)
+    counts = List.filled_by(48, player => picked.count(it => it.player == player))
+    own = counts.max() else 0
+    keenest = counts.find(own) else 0
+    row = ".bars li:nth-child({place + 1})"
+    expect tab.texts(css("{row} .share")) == ["{percent(picked.size, rows.size).to_fixed(1)}%"]
+    expect tab.texts(css("{row} .keenest"))
+      == ["{handle(keenest)} {percent(own, picked.size).to_fixed(1)}%"]
+    expect tab.attribute(css("{row} .bar"), "style")
+        ?.contains("width: {percent(picked.size, most)}%")
+      == true
+    expect tab.attribute(css("{row} .slice"), "style")
+        ?.contains("width: {percent(own, picked.size)}%")
+      == true
+  }
+}
+
+test "the popularity chart is redrawn by an update, a stage and a band" {
+  var rows = seats()
+  tab = open_tab("/")
+  expect_chart(tab, rows)
+
+  tab.click("1.0")
+  rows.retain(it => it.update == :launch)
+  expect_chart(tab, rows)
+
+  tab.click("Spire")
+  rows.retain(it => it.stage == :spire)
+  expect_chart(tab, rows)
+
+  tab.click("Regular")
+  rows.retain(it => 1400 <= it.average_rating < 1600)
+  expect_chart(tab, rows)
+}
