@@ -90,6 +90,17 @@ h3 { font-size: 1.25rem; line-height: 1.2 }
 .behind { color: var(--behind) }
 .lone { color: var(--lone) }
 
+.stamp {
+  display: inline-block;
+  padding: 0.25rem 0.7rem;
+  background: var(--rule);
+  font-size: 0.75rem;
+  font-weight: 700;
+  letter-spacing: 0.06em;
+  text-transform: uppercase;
+  transform: skewX(-10deg);
+}
+
 .choices { display: flex; gap: 2px; padding: 3px; border-radius: 8px; background: var(--well) }
 
 .choices button {

@@ -7,6 +7,7 @@ import ./rules/ratings { rate }
 import ./rules/scope { Band, Scope }
 import ./rules/tally { Lens }
 import ./season/season { play_season }
+import ./views/booth { Booth }
 import ./views/circle_chart { CircleChart }
 import ./views/figures { matches }
 import ./views/filters { Filters }
@@ -21,6 +22,7 @@ view Dashboard(
   edit stage: Stage? = none,
   edit band: Band? = none,
   edit benched: Player? = none,
+  edit subject: Character = :sovereign,
   edit lens: Lens = :adjusted,
   edit us: Character = :brakka,
   edit them: Character = :vex,
@@ -51,6 +53,7 @@ view Dashboard(
     </header>
     <Filters scope={@scope} count={@chosen.size} on.change={narrow(value)}/>
     <div class="pair">
+      <Booth grid={@grid} scope={@scope} subject={edit @subject} on.narrow={narrow(value)}/>
       <PopularityChart picks={@picks}/>
     </div>
     <div class="pair">

@@ -32,14 +32,22 @@ pub fn apparent_lens(total: Tally) -> Lens {
   if leads(total, :raw) and not leads(total, :adjusted) { :raw } else { :adjusted }
 }
 
-// Whether an advantage is still there without one player. Half of it is enough, so that a result
-// which only just leads isn't blamed on whoever tips it. So is a rest that leads by itself.
-pub fn holds_up(matchup: Matchup, player: Player, lens: Lens) -> Bool {
-  claim if result and lens == :adjusted { is_ahead(matchup.without(player)) }
+// Whether an advantage is still there in the `rest` of its matches. Half of it is enough, so that a
+// result which only just leads isn't blamed on whoever tips it. So is a rest that leads by itself.
+pub fn survives(total: Tally, rest: Tally, lens: Lens) -> Bool {
+  claim if result and lens == :adjusted { is_ahead(rest) }
 
-  rest = matchup.without(player)
-  keeps_half = 2 * rest.edge(lens) >= max(matchup.total.edge(lens), min_edge)
+  keeps_half = 2 * rest.edge(lens) >= max(total.edge(lens), min_edge)
   leads(rest, lens) or (rest.played() >= min_bouts_left and keeps_half)
+}
+
+pub fn holds_up(matchup: Matchup, player: Player, lens: Lens) -> Bool {
+  survives(matchup.total, matchup.without(player), lens)
+}
+
+// Whether there's a lead in raw wins, most of which the ratings predicted.
+pub fn leads_by_skill(total: Tally) -> Bool {
+  leads(total, :raw) and 2 * total.edge(:adjusted) < total.edge(:raw)
 }
 
 // The player without whom the advantage doesn't hold up. If there are several, it's the one with
@@ -81,8 +89,7 @@ pub fn judge(matchup: Matchup) -> Verdict {
   if matchup.us == matchup.them { return :mirror }
   if matchup.total.played() < min_bouts { return :too_few_matches }
   if not leads(matchup.total, :adjusted) {
-    is_mostly_predicted = 2 * matchup.total.edge(:adjusted) < matchup.total.edge(:raw)
-    return if leads(matchup.total, :raw) and is_mostly_predicted { :just_skill } else { :no_edge }
+    return if leads_by_skill(matchup.total) { :just_skill } else { :no_edge }
   }
 
   if linchpin(matchup, :adjusted) is some(player) { return :one_player(player) }

@@ -2,16 +2,6 @@
 h3 { display: flex; flex-wrap: wrap; gap: 0.5rem; align-items: center; font-size: 1.45rem; --emblem-size: 1.9rem }
 .versus { color: var(--dim); font-size: 1rem; font-style: italic }
 
-.stamp {
-  padding: 0.25rem 0.7rem;
-  background: var(--rule);
-  font-size: 0.75rem;
-  font-weight: 700;
-  letter-spacing: 0.06em;
-  text-transform: uppercase;
-  transform: skewX(-10deg);
-}
-
 .stamp.counter { background: var(--ahead); color: var(--night) }
 .stamp.one_player, .stamp.just_skill { background: var(--lone); color: var(--night) }
 

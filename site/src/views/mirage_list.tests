@@ -37,7 +37,7 @@ test "a row opens its matchup" {
 
 test "benching a second player brings the first one back" {
   tab = open_tab("/")
-  tab.click("Bench Halcyon")
+  tab.click(css("#mirages .bench", text: "Bench Halcyon"))
   expect not tab.has_text(css("#mirages"), "Without Halcyon")
   tab.click("Bench Quasar instead")
   expect tab.texts(css(".benched")) == ["Without Quasar"]

@@ -1,0 +1,28 @@
+import ./helpers { crowd, series }
+import ./ratings { Rated }
+
+fn calls(history: [Rated]) -> (Call, Call) {
+  grid = Grid(history)
+  (Reputation(grid, :vex).call(), Reputation(grid, :gale).call())
+}
+
+test "a character is strong or weak if many players show it" {
+  expect calls(crowd(8, :vex, :gale, 8, 2)) == (:strong_character, :weak_character)
+  expect calls(crowd(8, :vex, :gale, 5, 5)) == (:ordinary, :ordinary)
+  expect calls(crowd(3, :vex, :gale, 13, 0)) == (:too_few_matches, :too_few_matches)
+}
+
+test "one player's streak is that player's" {
+  history = crowd(8, :vex, :gale, 5, 5) + series(20, :vex, 40, :gale, 60, 0)
+  expect calls(history) == (:strong_player, :weak_player)
+}
+
+test "mirror matches don't count toward a reputation" {
+  history = series(1, :vex, 2, :vex, 50, 50)
+    + series(3, :vex, 4, :gale, 2, 1)
+    + series(3, :vex, 4, :thorn, 1, 0)
+  reputation = Reputation(Grid(history), :vex)
+  expect reputation.total == Tally { wins: 3, losses: 1, expected: 2000 }
+  expect reputation.star() == 3
+  expect Reputation(Grid(history), :mochi).star() is none
+}

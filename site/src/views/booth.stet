@@ -1,0 +1,103 @@
+// Checks what the commentators say about a character.
+import icons { Icon }
+import ../rules/arena { Character, Player, handle }
+import ../rules/grid { Grid }
+import ../rules/reputation { Call, Reputation }
+import ../rules/scope { Scope }
+import ../rules/tally { Tally }
+import ../rules/verdict { leads, min_bouts_left }
+import ./cast { Emblem, color }
+import ./figures { matches, percent, share, signed }
+import ./filters { BenchButton }
+
+pub view Booth(grid: Grid, scope: Scope, edit subject: Character, on.narrow: Scope) {
+  live reputation = Reputation(grid, @subject)
+  live total = @reputation.total
+  live call = @reputation.call()
+
+  <section class="panel booth" style.--accent={color(@subject)}>
+    <header>
+      <span class="eyebrow on-air"><Icon name={icons.mic}/>"The commentators say"</span>
+      <div class="subjects" role="group" aria-label="Character to check">
+        for character in Character.all {
+          <button
+            class="plain"
+            aria-label="Check {character.label}"
+            data-tip={character.label}
+            aria-pressed={character == @subject}
+            on.click={@subject = character}
+          >
+            <Emblem character={character}/>
+          </button>
+        }
+      </div>
+    </header>
+    <h2 class="take">"“" <span>{@subject.label}</span> " {hot_take(@total)}”"</h2>
+    if @reputation.star() is some(star) {
+      <dl class="facts">
+        <Fact label="It wins" rate={@total.win_rate()}>
+          "of its {matches(@total.played())} against other characters."
+        </Fact>
+        <Fact label="Ratings predicted" rate={@total.predicted_rate()}>
+          "from who was playing, which leaves an edge of {signed(@total.edge(:adjusted))}."
+        </Fact>
+        <WithoutStar reputation={@reputation} star={star}/>
+      </dl>
+    }
+    <footer>
+      <p class="call"><span class="stamp {@call.name}">{stamp(@call)}</span> " {reason(@call)}"</p>
+      // Benching someone is only worth offering if they played a good part of the matches.
+      if @reputation.star() is some(star) and 4 * @reputation.played_by[star] > @total.played() {
+        <BenchButton player={star} scope={scope} on.narrow={on.narrow(value)}/>
+      }
+    </footer>
+  </section>
+}
+
+view WithoutStar(reputation: Reputation, star: Player) {
+  rest = reputation.without[star]
+  is_enough = rest.played() >= min_bouts_left
+
+  <Fact label="Without {handle(star)}" rate={if is_enough { rest.win_rate() } else { none }}>
+    if not is_enough { "Too few are left. " }
+    "{handle(star)} played {share(reputation.played_by[star], reputation.total.played())} of those matches."
+  </Fact>
+}
+
+view Fact(label: Str, rate: Int?, children: view()) {
+  <div>
+    <dt class="eyebrow">{label}</dt>
+    <dd class="rate">
+      if rate is some(known) { {percent(known)} } else { "–" }
+    </dd>
+    <dd class="meter" aria-hidden="true"><span style.width="{F64(rate else 0) / 10.0}%"></span></dd>
+    <dd class="note">children()</dd>
+  </div>
+}
+
+// The commentators go by raw wins alone.
+fn hot_take(total: Tally) -> Str {
+  if leads(total, :raw) {
+    return if total.win_rate() >= 700 { "is unbeatable!" } else { "is top tier!" }
+  }
+
+  if leads(total.flipped(), :raw) { "is hopeless!" } else { "is nothing special." }
+}
+
+table stamp(call: Call) -> Str {
+  :too_few_matches  => "Too few matches"
+  :strong_character => "Strong character"
+  :strong_player    => "Strong player"
+  :weak_character   => "Weak character"
+  :weak_player      => "Weak player"
+  :ordinary         => "Neither"
+}
+
+table reason(call: Call) -> Str {
+  :too_few_matches  => "There's no telling yet. Try a wider filter."
+  :strong_character => "It beats the ratings, whoever is left out."
+  :strong_player    => "Those wins come from who was playing."
+  :weak_character   => "It falls short of the ratings, whoever is left out."
+  :weak_player      => "Those losses come from who was playing."
+  :ordinary         => "Overall, it's too close to the prediction to call."
+}
