@@ -23,6 +23,16 @@
   scroll-padding-top: 6rem;
 }
 
+/* The ready-made parts take their colors from these. */
+:root, .dark {
+  --background: var(--night);
+  --card: var(--panel);
+  --popover: var(--well);
+  --muted: var(--well);
+  --secondary: var(--well);
+  --border: var(--rule);
+}
+
 body {
   color: var(--ink);
   background:

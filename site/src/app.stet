@@ -1,6 +1,7 @@
 // The dashboard. What's chosen on it is kept in the address, so a finding can be shared as a link.
 import widgets/tooltips
 import ./rules/arena { Character, Player, Stage, Update, player_count }
+import ./rules/careers { snapshots }
 import ./rules/grid { Grid }
 import ./rules/popularity { Picks }
 import ./rules/ratings { rate }
@@ -14,6 +15,7 @@ import ./views/filters { Filters }
 import ./views/inspector { Inspector }
 import ./views/matchup_grid { MatchupGrid }
 import ./views/mirage_list { MirageList }
+import ./views/players { Players }
 import ./views/popularity_chart { PopularityChart }
 
 view Dashboard(
@@ -27,7 +29,9 @@ view Dashboard(
   edit us: Character = :brakka,
   edit them: Character = :vex,
 ) at "/" {
-  live history = rate(play_season(season))
+  live bouts = play_season(season)
+  live history = rate(@bouts)
+  live trail = snapshots(@bouts)
   live scope = Scope { update: @update, stage: @stage, band: @band, benched: @benched }
   live chosen = @scope.select(@history)
   live picks = Picks(@chosen)
@@ -75,6 +79,13 @@ view Dashboard(
         on.narrow={narrow(value)}
       />
     </div>
+    <Players
+      snapshots={@trail}
+      chosen={@chosen}
+      picks={@picks}
+      scope={@scope}
+      on.narrow={narrow(value)}
+    />
     <tooltips.Tooltips/>
   </main>
 }

@@ -12,6 +12,7 @@ pub data Seat {
   won: Bool,
   chance: Int,
   average_rating: Int,
+  rating_after: Int,
   update: Update,
   stage: Stage,
 }
@@ -25,6 +26,8 @@ pub fn seats(season: Int = 1) -> List<Seat> {
       odds_against = F64(10).pow(F64(before[rival] - before[player]) / 400_000.0)
       chance = (1000.0 / (1.0 + odds_against)).round().to_int_clamped(1, 999)
       average_rating = (before[player] + before[rival]) / 2000
+      ratings[player] += (if played[player] < 30 { 48 } else { 12 }) * (1000 * Int(won) - chance)
+      played[player] += 1
       found.push(Seat {
         player,
         rival,
@@ -33,12 +36,10 @@ pub fn seats(season: Int = 1) -> List<Seat> {
         won,
         chance,
         average_rating,
+        rating_after: (ratings[player] + 500) / 1000,
         update: bout.update,
         stage: bout.stage,
       })
-
-      ratings[player] += (if played[player] < 30 { 48 } else { 12 }) * (1000 * Int(won) - chance)
-      played[player] += 1
     }
   }
 

@@ -38,3 +38,9 @@ pub fn Picks.fans(self, character: Character) -> List<Player> {
     .filter(player => @by(player, character) > 0)
     .sorted_by(player => -@by(player, character))
 }
+
+pub fn Picks.favorite(self, player: Player) -> Character? {
+  Character.all
+    .filter(character => @by(player, character) > 0)
+    .min_by(character => -@by(player, character))
+}

@@ -53,6 +53,8 @@ fn Standing.after(self, surprise: Surprise) -> Standing {
 // Every player's standing at one moment.
 pub type Ladder { standings: [Standing; player_count] = [Standing {}; player_count] }
 
+pub fn Ladder.new() -> Ladder { Ladder {} }
+
 pub fn Ladder.rating(self, player: Player) -> Rating { @standings[player].rating }
 
 pub fn Ladder.after(take self, bout: Bout) -> Ladder {

@@ -9,7 +9,7 @@
   padding: 0.55rem 0.9rem;
   border: 1px solid var(--rule);
   border-radius: 12px;
-  background: #0e1120f2;
+  background: #0e1120;
   box-shadow: 0 8px 24px #0008;
 }
 

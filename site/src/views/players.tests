@@ -1,0 +1,41 @@
+import test_tabs { css, open_tab, wait }
+import ../model { Seat, seats, win_rate }
+import ../season/secrets { champion, specialist }
+
+with test_tabs
+
+fn last_rating(rows: [Seat]) -> Int { rows.last()?.rating_after else 1500 }
+
+test "the champion tops the ladder, with the rating and record of the chosen update" {
+  var rows = seats().filter(it => it.player == champion)
+  tab = open_tab("/")
+  first_row = css("#players tbody tr:first-child td")
+  expect tab.texts(first_row)[..6]
+    == ["1", "Halcyon", "{last_rating(rows)}", "Sovereign", rows.size.with_commas(), win_rate(rows)]
+
+  tab.click("1.1")
+  rows.retain(it => it.update == :hotfix)
+  expect tab.texts(first_row)[..6]
+    == ["1", "Halcyon", "{last_rating(rows)}", "Sovereign", "{rows.size}", win_rate(rows)]
+  expect tab.texts(css(".era.chosen")) == ["Update 1.1"]
+}
+
+test "a player can be found, followed, benched and brought back" {
+  rating = last_rating(seats().filter(it => it.player == specialist))
+  tab = open_tab("/")
+  tab.type("Find a player", "quas")
+  wait(1s)
+  tab.click("Quasar")
+  expect tab.texts(css("#players header strong")) == ["Quasar"]
+
+  // The axis runs from 2100 at the top to 1100 at the bottom.
+  expect tab.texts(css(".gridline span")) == ["1100", "1300", "1500", "1700", "1900", "2100"]
+  line = tab.attribute(css("polyline.followed"), "points") else ""
+  expect line.starts_with("0,60 ")
+    and line.ends_with(" 100,{(F64(2100 - rating) / 10.0).round_to(1)}")
+
+  tab.click("Quasar on the bench")
+  expect tab.texts(css("#players tbody td"))[2..6] == ["{rating}", "–", "0", "–"]
+  tab.click("Quasar on the bench")
+  expect tab.texts(css(".count")) == ["32,000 matches"]
+}
