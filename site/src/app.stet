@@ -7,19 +7,22 @@ import ./rules/popularity { Picks }
 import ./rules/ratings { rate }
 import ./rules/scope { Band, Scope }
 import ./rules/tally { Lens }
-import ./season/season { play_season }
+import ./season/answers { Answer }
+import ./season/season { Season, next_season, play_season }
+import ./views/answer_key { AnswerKey }
 import ./views/booth { Booth }
 import ./views/circle_chart { CircleChart }
 import ./views/figures { matches }
 import ./views/filters { Filters }
 import ./views/inspector { Inspector }
 import ./views/matchup_grid { MatchupGrid }
+import ./views/method { Method }
 import ./views/mirage_list { MirageList }
 import ./views/players { Players }
 import ./views/popularity_chart { PopularityChart }
 
 view Dashboard(
-  season: Int = 1,
+  edit season: Season = 1,
   edit update: Update? = none,
   edit stage: Stage? = none,
   edit band: Band? = none,
@@ -29,7 +32,7 @@ view Dashboard(
   edit us: Character = :brakka,
   edit them: Character = :vex,
 ) at "/" {
-  live bouts = play_season(season)
+  live bouts = play_season(@season)
   live history = rate(@bouts)
   live trail = snapshots(@bouts)
   live scope = Scope { update: @update, stage: @stage, band: @band, benched: @benched }
@@ -46,10 +49,18 @@ view Dashboard(
     Window.scroll_into_view("inspector")
   }
 
+  fn show(answer: Answer) {
+    narrow(answer.scope)
+    @lens = if answer.verdict == :just_skill { :raw } else { :adjusted }
+    inspect(answer.pairs[0])
+  }
+
   <title>"Strong Character or Strong Player"</title>
   <main class="page dark">
     <header class="masthead">
-      <p class="eyebrow">"A made-up season · {player_count} players · {matches(@history.size)}"</p>
+      <p class="eyebrow">
+        "Made-up season {@season} · {player_count} players · {matches(@history.size)}"
+      </p>
       <h1>"Strong character " <span>"or"</span> " strong player?"</h1>
       <p>
         "Rate the players, predict every match, and see which wins are left for the character to explain."
@@ -86,6 +97,13 @@ view Dashboard(
       scope={@scope}
       on.narrow={narrow(value)}
     />
+    <AnswerKey
+      season={@season}
+      history={@history}
+      on.show={show(value)}
+      on.replay={@season = next_season(@season)}
+    />
+    <Method/>
     <tooltips.Tooltips/>
   </main>
 }

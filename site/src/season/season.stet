@@ -3,9 +3,14 @@ import random { Rng }
 import ../rules/arena { Bout, Character, Player, Side, Stage, Update, player_count }
 import ./secrets { champion, skill, specialist, strength, victim }
 
-pub const bouts_per_update = 8000
+const bouts_per_update = 8000
+const last_season = 9999
 
-pub fn play_season(number: Int) -> List<Bout> {
+pub type Season = Int where 1 <= it <= last_season
+
+pub fn next_season(number: Season) -> Season { number % last_season + 1 }
+
+pub fn play_season(number: Season) -> List<Bout> {
   var rng = random.new(number), history = List<Bout>()
   for update in Update.all {
     for _ in 0..bouts_per_update { history.push(play_bout(edit rng, update)) }

@@ -1,0 +1,30 @@
+import test_tabs { css, open_tab }
+import ../model { cells, edge, seats }
+
+with test_tabs
+
+test "everything planted in the first season is found" {
+  tab = open_tab("/")
+  expect tab.has_text(css("#answers header"), "found 9 of the 9 things")
+  expect tab.texts(css(".answer .mark")).all(it => it == "Found")
+}
+
+test "Show me replaces whatever filters were on, and opens the matchup" {
+  tab = open_tab("/?update=finals&benched=3&lens=raw")
+  tab.click("Show me: The long drop")
+  expect tab.texts(css(".cell")) == cells(seats().filter(it => it.stage == :spire), edge)
+  expect tab.texts(css(".inspector .name")) == ["Gale", "Brakka"]
+  expect tab.texts(css(".inspector .stamp")) == ["Real counter"]
+  tab.click("Dojo")
+  expect tab.texts(css(".inspector .stamp")) == ["No clear edge"]
+}
+
+test "a replay is a new season, which a reload keeps" {
+  tab = open_tab("/")
+  tab.click("Replay with new luck")
+  expect tab.has_text(css("#answers header"), "Season 2 is made up")
+  expected = cells(seats(season: 2), edge)
+  expect tab.texts(css(".cell")) == expected
+  tab.reload()
+  expect tab.texts(css(".cell")) == expected
+}
