@@ -85,6 +85,9 @@ h3 { font-size: 1.25rem; line-height: 1.2 }
   background: var(--panel);
 }
 
+/* A panel takes the focus when its button goes away, which needs no ring. */
+.panel:focus { outline: none }
+
 .panel > header {
   display: flex;
   flex-wrap: wrap;

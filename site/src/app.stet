@@ -47,6 +47,7 @@ view Dashboard(
   fn inspect(pair: (Character, Character)) {
     (@us, @them) = pair
     Window.scroll_into_view("inspector")
+    Window.focus("inspector")
   }
 
   fn show(answer: Answer) {

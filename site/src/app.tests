@@ -8,8 +8,14 @@ test "the grid shows every pairing, with skill removed or left in" {
   tab = open_tab("/")
   expect tab.texts(css(".count")) == ["32,000 matches"]
   expect tab.texts(css(".cell")) == cells(rows, edge)
+  expect tab.count(css(".cell.carried")) == 2
   tab.click("Raw wins")
   expect tab.texts(css(".cell")) == cells(rows, win_rate)
+
+  // The champion's seven leads join the two that beat the ratings.
+  expect tab.count(css(".cell.carried")) == 9
+  expect tab.attribute(css("#cell-sovereign-vex"), "data-tip")
+    == "Sovereign against Vex: rests on Halcyon"
 }
 
 test "an update, a stage and a band each narrow the grid, and Reset widens it again" {

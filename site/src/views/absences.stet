@@ -13,7 +13,7 @@ pub view Absences(matchup: Matchup, lens: Lens, action: view(Player)) {
   live players = matchup.players().filter(player => matchup.without(player).played() > 0)
   live edges = @players.map(player => matchup.without(player).edge(lens))
   live scale = Scale.around(@edges + [matchup.total.edge(lens)], tick_step, 5.0, 95.0)
-  live lone = if leads(matchup.total, lens) { linchpin(matchup, lens) } else { none }
+  live lone = outlier(matchup, lens)
 
   <figure class="absences">
     <figcaption>
@@ -49,6 +49,12 @@ pub view Absences(matchup: Matchup, lens: Lens, action: view(Player)) {
       </p>
     }
   </figure>
+}
+
+// The player whom a lead rests on, or if there's no lead, anyone who was in every match.
+fn outlier(matchup: Matchup, lens: Lens) -> Player? {
+  if leads(matchup.total, lens) { return linchpin(matchup, lens) }
+  matchup.players().first_where(player => matchup.without(player).played() == 0)
 }
 
 fn tick_label(edge: Int, lens: Lens) -> Text { figure(edge, lens).replace(".0", "") }

@@ -15,7 +15,7 @@ pub view Booth(grid: Grid, scope: Scope, edit subject: Character, on.narrow: Sco
   live total = @reputation.total
   live call = @reputation.call()
 
-  <section class="panel booth" style.--accent={color(@subject)}>
+  <section class="panel booth" tabindex="-1" style.--accent={color(@subject)}>
     <header>
       <span class="eyebrow on-air"><Icon name={icons.mic}/>"The commentators say"</span>
       <div class="subjects" role="group" aria-label="Character to check">

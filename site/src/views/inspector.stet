@@ -15,7 +15,7 @@ import ./filters { BenchButton }
 pub view Inspector(ruling: Ruling, scope: Scope, on.narrow: Scope) {
   matchup = ruling.matchup
 
-  <section class="panel inspector" id="inspector" aria-label="The chosen matchup">
+  <section class="panel inspector" id="inspector" tabindex="-1" aria-label="The chosen matchup">
     <header>
       <h3>
         <Name character={matchup.us}/>
@@ -28,6 +28,8 @@ pub view Inspector(ruling: Ruling, scope: Scope, on.narrow: Scope) {
     if ruling.verdict != :mirror and matchup.total.played() > 0 {
       <Rates total={matchup.total}/>
       <Checklist matchup={matchup}/>
+    }
+    if ruling.verdict is not :mirror | :too_few_matches {
       <Absences matchup={matchup} lens={apparent_lens(matchup.total)}>
         view action(player) {
           <BenchButton player={player} scope={scope} on.narrow={on.narrow(value)}/>

@@ -34,8 +34,8 @@
 
 .cell.mirror { background: none; color: #7d84a6 }
 .cell.counter, .swatch.counter { border-color: var(--ahead); font-weight: 700 }
-.cell.one_player, .swatch.one_player { border: 2px dashed var(--lone) }
-.one_player :global(svg) { color: var(--lone) }
+.cell.carried, .swatch.carried { border: 2px dashed var(--lone) }
+.carried :global(svg) { color: var(--lone) }
 
 .cell.too_few_matches, .swatch.too_few_matches {
   background: repeating-linear-gradient(135deg, var(--rule) 0 2px, transparent 2px 7px);

@@ -1,7 +1,8 @@
 // The grid of every character against every other.
 import icons { Icon }
-import ../rules/arena { Character, cast_size, handle }
+import ../rules/arena { Character, Player, cast_size, handle }
 import ../rules/grid { Grid }
+import ../rules/mirages { mirage_in }
 import ../rules/tally { Lens }
 import ../rules/verdict { Ruling, min_bouts }
 import ./cast { Emblem }
@@ -71,7 +72,7 @@ pub view MatchupGrid(
     </div>
     <ul class="key note">
       <li><span class="swatch counter"><Icon name={icons.swords}/></span>"Real counter"</li>
-      <li><span class="swatch one_player"><Icon name={icons.user}/></span>"Rests on one player"</li>
+      <li><span class="swatch carried"><Icon name={icons.user}/></span>"Rests on one player"</li>
       <li><span class="swatch too_few_matches"></span>"Under {min_bouts} matches"</li>
       <li><span class="ramp"></span>"Behind to ahead"</li>
     </ul>
@@ -91,6 +92,7 @@ view Cell(ruling: Ruling, lens: Lens, is_picked: Bool, on.pick) {
   live is_judged = ruling.verdict is not :mirror | :too_few_matches
   live edge = if @is_judged { @total.edge(lens) } else { 0 }
   live figure = if @total.played() == 0 { "–" } else { score(@total, lens) }
+  live lone = rests_on(ruling, lens)
 
   (us, them) = (ruling.matchup.us, ruling.matchup.them)
 
@@ -98,30 +100,35 @@ view Cell(ruling: Ruling, lens: Lens, is_picked: Bool, on.pick) {
     <button
       id="cell-{us.name}-{them.name}"
       class="cell {ruling.verdict.name}"
+      class.carried={@lone is not none}
       class.negative={@edge < 0}
       style.--heat="{min(@edge.abs(), full_color_edge) * 55 / full_color_edge}%"
       tabindex={if is_picked { 0 } else { -1 }}
-      aria-label="{us.label} against {them.label}: {@figure}, {remark(ruling)}"
-      data-tip="{us.label} against {them.label}: {remark(ruling)}"
+      aria-label="{us.label} against {them.label}: {@figure}, {remark(ruling, @lone)}"
+      data-tip="{us.label} against {them.label}: {remark(ruling, @lone)}"
       on.click={on.pick()}
     >
       {@figure}
-      match ruling.verdict {
-        :counter => <Icon name={icons.swords}/>
-        :one_player(_) => <Icon name={icons.user}/>
-        else => {}
-      }
+      if ruling.verdict == :counter { <Icon name={icons.swords}/> }
+      if @lone is not none { <Icon name={icons.user}/> }
     </button>
   </div>
 }
 
-fn remark(ruling: Ruling) -> Text {
+// With skill removed, a lead in raw wins has already gone, so it isn't marked there.
+fn rests_on(ruling: Ruling, lens: Lens) -> Player? {
+  mirage = try mirage_in(ruling.matchup)
+  if mirage.lens == :raw and lens == :adjusted { return none }
+  mirage.player
+}
+
+fn remark(ruling: Ruling, lone: Player?) -> Text {
+  if lone is some(player) { return "rests on {handle(player)}" }
   played = matches(ruling.matchup.total.played())
   match ruling.verdict {
     :mirror => "a mirror match"
     :too_few_matches => "only {played}"
     :counter => "a real counter over {played}"
-    :one_player(player) => "rests on {handle(player)}"
-    :no_edge | :just_skill | :too_few_players => played
+    else => played
   }
 }

@@ -5,7 +5,7 @@ import ../rules/mirages { Culprit, Mirage, find_culprits }
 import ../rules/scope { Scope }
 import ../rules/verdict { min_bouts_left }
 import ./cast { Emblem }
-import ./figures { matches, score }
+import ./figures { score }
 import ./filters { BenchButton }
 import ./scale { Scale }
 
@@ -22,7 +22,7 @@ pub view MirageList(
   ]))
   live scale = Scale.around(@edges, 10, 4.0, 96.0)
 
-  <section class="panel" id="mirages">
+  <section class="panel" id="mirages" tabindex="-1">
     <header>
       <hgroup>
         <h2>"Gone without one player"</h2>
@@ -81,11 +81,7 @@ view Row(mirage: Mirage, scale: Scale, on.click) {
       <span class="note">
         "{if mirage.lens == :raw { "wins" } else { "edge" }} {score(mirage.total, mirage.lens)} → "
       </span>
-      if edge_left(mirage) is none {
-        {matches(mirage.rest.played())}
-      } else {
-        {score(mirage.rest, mirage.lens)}
-      }
+      if edge_left(mirage) is none { "too few left" } else { {score(mirage.rest, mirage.lens)} }
     </span>
   </button>
 }

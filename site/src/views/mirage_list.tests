@@ -33,6 +33,7 @@ test "a row opens its matchup" {
   tab = open_tab("/")
   tab.click(css(".mirage .pairing", text: "Vex over Gale"))
   expect tab.texts(css(".inspector .name")) == ["Vex", "Gale"]
+  expect tab.is_focused(css("#inspector"))
 }
 
 test "benching a second player brings the first one back" {
@@ -44,13 +45,13 @@ test "benching a second player brings the first one back" {
   expect tab.has_text(css("#mirages"), "Without Halcyon")
 }
 
-test "a few leftover matches are counted, and not turned into a rate" {
+test "a few leftover matches aren't turned into a rate" {
   left = without(pairing(seats(), :sovereign, :thorn), champion)
     .count(it => it.update == :launch and it.average_rating >= 1600)
   tab = open_tab("/?update=launch&band=elite")
   expect left < 20
   expect tab.texts(css(".mirage"))
-    .any(it => it.starts_with("Sovereign over Thorn") and it.ends_with("→ {left} matches"))
+    .any(it => it.starts_with("Sovereign over Thorn") and it.ends_with("→ too few left"))
   tab.visit("/?update=launch&band=rookie&stage=dojo")
   expect tab.is_visible("No advantage here rests on a single player.")
 }
