@@ -20,7 +20,7 @@
   --behind: #ff5c7a;
   --lone: #ffc24b;
 
-  scroll-padding-top: 6rem;
+  scroll-padding-top: 7rem;
 }
 
 /* The ready-made parts take their colors from these. */
@@ -118,7 +118,7 @@ h3 { font-size: 1.25rem; line-height: 1.2 }
 
 .choices button {
   min-height: 2rem;
-  padding: 0 0.7rem;
+  padding: 0 0.58rem;
   border: 0;
   background: none;
   box-shadow: none;
@@ -130,12 +130,12 @@ h3 { font-size: 1.25rem; line-height: 1.2 }
 .choices button:hover { color: var(--ink); background: var(--rule) }
 .choices button[aria-pressed="true"] { color: var(--night); background: var(--ink) }
 
-@media (max-width: 62rem) {
+@media (max-width: 66rem) {
   .pair, .pair.level { grid-template-columns: minmax(0, 1fr) }
 }
 
 @media (max-width: 40rem) {
-  :root { scroll-padding-top: 1rem }
+  .pair { gap: 0.75rem }
   .page { gap: 0.75rem; padding: 1.25rem 0.6rem 3rem }
   .panel { padding: 1rem 0.75rem }
 }

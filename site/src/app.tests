@@ -71,3 +71,30 @@ test "a damaged link still leads somewhere" {
   tab.click("Go to the dashboard")
   expect tab.count(css(".cell")) == 64
 }
+
+test "the page fits a phone" {
+  tab = open_tab("/?benched=7&us=sovereign&them=marina")
+  tab.resize(360, 740)
+  expect not tab.overflows_horizontally(css("html"))
+  expect not tab.overflows_horizontally(css("#matchups"))
+}
+
+test "no mix of filters breaks the page" {
+  set_time_limit(120s)
+  tab = open_tab("/?benched=0")
+  for band in ["Rookie", "Regular", "Elite"] {
+    tab.click(band)
+    for update in ["1.0", "2.1"] {
+      tab.click(update)
+      for stage in ["Dojo", "Spire"] {
+        tab.click(stage)
+        expect tab.count(css(".panel")) == 8 and tab.count(css(".cell")) == 64
+      }
+    }
+  }
+}
+
+test "clicking about at random breaks nothing" {
+  set_time_limit(120s)
+  open_tab("/").run_random_steps(50)
+}

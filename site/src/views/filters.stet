@@ -6,35 +6,37 @@ import ./figures { matches }
 
 pub view Filters(scope: Scope, count: Int, on.change: Scope) {
   <section class="filters" aria-label="Filters">
-    <Choices
-      title="Update"
-      all_label="All updates"
-      items={Update.all}
-      chosen={scope.update}
-      on.choose={on.change(Scope { ..scope, update: value })}
-    >
-      view label(update) { {update.label} }
-    </Choices>
-    <Choices
-      title="Stage"
-      all_label="All stages"
-      items={Stage.all}
-      chosen={scope.stage}
-      on.choose={on.change(Scope { ..scope, stage: value })}
-    >
-      view label(stage) { {stage.label} }
-    </Choices>
-    <Choices
-      title="Skill"
-      all_label="All skill bands"
-      items={Band.all}
-      chosen={scope.band}
-      on.choose={on.change(Scope { ..scope, band: value })}
-    >
-      view label(band) {
-        <span data-tip="The two players' ratings average {band.ratings}">{band.label}</span>
-      }
-    </Choices>
+    <div class="groups">
+      <Choices
+        title="Update"
+        all_label="All updates"
+        items={Update.all}
+        chosen={scope.update}
+        on.choose={on.change(Scope { ..scope, update: value })}
+      >
+        view label(update) { {update.label} }
+      </Choices>
+      <Choices
+        title="Stage"
+        all_label="All stages"
+        items={Stage.all}
+        chosen={scope.stage}
+        on.choose={on.change(Scope { ..scope, stage: value })}
+      >
+        view label(stage) { {stage.label} }
+      </Choices>
+      <Choices
+        title="Skill"
+        all_label="All skill bands"
+        items={Band.all}
+        chosen={scope.band}
+        on.choose={on.change(Scope { ..scope, band: value })}
+      >
+        view label(band) {
+          <span data-tip="The two players' ratings average {band.ratings}">{band.label}</span>
+        }
+      </Choices>
+    </div>
     <div class="summary">
       if scope.benched is some(player) {
         <button

@@ -21,3 +21,5 @@ dd { display: grid; grid-template-columns: 1fr 3.6rem; align-items: center; marg
 .checklist li { display: flex; gap: 0.5rem; align-items: center; margin: 0; padding: 0.35rem 0; border-top: 1px solid var(--rule) }
 .checklist li > span { display: flex }
 .checklist strong { margin-left: auto; text-align: right }
+
+.widen { align-self: start }

@@ -29,6 +29,11 @@ pub view Inspector(ruling: Ruling, scope: Scope, on.narrow: Scope) {
       <Rates total={matchup.total}/>
       <Checklist matchup={matchup}/>
     }
+    if ruling.verdict == :too_few_matches {
+      <button class="widen" on.click={on.narrow(Scope {})}>
+        "See this matchup in the whole season"
+      </button>
+    }
     if ruling.verdict is not :mirror | :too_few_matches {
       <Absences matchup={matchup} lens={apparent_lens(matchup.total)}>
         view action(player) {

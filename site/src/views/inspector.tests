@@ -64,3 +64,10 @@ test "a mirror counts each match once, and a pairing with no matches says so" {
   expect tab.texts(css("#cell-sovereign-sovereign")) == ["–"]
   expect tab.texts(css(".finding")) == ["These two never met here. Try a wider filter."]
 }
+
+test "a matchup with too few matches offers the whole season" {
+  tab = open_tab("/?update=finals&stage=spire&band=rookie")
+  expect tab.texts(css(".inspector .stamp")) == ["Too few matches"]
+  tab.click("See this matchup in the whole season")
+  expect tab.texts(css(".inspector .stamp")) == ["Real counter"]
+}

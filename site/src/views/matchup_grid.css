@@ -38,7 +38,7 @@
 .carried :global(svg) { color: var(--lone) }
 
 .cell.too_few_matches, .swatch.too_few_matches {
-  background: repeating-linear-gradient(135deg, var(--rule) 0 2px, transparent 2px 7px);
+  background: repeating-linear-gradient(135deg, #222743 0 2px, transparent 2px 7px);
   color: var(--dim);
 }
 

@@ -3,7 +3,7 @@
 
 .mirage {
   display: grid;
-  grid-template-columns: 12rem minmax(3rem, 1fr) 10.5rem;
+  grid-template-columns: 12rem minmax(3rem, 1fr) 11.2rem;
   gap: 0.5rem;
   align-items: center;
   width: 100%;

@@ -3,7 +3,7 @@ import ../rules/arena { Character, handle }
 import ../rules/grid { Grid }
 import ../rules/mirages { Culprit, Mirage, find_culprits }
 import ../rules/scope { Scope }
-import ../rules/verdict { min_bouts_left }
+import ../rules/verdict { min_bouts, min_bouts_left }
 import ./cast { Emblem }
 import ./figures { score }
 import ./filters { BenchButton }
@@ -30,7 +30,7 @@ pub view MirageList(
       </hgroup>
     </header>
     if @culprits.is_empty() {
-      <p class="nothing">"No advantage here rests on a single player."</p>
+      <p class="nothing">"No advantage of {min_bouts} matches or more rests on a single player."</p>
     }
     for culprit in @culprits {
       <div class="culprit">

@@ -53,5 +53,5 @@ test "a few leftover matches aren't turned into a rate" {
   expect tab.texts(css(".mirage"))
     .any(it => it.starts_with("Sovereign over Thorn") and it.ends_with("→ too few left"))
   tab.visit("/?update=launch&band=rookie&stage=dojo")
-  expect tab.is_visible("No advantage here rests on a single player.")
+  expect tab.is_visible("No advantage of 40 matches or more rests on a single player.")
 }

@@ -4,3 +4,9 @@
 .link { color: var(--ink); font-weight: 600 }
 .link[aria-pressed="true"] { background: none; color: var(--lone) }
 .toggle[aria-pressed="true"] { background: var(--lone); color: var(--night) }
+
+@media (max-width: 40rem) {
+  .ladder :global(td), .ladder :global(th) { padding-inline: 0.3rem; font-size: 0.8rem }
+  .ladder :global(:is(td, th):nth-child(5)) { display: none }
+  .ladder :global(.name-text) { position: absolute; width: 1px; overflow: hidden; clip-path: inset(50%) }
+}

@@ -52,8 +52,8 @@ pub view Players(
     data_table.column("rank", "#", numeric: true, searchable: false),
     data_table.column("name", "Player"),
     data_table.column("rating", "Rating", numeric: true, searchable: false),
-    data_table.column("favorite", "Plays most"),
-    data_table.column("played", "Matches", numeric: true, searchable: false),
+    data_table.column("favorite", "Main"),
+    data_table.column("played", "Played", numeric: true, searchable: false),
     data_table.column("win_rate", "Won", numeric: true, searchable: false),
     data_table.actions_column("Bench"),
   ]
