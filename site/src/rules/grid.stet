@@ -2,8 +2,8 @@
 import ./arena { Character, cast_size }
 import ./circles { Counters }
 import ./ratings { Rated }
-import ./tally { Lens, Tally, tally }
-import ./verdict { Ruling, Verdict }
+import ./tally { Tally, tally }
+import ./verdict { Ruling, Verdict, has_evidence }
 
 pub type Grid { rows: List<List<Ruling>> }
   where rows.size == cast_size and rows.all(row => row.size == cast_size)
@@ -19,6 +19,12 @@ pub fn Grid.is_counter(self, us: Character, them: Character) -> Bool {
 pub fn Grid.new(history: [Rated]) -> Grid {
   claim every us: Character {
     every them: Character { result.total(us, them) == tally(history, us, them) }
+  }
+
+  claim every us: Character {
+    every them: Character {
+      if result.is_counter(us, them) { has_evidence(history, us, them) }
+    }
   }
 
   claim every us: Character {

@@ -85,6 +85,11 @@ pub type Rated {
 }
 
 fn Ladder.predict(self, bout: Bout) -> Rated {
+  claim result.bout == bout
+  claim result.winner_rating == @rating(bout.winner.player)
+  claim result.loser_rating == @rating(bout.loser.player)
+  claim result.winner_chance == win_chance(result.winner_rating, result.loser_rating)
+
   (winner_rating, loser_rating) = (@rating(bout.winner.player), @rating(bout.loser.player))
   Rated {
     bout,

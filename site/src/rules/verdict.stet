@@ -102,28 +102,27 @@ spec fn beats_predictions(history: [Rated], us: Character, them: Character) -> B
     > history.sum(it => expected_wins(it, us, them))
 }
 
+// The evidence behind a counter, counted in the history itself. The numbers are written out, so
+// that lowering a bar above can't lower this with it.
+pub spec fn has_evidence(history: [Rated], us: Character, them: Character) -> Bool {
+  wins = history.count(it => it.bout.is_win(us, them))
+  losses = history.count(it => it.bout.is_win(them, us))
+  us != them
+    and wins + losses >= 40
+    and players_of(history, us, them) >= 4
+    and players_of(history, them, us) >= 4
+    and beats_predictions(history, us, them)
+    and every player: Player {
+      beats_predictions(history.filter(it => not it.bout.has(player)), us, them)
+    }
+}
+
 pub type Ruling { pub readonly matchup: Matchup, pub readonly verdict: Verdict }
 
 pub fn Ruling.new(history: [Rated], us: Character, them: Character) -> Ruling {
   claim result.matchup.us == us and result.matchup.them == them
   claim result.matchup.total == tally(history, us, them)
-
-  // The evidence behind a counter, counted in the history itself.
-  spec is_counter = result.verdict == :counter
-  claim if is_counter {
-    history.count(it => it.bout.is_win(us, them)) + history.count(it => it.bout.is_win(them, us))
-      >= 40
-  }
-
-  claim if is_counter {
-    players_of(history, us, them) >= 4 and players_of(history, them, us) >= 4
-  }
-
-  claim if is_counter {
-    every player: Player {
-      beats_predictions(history.filter(it => not it.bout.has(player)), us, them)
-    }
-  }
+  claim if result.verdict == :counter { has_evidence(history, us, them) }
 
   matchup = Matchup(history, us, them)
   Ruling { matchup, verdict: judge(matchup) }
