@@ -3,49 +3,19 @@ import ./arena { Character, Player, everyone, player_count }
 import ./ratings { Rated }
 import ./tally { Tally, expected_wins, tally }
 
+// A tally for each player.
+pub type Parts = [Tally; player_count]
+
 // Every tally here is from the side of `us`. So `as_them[player].wins` counts the matches that
 // `player` lost while playing `them`.
 pub type Matchup {
   pub readonly us: Character,
   pub readonly them: Character,
   pub readonly total: Tally,
-  pub readonly as_us: [Tally; player_count],
-  pub readonly as_them: [Tally; player_count],
+  pub readonly as_us: Parts,
+  pub readonly as_them: Parts,
   pub readonly our_players: Int,
   pub readonly their_players: Int,
-}
-
-// What's left once a player's matches are taken out, whichever side they were on.
-pub fn Matchup.without(self, player: Player) -> Tally {
-  @total.minus(@as_us[player]).minus(@as_them[player])
-}
-
-// How many different people played `us` against `them`.
-pub spec fn players_of(history: [Rated], us: Character, them: Character) -> Int {
-  range_list(0, player_count)
-    .count(player => history.count(it => it.bout.fields(player, us, them)) > 0)
-}
-
-fn count_players(parts: [Tally; player_count]) -> Int {
-  claim result == range_list(0, player_count).count(player => parts[player].played() > 0)
-
-  var count = 0
-  for player in 0..player_count {
-    if parts[player].played() > 0 { count += 1 }
-  }
-
-  count
-}
-
-// Whether a player's figures in a matchup are the ones that `history` gives.
-pub spec fn Matchup.is_true_to(self, history: [Rated], player: Player) -> Bool {
-  others = history.filter(it => not it.bout.has(player))
-  rest = @without(player)
-  @as_us[player].played() == history.count(it => it.bout.fields(player, @us, @them))
-    and @as_them[player].played() == history.count(it => it.bout.fields(player, @them, @us))
-    and rest.wins == others.count(it => it.bout.is_win(@us, @them))
-    and rest.losses == others.count(it => it.bout.is_win(@them, @us))
-    and rest.expected == others.sum(it => expected_wins(it, @us, @them))
 }
 
 pub fn Matchup.new(history: [Rated], us: Character, them: Character) -> Matchup {
@@ -54,19 +24,47 @@ pub fn Matchup.new(history: [Rated], us: Character, them: Character) -> Matchup 
   claim if us != them { result.our_players == players_of(history, us, them) }
   claim if us != them { result.their_players == players_of(history, them, us) }
   claim if us != them {
-    every player: Player { result.is_true_to(history, player) }
+    every player: Player {
+      is_tally_of(result.without(player), others(history, player), us, them)
+    }
+  }
+
+  (as_us, as_them) = split_by_player(history, us, them)
+  (our_players, their_players) = (count_players(as_us), count_players(as_them))
+  proof counts_players(as_us, history, us, them)
+  proof counts_players(as_them, history, them, us)
+  Matchup { us, them, total: tally(history, us, them), as_us, as_them, our_players, their_players }
+}
+
+// What's left once a player's matches are taken out, whichever side they were on.
+pub fn Matchup.without(self, player: Player) -> Tally {
+  @total.minus(@as_us[player]).minus(@as_them[player])
+}
+
+// Everyone who played either side.
+pub fn Matchup.players(self) -> List<Player> {
+  everyone().filter(player => @as_us[player].played() + @as_them[player].played() > 0)
+}
+
+// Each player's part in the results, first while playing `us` and then while playing `them`.
+fn split_by_player(history: [Rated], us: Character, them: Character) -> (Parts, Parts) {
+  claim if us != them {
+    is_seat(result.0, history, us, them) and is_seat(result.1, history, them, us)
+  }
+
+  claim if us != them {
+    every player: Player {
+      is_share(result.0[player], result.1[player], history, player, us, them)
+    }
   }
 
   var as_us = [Tally {}; player_count], as_them = [Tally {}; player_count]
   for at, rated in history {
+    invariant if us != them { is_seat(as_us, history[..at], us, them) }
+    invariant if us != them { is_seat(as_them, history[..at], them, us) }
     invariant if us != them {
       every player: Player {
-        history[..at].sum(it => expected_wins(it, us, them))
-            - as_us[player].expected
-            - as_them[player].expected
-          == history[..at]
-            .filter(it => not it.bout.has(player))
-            .sum(it => expected_wins(it, us, them))
+        is_share(as_us[player], as_them[player], history[..at], player, us, them)
       }
     }
 
@@ -80,18 +78,69 @@ pub fn Matchup.new(history: [Rated], us: Character, them: Character) -> Matchup 
     }
   }
 
-  Matchup {
-    us,
-    them,
-    total: tally(history, us, them),
-    as_us,
-    as_them,
-    our_players: count_players(as_us),
-    their_players: count_players(as_them),
+  (as_us, as_them)
+}
+
+fn count_players(parts: Parts) -> Int {
+  claim result == players_in(parts)
+
+  var count = 0
+  for player in 0..player_count {
+    if parts[player].played() > 0 { count += 1 }
+  }
+
+  count
+}
+
+// The rest of this file says what those figures mean, in terms of the history itself.
+
+// The matches that `player` had no part in.
+pub spec fn others(history: [Rated], player: Player) -> [Rated] {
+  history.filter(it => not it.bout.has(player))
+}
+
+// How many different people played `us` against `them`.
+pub spec fn players_of(history: [Rated], us: Character, them: Character) -> Int {
+  range_list(0, player_count)
+    .count(player => history.count(it => it.bout.fields(player, us, them)) > 0)
+}
+
+spec fn players_in(parts: Parts) -> Int {
+  range_list(0, player_count).count(player => parts[player].wins + parts[player].losses > 0)
+}
+
+pub spec fn is_tally_of(total: Tally, history: [Rated], us: Character, them: Character) -> Bool {
+  total.wins == history.count(it => it.bout.is_win(us, them))
+    and total.losses == history.count(it => it.bout.is_win(them, us))
+    and total.expected == history.sum(it => expected_wins(it, us, them))
+}
+
+// Whether each part has just the matches in which its player played `us` against `them`.
+spec fn is_seat(parts: Parts, history: [Rated], us: Character, them: Character) -> Bool {
+  every player: Player {
+    parts[player].wins + parts[player].losses
+      == history.count(it => it.bout.fields(player, us, them))
   }
 }
 
-// Everyone who played either side.
-pub fn Matchup.players(self) -> List<Player> {
-  everyone().filter(player => @as_us[player].played() + @as_them[player].played() > 0)
+// Whether a player's two parts are just what the history loses without them.
+spec fn is_share(
+  as_us: Tally,
+  as_them: Tally,
+  history: [Rated],
+  player: Player,
+  us: Character,
+  them: Character,
+) -> Bool {
+  rest = others(history, player)
+  as_us.wins + as_them.wins + rest.count(it => it.bout.is_win(us, them))
+      == history.count(it => it.bout.is_win(us, them))
+    and as_us.losses + as_them.losses + rest.count(it => it.bout.is_win(them, us))
+      == history.count(it => it.bout.is_win(them, us))
+    and as_us.expected + as_them.expected + rest.sum(it => expected_wins(it, us, them))
+      == history.sum(it => expected_wins(it, us, them))
+}
+
+proof fn counts_players(parts: Parts, history: [Rated], us: Character, them: Character) {
+  claim if is_seat(parts, history, us, them) { players_in(parts) == players_of(history, us, them) }
 }

@@ -1,6 +1,6 @@
 // Decides whether one character really counters another.
 import ./arena { Character, Player, player_count }
-import ./matchup { Matchup, players_of }
+import ./matchup { Matchup, others, players_of }
 import ./ratings { Rated }
 import ./tally { Lens, Tally, expected_wins, tally }
 
@@ -112,9 +112,7 @@ pub spec fn has_evidence(history: [Rated], us: Character, them: Character) -> Bo
     and players_of(history, us, them) >= 4
     and players_of(history, them, us) >= 4
     and beats_predictions(history, us, them)
-    and every player: Player {
-      beats_predictions(history.filter(it => not it.bout.has(player)), us, them)
-    }
+    and every player: Player { beats_predictions(others(history, player), us, them) }
 }
 
 pub type Ruling { pub readonly matchup: Matchup, pub readonly verdict: Verdict }
