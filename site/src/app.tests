@@ -1,4 +1,4 @@
-import test_tabs { css, open_tab }
+import test_tabs { BrowserTab, css, open_tab }
 import ./model { cells, edge, seats, win_rate }
 
 with test_tabs
@@ -97,4 +97,34 @@ test "no mix of filters breaks the page" {
 test "clicking about at random breaks nothing" {
   set_time_limit(120s)
   open_tab("/").run_random_steps(50)
+}
+
+// The tests below read back the lengths, places and colors of what's drawn.
+fn has_style(tab: BrowserTab, selector: Str, style: Str) -> Bool {
+  tab.attribute(css(selector), "style")?.contains(style) == true
+}
+
+test "the bars are as long as the rates beside them" {
+  tab = open_tab("/")
+  expect tab.texts(css(".facts .rate")) == ["82.0%", "81.1%", "49.6%"]
+  expect has_style(tab, ".facts > div:nth-child(1) .meter span", "width: 82%")
+  expect has_style(tab, ".facts > div:nth-child(3) .meter span", "width: 49.6%")
+  expect tab.texts(css(".rates dd")) == ["56.7%", "42.5%"]
+  expect has_style(tab, ".rates > div:first-child .bar", "width: 56.7%")
+  expect has_style(tab, ".rates .predicted .bar", "width: 42.5%")
+}
+
+test "just the cells that are behind have the color for it" {
+  tab = open_tab("/")
+  expect tab.texts(css(".cell.negative")) == cells(seats(), edge).filter(it => it.starts_with("−"))
+}
+
+test "a vanishing lead runs from its size with the player to its size without" {
+  // The axis puts −12 at 4% and +36 at 96%, and this lead goes from +15.4 to +1.1.
+  tab = open_tab("/")
+  row = ".culprit:nth-of-type(2) .mirage"
+  expect tab.texts(css("{row} .change")) == ["edge +15.4 → +1.1"]
+  expect has_style(tab, "{row} .even", "left: 27%")
+  expect has_style(tab, "{row} .before", "left: 56.5%")
+  expect has_style(tab, "{row} .after", "left: 29.1%")
 }

@@ -41,3 +41,9 @@ test "with too little evidence there are no arrows, and the chart says why" {
   expect tab.count(css(".arrow")) == 0
   expect tab.has_text(css("#circles header"), "Nothing here has the evidence to be a counter.")
 }
+
+test "an arrow opens its matchup" {
+  tab = open_tab("/")
+  tab.click(css(".arrow[data-tip^='Thorn counters Brakka'] text"))
+  expect tab.texts(css(".inspector .name")) == ["Thorn", "Brakka"]
+}

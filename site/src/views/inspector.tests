@@ -50,8 +50,16 @@ test "the champion's wins are put down to skill, and shown as raw wins" {
   rest = without(pairing(seats(), :sovereign, :gale), champion)
   tab = open_tab("/?us=sovereign&them=gale")
   expect tab.texts(css(".inspector .stamp")) == ["Just skill"]
+
+  // Luck can reach 125 / √666 in this pairing's matches, which is under the usual bar.
+  expect tab.texts(css(".checklist li"))[0] == "At least 40 matches 666"
+  expect tab.texts(css(".checklist li"))[2] == "An edge of +5.0 over the ratings −1.1"
   expect tab.texts(css(".outlier p"))
     == ["Without Halcyon, it's {win_rate(rest)} in {rest.size} matches."]
+
+  // Here there are 426 matches, in which luck can reach 6.1.
+  tab.click(css("#cell-sovereign-brakka"))
+  expect tab.texts(css(".checklist li"))[2] == "An edge of +6.1 over the ratings +2.5"
 }
 
 test "a mirror counts each match once, and a pairing with no matches says so" {

@@ -1,6 +1,7 @@
 import test_tabs { css, open_tab, wait }
 import ../model { Seat, seats, win_rate }
 import ../season/secrets { champion, specialist }
+import ../rules/arena { handle }
 
 with test_tabs
 
@@ -38,4 +39,13 @@ test "a player can be found, followed, benched and brought back" {
   expect tab.texts(css("#players tbody td"))[2..6] == ["{rating}", "–", "0", "–"]
   tab.click("Quasar on the bench")
   expect tab.texts(css(".count")) == ["32,000 matches"]
+}
+
+test "the ladder is in order of rating" {
+  rows = seats()
+  order = List
+    .filled_by(48, player => (-last_rating(rows.filter(it => it.player == player)), player))
+    .sorted()
+  expect open_tab("/").texts(css("#players tbody .link"))
+    == order[..8].map(it => Text(handle(it.1)))
 }
