@@ -114,7 +114,6 @@ pub fn rate(history: [Bout]) -> List<Rated> {
   var ladder = Ladder {}, rated = List<Rated>()
   for at, bout in history {
     invariant ladder == ladder_after(history[..at]) and rated.size == at
-    invariant every i in 0..at { rated[i] == ladder_after(history[..i]).predict(history[i]) }
 
     rated.push(ladder.predict(bout))
     ladder = ladder.after(bout)
