@@ -36,3 +36,20 @@ pub fn crowd(pairs: Int, us: Character, them: Character, wins: Size, losses: Siz
 
   history
 }
+
+// A crowd in which each player of `us` has beaten their rival six times before, so that the ratings
+// give them a chance of 0.769.
+pub fn favored_crowd(
+  pairs: Int,
+  us: Character,
+  them: Character,
+  wins: Size,
+  losses: Size,
+) -> List<Rated> {
+  crowd(pairs, us, them, wins, losses).map(rated => {
+    player = min(rated.bout.winner.player, rated.bout.loser.player)
+    rate([beat(player, us, player + 24, us)].repeat(6) + [rated.bout])[6]
+  })
+}
+
+expect favored_crowd(1, :vex, :gale, 1, 1).map(it => it.winner_chance) == [769, 231]

@@ -1,4 +1,4 @@
-import ./helpers { crowd, series }
+import ./helpers { crowd, favored_crowd, series }
 import ./ratings { Rated }
 
 fn calls(history: [Rated]) -> (Call, Call) {
@@ -15,6 +15,20 @@ test "a character is strong or weak if many players show it" {
 test "one player's streak is that player's" {
   history = crowd(8, :vex, :gale, 5, 5) + series(20, :vex, 40, :gale, 60, 0)
   expect calls(history) == (:strong_player, :weak_player)
+}
+
+test "wins and losses that the ratings predicted are the players'" {
+  expect calls(favored_crowd(8, :vex, :gale, 8, 2)) == (:strong_player, :weak_player)
+}
+
+test "a character that wins most of its matches is weak if it should have won far more" {
+  expect calls(favored_crowd(8, :vex, :gale, 13, 7)) == (:weak_character, :strong_character)
+}
+
+test "a call needs 40 matches" {
+  history = crowd(4, :vex, :gale, 9, 1)
+  expect calls(history) == (:strong_character, :weak_character)
+  expect calls(history[1..]) == (:too_few_matches, :too_few_matches)
 }
 
 test "mirror matches don't count toward a reputation" {

@@ -73,6 +73,29 @@ test "an edge has to keep half its size without a player, unless the rest leads 
   expect verdict(star.repeat(3) + crowd(15, :vex, :gale, 16, 12)) == :counter
 }
 
+test "an edge has to be left in 20 matches" {
+  var star = List<Rated>()
+  for rival in 24..28 { star += series(20, :vex, rival, :gale, 15, 0) }
+
+  // The others keep well over half of the star's edge, so only their number is in question.
+  others = crowd(4, :vex, :gale, 4, 1)
+  expect verdict(star + others) == :counter
+  expect verdict(star + others[1..]) == :one_player(20)
+}
+
+test "exactly half of an edge is enough to keep" {
+  total = Tally { wins: 70, losses: 30, expected: 50_000 }
+  rest = Tally { wins: 30, losses: 20, expected: 25_000 }
+  expect survives(total, rest, :adjusted)
+  expect not survives(total, Tally { ..rest, expected: 25_050 }, :adjusted)
+}
+
+test "a lead is put down to skill if under half of it is left" {
+  total = Tally { wins: 70, losses: 30, expected: 60_000 }
+  expect not leads_by_skill(total)
+  expect leads_by_skill(Tally { ..total, expected: 60_100 })
+}
+
 test "a lead that the ratings barely dent isn't put down to skill" {
   // One earlier win makes player 0 a slight favorite, which takes the edge just under the bar.
   favored = rate([beat(0, :vex, 24, :vex), beat(0, :vex, 24, :gale)])[1]
