@@ -53,8 +53,14 @@ pub fn win_rate(rows: [Seat]) -> Text {
   "{(50.0 + above_half(rows.map(it => 1000 * Int(it.won))) / 10.0).to_fixed(1)}%"
 }
 
+// A lead in tenths of a percent, over a coin toss or over the ratings.
+fn lead(rows: [Seat], is_raw: Bool) -> F64 {
+  predicted = if is_raw { 0.0 } else { above_half(rows.map(it => it.chance)) }
+  above_half(rows.map(it => 1000 * Int(it.won))) - predicted
+}
+
 pub fn edge(rows: [Seat]) -> Text {
-  tenths = above_half(rows.map(it => 1000 * Int(it.won))) - above_half(rows.map(it => it.chance))
+  tenths = lead(rows, false)
   sign = if tenths > 0.0 { "+" } else if tenths < 0.0 { "−" } else { "" }
   "{sign}{(tenths.abs() / 10.0).to_fixed(1)}"
 }
@@ -77,4 +83,64 @@ pub fn cells(rows: [Seat], figure: fn([Seat]) -> Text) -> List<Text> {
     found = pairing(rows, us, them)
     if found.is_empty() { "–" } else { figure(found) }
   }))
+}
+
+// The rest of this file is README.md's rules 4 to 7.
+
+pub fn is_clear(rows: [Seat], is_raw: Bool) -> Bool {
+  rows.size >= 40 and lead(rows, is_raw) >= max(50.0, 1250.0 / F64(rows.size).sqrt())
+}
+
+// The player whom a clear lead rests on, if it rests on anyone.
+pub fn blamed(rows: [Seat], is_raw: Bool) -> Int? {
+  if not is_clear(rows, is_raw) { return none }
+  half = lead(rows, is_raw) / 2.0
+  List
+    .filled_by(48, player => player)
+    .filter(player => {
+      rest = without(rows, player)
+      not is_clear(rest, is_raw) and (rest.size < 20 or lead(rest, is_raw) < half)
+    })
+    .max_by(player => (rows.count(it => it.player == player or it.rival == player), -player))
+}
+
+// The player without whom a pairing's advantage vanishes.
+pub fn vanishes_without(rows: [Seat]) -> Int? { blamed(rows, not is_clear(rows, false)) }
+
+fn is_just_skill(rows: [Seat]) -> Bool {
+  is_clear(rows, true) and lead(rows, false) < lead(rows, true) / 2.0
+}
+
+// How many different people played each side.
+pub fn head_counts(rows: [Seat]) -> (Int, Int) {
+  (Set.of(rows.map(it => it.player)).size, Set.of(rows.map(it => it.rival)).size)
+}
+
+// The stamp on a pairing of two different characters.
+pub fn verdict(rows: [Seat]) -> Str {
+  if rows.size < 40 { return "Too few matches" }
+  if not is_clear(rows, false) {
+    return if is_just_skill(rows) { "Just skill" } else { "No clear edge" }
+  }
+
+  if blamed(rows, false) is not none { return "One player" }
+  (ours, theirs) = head_counts(rows)
+  if ours >= 4 and theirs >= 4 { "Real counter" } else { "Too few players" }
+}
+
+// The stamp on a character.
+pub fn call(rows: [Seat], character: Character) -> Str {
+  ours = rows.filter(it => it.us == character and it.them != character)
+  theirs = rows.filter(it => it.us != character and it.them == character)
+  if ours.size < 40 { return "Too few matches" }
+  if is_clear(ours, false) {
+    return if blamed(ours, false) is none { "Strong character" } else { "Strong player" }
+  }
+
+  if is_clear(theirs, false) {
+    return if blamed(theirs, false) is none { "Weak character" } else { "Weak player" }
+  }
+
+  if is_just_skill(ours) { return "Strong player" }
+  if is_just_skill(theirs) { "Weak player" } else { "Neither" }
 }

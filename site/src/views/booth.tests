@@ -1,5 +1,5 @@
 import test_tabs { css, open_tab }
-import ../model { edge, predicted_rate, seats, win_rate, without }
+import ../model { call, edge, predicted_rate, seats, win_rate, without }
 import ../season/secrets { champion }
 
 with test_tabs
@@ -31,4 +31,30 @@ test "any character can be checked, under any filter" {
   tab.click("1.0")
   expect tab.texts(css(".take")) == ["“Brakka is hopeless!”"]
   expect tab.texts(css(".facts .rate"))[..2] == [win_rate(rows), predicted_rate(rows)]
+}
+
+test "every character gets the right call" {
+  all = seats()
+  var seen = Set<Text>()
+  for (address, rows) in [
+    ("/", all),
+    ("/?benched=0", without(all, champion)),
+    (
+      "/?stage=spire&band=regular",
+      all.filter(it => it.stage == :spire and 1400 <= it.average_rating < 1600),
+    ),
+    (
+      "/?update=launch&stage=dojo&band=rookie",
+      all.filter(it => it.update == :launch and it.stage == :dojo and it.average_rating < 1400),
+    ),
+  ] {
+    tab = open_tab(address)
+    for character in Character.all {
+      tab.click("Check {character.label}")
+      expect tab.texts(css(".call .stamp")) == [call(rows, character)]
+      seen.add(call(rows, character))
+    }
+  }
+
+  expect seen.size == Call.all.size
 }

@@ -1,5 +1,9 @@
-import test_tabs { css, open_tab }
-import ../model { cells, edge, pairing, predicted_rate, seats, win_rate, without }
+import test_tabs { BrowserTab, css, open_tab }
+import ../model {
+  Seat, blamed, cells, edge, head_counts, is_clear, pairing, predicted_rate, seats, verdict,
+  win_rate, without,
+}
+import ../rules/arena { Character, Update }
 import ../season/secrets { champion, specialist }
 
 with test_tabs
@@ -77,5 +81,70 @@ test "a matchup with too few matches offers the whole season" {
   tab = open_tab("/?update=finals&stage=spire&band=rookie")
   expect tab.texts(css(".inspector .stamp")) == ["Too few matches"]
   tab.click("See this matchup in the whole season")
+  expect tab.texts(css(".inspector .stamp")) == ["Real counter"]
+}
+
+// Each line of the checklist, as whether it's ticked and what it found.
+fn checklist(tab: BrowserTab) -> List<(Bool, Text)> {
+  found = tab.texts(css(".checklist strong"))
+  List.filled_by(found.size, i => {
+    mark = ".checklist li:nth-child({i + 1}) > span"
+    is_ticked = tab.attribute(css(mark), "aria-label") == "Met"
+    expect tab.count(css("{mark}.ahead")) == Int(is_ticked)
+    (is_ticked, found[i])
+  })
+}
+
+fn expected_checklist(rows: [Seat]) -> List<(Bool, Text)> {
+  (ours, theirs) = head_counts(rows)
+  var lines: List<(Bool, Text)> = [
+    (rows.size >= 40, rows.size.with_commas()),
+    (ours >= 4 and theirs >= 4, "{ours} and {theirs}"),
+  ]
+  if rows.size >= 40 { lines.push((is_clear(rows, false), edge(rows))) }
+  if blamed(rows, false) is some(player) {
+    lines.push((false, "Needs {handle(player)}"))
+  } else if is_clear(rows, false) {
+    lines.push((true, "Yes"))
+  }
+
+  lines
+}
+
+test "every pairing opens from its leading side, with the right stamp and ticks" {
+  set_time_limit(120s)
+  all = seats()
+  var seen = Set<(Bool, Text)>()
+  for update in [Update.launch, :overhaul] {
+    rows = all.filter(it => it.update == update and it.stage == :harbor)
+    tab = open_tab("/?update={update.name}&stage=harbor")
+    for row in Character.all {
+      for column in Character.all.filter(it => it != row) {
+        (asked, opposite) = (pairing(rows, row, column), pairing(rows, column, row))
+        is_reversed = is_clear(opposite, false)
+          or (verdict(opposite) == "Just skill" and not is_clear(asked, false))
+        shown = if is_reversed { opposite } else { asked }
+        tab.click(css("#cell-{row.name}-{column.name}"))
+        expect tab.texts(css(".inspector .name")) == [shown[0].us.label, shown[0].them.label]
+        expect tab.texts(css(".inspector .stamp")) == [verdict(shown)]
+        lines = checklist(tab)
+        expect lines == expected_checklist(shown)
+        for line in lines { seen.add(line) }
+      }
+    }
+  }
+
+  // These two views were chosen because they fall on both sides of each bar.
+  expect seen.has((false, "39")) and seen.has((true, "40"))
+  expect seen.any(it => it.1.starts_with("3 and ")) and seen.any(it => it.1.ends_with(" and 3"))
+  expect seen.any(it => it.0 and it.1.starts_with("4 and "))
+  expect seen.has((true, "Yes")) and seen.any(it => it.1.starts_with("Needs "))
+}
+
+test "a real counter isn't opened from the side of a victim that wins more often" {
+  rows = seats(season: 2).filter(it => it.update == :overhaul)
+  expect verdict(pairing(rows, :sovereign, :gale)) == "Just skill"
+  tab = open_tab("/?season=2&update=overhaul&us=sovereign&them=gale")
+  expect tab.texts(css(".inspector .name")) == ["Gale", "Sovereign"]
   expect tab.texts(css(".inspector .stamp")) == ["Real counter"]
 }

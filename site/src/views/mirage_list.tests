@@ -1,6 +1,8 @@
-import test_tabs { css, open_tab }
-import ../model { edge, pairing, seats, win_rate, without }
-import ../rules/arena { Character }
+import test_tabs { BrowserTab, css, open_tab }
+import ../model {
+  Seat, blamed, edge, is_clear, pairing, seats, vanishes_without, win_rate, without,
+}
+import ../rules/arena { Character, Update }
 import ../season/secrets { champion, specialist, victim }
 
 with test_tabs
@@ -54,4 +56,53 @@ test "a few leftover matches aren't turned into a rate" {
     .any(it => it.starts_with("Sovereign over Thorn") and it.ends_with("→ too few left"))
   tab.visit("/?update=launch&band=rookie&stage=dojo")
   expect tab.is_visible("No advantage of 40 matches or more rests on a single player.")
+}
+
+test "a real counter isn't listed, though most of its raw lead is one player's" {
+  rows = pairing(seats(), :gale, :brakka)
+  expect (win_rate(rows), win_rate(without(rows, victim))) == ("58.6%", "53.1%")
+  expect blamed(rows, true) == victim
+  tab = open_tab("/?us=gale&them=brakka")
+  expect tab.texts(css(".inspector .stamp")) == ["Real counter"]
+  expect tab.has_text(css("#mirages"), "Vex over Gale")
+  expect not tab.has_text(css("#mirages"), "Gale over Brakka")
+}
+
+// Reads back the whole list: who is blamed, in what order, for what, and what's left of each lead.
+fn expect_list(tab: BrowserTab, rows: [Seat]) {
+  vanishing = Character.all
+    .flat_map(us => Character.all.map(them => pairing(rows, us, them)))
+    .filter_map(found => vanishes_without(found).map(player => (player, found)))
+  players = Set.of(vanishing.map(it => it.0))
+    .keys()
+    .sorted_by(player => (-vanishing.count(it => it.0 == player), player))
+  expect tab.texts(css(".culprit h3")) == players.map(it => "Without {handle(it)}")
+  for place, player in players {
+    blamed_for = vanishing.filter(it => it.0 == player).map(it => it.1)
+    culprit = ".culprit:nth-of-type({place + 1})"
+    expect tab.texts(css("{culprit} .pairing"))
+      == blamed_for.map(it => "{it[0].us.label} over {it[0].them.label}")
+    expect tab.texts(css("{culprit} .change")) == blamed_for.map(it => change(it, player))
+  }
+}
+
+fn change(rows: [Seat], player: Int) -> Text {
+  rest = without(rows, player)
+  (before, after) = if is_clear(rows, false) {
+    ("edge {edge(rows)}", edge(rest))
+  } else {
+    ("wins {win_rate(rows)}", win_rate(rest))
+  }
+
+  "{before} → {if rest.size < 20 { "too few left" } else { after }}"
+}
+
+test "the list has just the advantages that vanish, in each update" {
+  // Without the champion, Sovereign has 19 matches left against Mochi in 1.0, and 20 in 1.1.
+  all = seats()
+  for update in Update.all {
+    expect_list(open_tab("/?update={update.name}"), all.filter(it => it.update == update))
+  }
+
+  expect_list(open_tab("/?benched=0"), without(all, champion))
 }
