@@ -42,6 +42,18 @@ pub fn mirage_in(matchup: Matchup) -> Mirage? {
 // The mirages that one player is behind.
 pub data Culprit { key player: Player, mirages: List<Mirage> }
 
+// The player's own results in these pairings. Both sides of a pairing can rest on them, one in raw
+// wins and the other over the ratings, and its matches still count once.
+pub fn Culprit.record(self) -> Tally {
+  var record = Tally {}
+  for at, mirage in @mirages {
+    is_counted = @mirages[..at].any(it => it.us == mirage.them and it.them == mirage.us)
+    if not is_counted { record = record.plus(mirage.own) }
+  }
+
+  record
+}
+
 // Those with the most mirages come first.
 pub fn find_culprits(grid: Grid) -> List<Culprit> {
   found = pairings().filter_map(((us, them)) => mirage_in(grid.at(us, them).matchup))

@@ -50,9 +50,8 @@ pub view MirageList(
 }
 
 fn own_record(culprit: Culprit) -> Text {
-  (wins, losses) =
-    (culprit.mirages.sum(it => it.own.wins), culprit.mirages.sum(it => it.own.losses))
-  "who won {wins.with_commas()} of these matches and lost {losses.with_commas()}"
+  record = culprit.record()
+  "who won {record.wins.with_commas()} of these matches and lost {record.losses.with_commas()}"
 }
 
 // A handful of matches would give a wild figure, so there's none for those.

@@ -83,6 +83,15 @@ fn expect_list(tab: BrowserTab, rows: [Seat]) {
     expect tab.texts(css("{culprit} .pairing"))
       == blamed_for.map(it => "{it[0].us.label} over {it[0].them.label}")
     expect tab.texts(css("{culprit} .change")) == blamed_for.map(it => change(it, player))
+
+    pairs = blamed_for.map(it => (it[0].us, it[0].them))
+    own = rows
+      .filter(it => it.player == player)
+      .filter(it => pairs.has((it.us, it.them)) or pairs.has((it.them, it.us)))
+
+    (wins, losses) = (own.count(it => it.won), own.count(it => not it.won))
+    expect tab.texts(css("{culprit} header .note"))
+      == ["who won {wins.with_commas()} of these matches and lost {losses.with_commas()}"]
   }
 }
 
@@ -105,4 +114,12 @@ test "the list has just the advantages that vanish, in each update" {
   }
 
   expect_list(open_tab("/?benched=0"), without(all, champion))
+}
+
+test "a player's matches are counted once, if both sides of a pairing rest on them" {
+  rows = seats(season: 524).filter(it => it.update == :finals)
+  tab = open_tab("/?season=524&update=finals")
+  expect_list(tab, rows)
+  listed = tab.texts(css(".culprit:nth-of-type(1) .pairing"))
+  expect listed.has("Sovereign over Vex") and listed.has("Vex over Sovereign")
 }
