@@ -23,6 +23,11 @@ pub type Chance = Int where 0 < it < whole
 pub fn win_chance(ours: Rating, theirs: Rating) -> Chance {
   claim if ours > theirs { result >= even_chance }
 
+  // A lead of one point is enough to be the favorite, and 400 make the odds ten to one.
+  claim if ours - theirs >= 1000 { result > 500 }
+  claim if theirs - ours >= 1000 { result < 500 }
+  claim if ours - theirs == 400_000 { result == 909 }
+
   if ours == theirs { return even_chance }
   if ours > theirs {
     favorite_chance(ours - theirs)
@@ -31,12 +36,23 @@ pub fn win_chance(ours: Rating, theirs: Rating) -> Chance {
   }
 }
 
-// Elo's curve, on which a lead of 400 points makes the odds ten to one.
+// Elo's curve, as the lead at which the favorite's chance rounds up to 501, to 502, and so on to
+// 999. It's worked out as the page is built, so a proof can read it, as it can't a float's power.
+const rungs: List<Int> = List.filled_by(whole - 1 - even_chance, rung => {
+  chance = F64(even_chance + rung) + 0.5
+  (F64(400 * whole) * (chance / (F64(whole) - chance)).log10()).ceil().to_int_clamped()
+})
+
 fn favorite_chance(lead: Rating) -> Chance {
   claim result >= even_chance
 
-  odds_against = F64(10).pow(-F64(lead) / F64(400 * whole))
-  (F64(whole) / (1.0 + odds_against)).round().to_int_clamped(even_chance, whole - 1)
+  even_chance + rungs.partition_point(rung => rung <= lead)
+}
+
+// One player's chance is what the other's leaves, and a larger lead never gives a smaller chance.
+pub proof fn chances_follow_ratings(ours: Rating, theirs: Rating, higher: Rating) {
+  claim win_chance(ours, theirs) + win_chance(theirs, ours) == 1000
+  claim if higher >= ours { win_chance(higher, theirs) >= win_chance(ours, theirs) }
 }
 
 data Standing { rating: Rating = starting_rating, placements_left: u8 = placement_bouts }
@@ -57,6 +73,10 @@ pub fn Ladder.new() -> Ladder { Ladder {} }
 
 pub fn Ladder.rating(self, player: Player) -> Rating { @standings[player].rating }
 
+spec fn Ladder.step(self, player: Player) -> Int {
+  if @standings[player].placements_left > 0 { 48 } else { 12 }
+}
+
 pub fn Ladder.after(take self, bout: Bout) -> Ladder {
   // A win never costs points, a loss never earns them, and nobody else is touched.
   claim every player: Player {
@@ -66,6 +86,13 @@ pub fn Ladder.after(take self, bout: Bout) -> Ladder {
   claim every player: Player {
     if player != bout.winner.player { result.rating(player) <= @rating(player) }
   }
+
+  // Each of the two moves by their step, times the chance that the loser was given.
+  spec upset = old win_chance(@rating(bout.loser.player), @rating(bout.winner.player))
+  claim result.rating(bout.winner.player)
+    == min(@rating(bout.winner.player) + @step(bout.winner.player) * upset, 4_000_000)
+  claim result.rating(bout.loser.player)
+    == max(@rating(bout.loser.player) - @step(bout.loser.player) * upset, 0)
 
   (winner, loser) = (bout.winner.player, bout.loser.player)
   surprise = whole - win_chance(@rating(winner), @rating(loser))
@@ -100,6 +127,15 @@ fn Ladder.predict(self, bout: Bout) -> Rated {
 }
 
 spec fn ladder_after(history: [Bout]) -> Ladder {
+  // Everyone starts at 1500, and has the larger step for just their first 30 matches.
+  claim if history.is_empty() {
+    every player: Player { result.rating(player) == 1_500_000 }
+  }
+
+  claim every player: Player {
+    result.standings[player].placements_left == max(30 - history.count(it => it.has(player)), 0)
+  }
+
   last = history.last() else return Ladder {}
   ladder_after(history[..history.size - 1]).after(last)
 }

@@ -26,3 +26,11 @@ test "a rating moves more slowly after 30 matches" {
 test "later matches change no earlier prediction" (past: List<Bout>, future: List<Bout>) {
   expect rate(past + future)[..past.size] == rate(past)
 }
+
+test "every lead that there can be has the chance that Elo's formula gives it" {
+  set_time_limit(120s)
+  for lead in 0..=top_rating {
+    chance = 1000.0 / (1.0 + F64(10).pow(-F64(lead) / 400_000.0))
+    expect F64(win_chance(lead, 0)) == min(chance.round(), 999.0)
+  }
+}
