@@ -37,6 +37,7 @@ pub fn Tally.predicted_rate(self) -> Int { rate_of(@expected, @played()) }
 // to exactly 100%.
 fn rate_of(total: Int, played: Int) -> Int {
   claim if played > 0 { -played <= 2 * (result * played - total) <= played }
+  claim result == nearest_rate(total, played)
 
   if played <= 0 { return even_chance }
   surplus = total - even_chance * played
@@ -48,7 +49,38 @@ fn rate_of(total: Int, played: Int) -> Int {
 pub type Lens = raw | adjusted
 
 pub fn Tally.edge(self, lens: Lens) -> Int {
+  claim result == @results().edge(lens)
+
   @win_rate() - if lens == :raw { even_chance } else { @predicted_rate() }
+}
+
+// A tally as the claims see it. They use none of Tally's own arithmetic, so a slip there can't
+// change them too.
+pub spec data Results { wins: Int, losses: Int, expected: Int }
+
+pub spec fn Tally.results(self) -> Results {
+  Results { wins: @wins, losses: @losses, expected: @expected }
+}
+
+pub spec fn Results.played(self) -> Int { @wins + @losses }
+
+pub spec fn Results.edge(self, lens: Lens) -> Int {
+  won = nearest_rate(1000 * @wins, @played())
+  match lens {
+    :raw => won - 500
+    :adjusted => won - nearest_rate(@expected, @played())
+  }
+}
+
+// A rate that falls on a half goes away from 50%.
+spec fn nearest_rate(total: Int, played: Int) -> Int {
+  if played <= 0 { return 500 }
+  surplus = total - 500 * played
+  if surplus >= 0 {
+    500 + (2 * surplus + played) / (2 * played)
+  } else {
+    500 - (played - 2 * surplus) / (2 * played)
+  }
 }
 
 pub spec fn expected_wins(rated: Rated, us: Character, them: Character) -> Int {

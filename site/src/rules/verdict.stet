@@ -2,7 +2,7 @@
 import ./arena { Character, Player, player_count }
 import ./matchup { Matchup, others, players_of }
 import ./ratings { Rated }
-import ./tally { Lens, Tally, expected_wins, tally }
+import ./tally { Lens, Results, Tally, expected_wins, tally }
 
 pub const min_bouts = 40
 pub const min_players = 4  // Each of the two characters needs this many.
@@ -15,6 +15,13 @@ pub const min_bouts_left = 20  // This many have to be left without any one play
 pub fn needed_edge(played: Int) -> Int {
   claim result >= min_edge
 
+  // It's the least edge that reaches both +5 and 125 ÷ √matches. From 625 matches, that's +5.
+  claim if played >= 625 { result == 50 }
+  claim if played > 0 { result >= 50 and result * result * played >= 1250 * 1250 }
+  claim if played > 0 {
+    result == 50 or (result - 1) * (result - 1) * played < 1250 * 1250
+  }
+
   (1250.0 / F64(max(played, 1)).sqrt()).ceil().to_int_clamped(min_edge, 1250)
 }
 
@@ -22,6 +29,7 @@ spec fn is_ahead(total: Tally) -> Bool { 1000 * total.wins > total.expected }
 
 // Whether there's an apparent advantage.
 pub fn leads(total: Tally, lens: Lens) -> Bool {
+  claim result == is_clear(total.results(), lens)
   claim if result and lens == :adjusted { is_ahead(total) }
 
   total.played() >= min_bouts and total.edge(lens) >= needed_edge(total.played())
@@ -29,12 +37,19 @@ pub fn leads(total: Tally, lens: Lens) -> Bool {
 
 // The lens in which a matchup's advantage shows. That's the raw one only if it shows nowhere else.
 pub fn apparent_lens(total: Tally) -> Lens {
+  claim (result == :raw)
+    == (is_clear(total.results(), :raw) and not is_clear(total.results(), :adjusted))
+
   if leads(total, :raw) and not leads(total, :adjusted) { :raw } else { :adjusted }
 }
 
 // Whether an advantage is still there in the `rest` of its matches. Half of it is enough, so that a
 // result which only just leads isn't blamed on whoever tips it. So is a rest that leads by itself.
 pub fn survives(total: Tally, rest: Tally, lens: Lens) -> Bool {
+  claim if is_clear(total.results(), lens) {
+    result == is_kept(total.results(), rest.results(), lens)
+  }
+
   claim if result and lens == :adjusted { is_ahead(rest) }
 
   keeps_half = 2 * rest.edge(lens) >= max(total.edge(lens), min_edge)
@@ -47,6 +62,8 @@ pub fn holds_up(matchup: Matchup, player: Player, lens: Lens) -> Bool {
 
 // Whether there's a lead in raw wins, most of which the ratings predicted.
 pub fn leads_by_skill(total: Tally) -> Bool {
+  claim result == is_mostly_skill(total.results())
+
   leads(total, :raw) and 2 * total.edge(:adjusted) < total.edge(:raw)
 }
 
@@ -97,13 +114,28 @@ pub fn judge(matchup: Matchup) -> Verdict {
   :counter
 }
 
+// The spec functions below are README.md's rules. Their numbers are written out, so that lowering a
+// bar above can't lower them with it.
+
+pub spec fn is_clear(total: Results, lens: Lens) -> Bool {
+  edge = total.edge(lens)
+  total.played() >= 40 and edge >= 50 and edge * edge * total.played() >= 1250 * 1250
+}
+
+pub spec fn is_kept(total: Results, rest: Results, lens: Lens) -> Bool {
+  is_clear(rest, lens) or (rest.played() >= 20 and 2 * rest.edge(lens) >= total.edge(lens))
+}
+
+pub spec fn is_mostly_skill(total: Results) -> Bool {
+  is_clear(total, :raw) and 2 * total.edge(:adjusted) < total.edge(:raw)
+}
+
 spec fn beats_predictions(history: [Rated], us: Character, them: Character) -> Bool {
   1000 * history.count(it => it.bout.is_win(us, them))
     > history.sum(it => expected_wins(it, us, them))
 }
 
-// The evidence behind a counter, counted in the history itself. The numbers are written out, so
-// that lowering a bar above can't lower this with it.
+// The evidence behind a counter, counted in the history itself.
 pub spec fn has_evidence(history: [Rated], us: Character, them: Character) -> Bool {
   wins = history.count(it => it.bout.is_win(us, them))
   losses = history.count(it => it.bout.is_win(them, us))
