@@ -2,11 +2,24 @@
 import ./arena { Character, cast_size }
 import ./circles { Counters }
 import ./ratings { Rated }
-import ./tally { Tally, tally }
-import ./verdict { Ruling, Verdict, has_evidence }
+import ./tally { Results, Tally, edges_cancel, tally }
+import ./verdict { Ruling, Verdict, has_evidence, is_counter_in }
 
 pub type Grid { rows: List<List<Ruling>> }
   where rows.size == cast_size and rows.all(row => row.size == cast_size)
+  claim every us: Character {
+    every them: Character {
+      @at(us, them).matchup.us == us and @at(us, them).matchup.them == them
+    }
+  }
+  // One character's wins against another are the other's losses.
+  claim every us: Character {
+    every them: Character { @results(us, them) == @results(them, us).flipped() }
+  }
+
+pub spec fn Grid.results(self, us: Character, them: Character) -> Results {
+  @at(us, them).matchup.total.results()
+}
 
 pub fn Grid.at(self, us: Character, them: Character) -> read Ruling { @rows[Int(us)][Int(them)] }
 
@@ -16,9 +29,22 @@ pub fn Grid.is_counter(self, us: Character, them: Character) -> Bool {
   @at(us, them).verdict == :counter
 }
 
+pub spec fn Grid.is_from(self, history: [Rated]) -> Bool {
+  every us: Character {
+    every them: Character { @at(us, them).matchup.is_from(history) }
+  }
+}
+
 pub fn Grid.new(history: [Rated]) -> Grid {
   claim every us: Character {
     every them: Character { result.total(us, them) == tally(history, us, them) }
+  }
+
+  claim result.is_from(history)
+  claim every us: Character {
+    every them: Character {
+      result.is_counter(us, them) == is_counter_in(history, us, them)
+    }
   }
 
   claim every us: Character {
@@ -53,6 +79,12 @@ pub fn pairings() -> List<(Character, Character)> {
 
 // A pairing from the side that has something to show for it, or else as it was asked for.
 pub fn Grid.leading_side(self, us: Character, them: Character) -> read Ruling {
+  claim result == @at(us, them) or result == @at(them, us)
+
+  // A real counter never opens from its victim's side.
+  claim if @is_counter(us, them) or @is_counter(them, us) { result.verdict == :counter }
+
+  proof edges_cancel(@results(us, them), :adjusted)
   is_reversed = weight(@at(them, us).verdict) > weight(@at(us, them).verdict)
   if is_reversed { @at(them, us) } else { @at(us, them) }
 }

@@ -1,7 +1,7 @@
 // One character's results against another, and each player's part in them.
 import ./arena { Character, Player, everyone, player_count }
 import ./ratings { Rated }
-import ./tally { Tally, expected_wins, tally }
+import ./tally { Results, Tally, expected_wins, results_of, tally }
 
 // A tally for each player.
 pub type Parts = [Tally; player_count]
@@ -21,13 +21,7 @@ pub type Matchup {
 pub fn Matchup.new(history: [Rated], us: Character, them: Character) -> Matchup {
   claim result.us == us and result.them == them
   claim result.total == tally(history, us, them)
-  claim if us != them { result.our_players == players_of(history, us, them) }
-  claim if us != them { result.their_players == players_of(history, them, us) }
-  claim if us != them {
-    every player: Player {
-      is_tally_of(result.without(player), others(history, player), us, them)
-    }
-  }
+  claim result.is_from(history)
 
   (as_us, as_them) = split_by_player(history, us, them)
   (our_players, their_players) = (count_players(as_us), count_players(as_them))
@@ -38,6 +32,8 @@ pub fn Matchup.new(history: [Rated], us: Character, them: Character) -> Matchup 
 
 // What's left once a player's matches are taken out, whichever side they were on.
 pub fn Matchup.without(self, player: Player) -> Tally {
+  claim result.results() == @rest(player)
+
   @total.minus(@as_us[player]).minus(@as_them[player])
 }
 
@@ -94,6 +90,26 @@ fn count_players(parts: Parts) -> Int {
 
 // The rest of this file says what those figures mean, in terms of the history itself.
 
+pub spec fn Matchup.is_from(self, history: [Rated]) -> Bool {
+  @total.results() == results_of(history, @us, @them)
+    and if @us != @them {
+      @our_players == players_of(history, @us, @them)
+        and @their_players == players_of(history, @them, @us)
+        and every player: Player {
+          @rest(player) == results_of(others(history, player), @us, @them)
+        }
+    }
+}
+
+pub spec fn Matchup.rest(self, player: Player) -> Results {
+  (ours, theirs) = (@as_us[player], @as_them[player])
+  Results {
+    wins: @total.wins - ours.wins - theirs.wins,
+    losses: @total.losses - ours.losses - theirs.losses,
+    expected: @total.expected - ours.expected - theirs.expected,
+  }
+}
+
 // The matches that `player` had no part in.
 pub spec fn others(history: [Rated], player: Player) -> [Rated] {
   history.filter(it => not it.bout.has(player))
@@ -107,12 +123,6 @@ pub spec fn players_of(history: [Rated], us: Character, them: Character) -> Int 
 
 spec fn players_in(parts: Parts) -> Int {
   range_list(0, player_count).count(player => parts[player].wins + parts[player].losses > 0)
-}
-
-pub spec fn is_tally_of(total: Tally, history: [Rated], us: Character, them: Character) -> Bool {
-  total.wins == history.count(it => it.bout.is_win(us, them))
-    and total.losses == history.count(it => it.bout.is_win(them, us))
-    and total.expected == history.sum(it => expected_wins(it, us, them))
 }
 
 // Whether each part has just the matches in which its player played `us` against `them`.

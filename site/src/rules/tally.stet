@@ -64,6 +64,10 @@ pub spec fn Tally.results(self) -> Results {
 
 pub spec fn Results.played(self) -> Int { @wins + @losses }
 
+pub spec fn Results.flipped(self) -> Results {
+  Results { wins: @losses, losses: @wins, expected: 1000 * @played() - @expected }
+}
+
 pub spec fn Results.edge(self, lens: Lens) -> Int {
   won = nearest_rate(1000 * @wins, @played())
   match lens {
@@ -86,6 +90,14 @@ spec fn nearest_rate(total: Int, played: Int) -> Int {
 pub spec fn expected_wins(rated: Rated, us: Character, them: Character) -> Int {
   Int(rated.bout.is_win(us, them)) * rated.winner_chance
     + Int(rated.bout.is_win(them, us)) * (whole - rated.winner_chance)
+}
+
+pub spec fn results_of(history: [Rated], us: Character, them: Character) -> Results {
+  Results {
+    wins: history.count(it => it.bout.is_win(us, them)),
+    losses: history.count(it => it.bout.is_win(them, us)),
+    expected: history.sum(it => expected_wins(it, us, them)),
+  }
 }
 
 // How `us` did against `them`. A mirror match counts from both seats, as a win and as a loss.
@@ -132,4 +144,8 @@ pub proof fn both_sides_agree(history: [Rated], us: Character, them: Character, 
 
 pub proof fn mirrors_favor_nobody(history: [Rated], character: Character, lens: Lens) {
   claim tally(history, character, character).edge(lens) == 0
+}
+
+pub proof fn edges_cancel(total: Results, lens: Lens) {
+  claim total.flipped().edge(lens) == -total.edge(lens)
 }

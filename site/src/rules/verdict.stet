@@ -2,7 +2,7 @@
 import ./arena { Character, Player, player_count }
 import ./matchup { Matchup, others, players_of }
 import ./ratings { Rated }
-import ./tally { Lens, Results, Tally, expected_wins, tally }
+import ./tally { Lens, Results, Tally, expected_wins, results_of, tally }
 
 pub const min_bouts = 40
 pub const min_players = 4  // Each of the two characters needs this many.
@@ -57,6 +57,8 @@ pub fn survives(total: Tally, rest: Tally, lens: Lens) -> Bool {
 }
 
 pub fn holds_up(matchup: Matchup, player: Player, lens: Lens) -> Bool {
+  claim if is_clear(matchup.total.results(), lens) { result == not rests_on(matchup, player, lens) }
+
   survives(matchup.total, matchup.without(player), lens)
 }
 
@@ -68,7 +70,7 @@ pub fn leads_by_skill(total: Tally) -> Bool {
 }
 
 // The player without whom the advantage doesn't hold up. If there are several, it's the one with
-// the most matches in the pairing.
+// the most matches in the pairing, and then the first in the list of players.
 pub fn linchpin(matchup: Matchup, lens: Lens) -> Player? {
   claim (result is none) == every player: Player { holds_up(matchup, player, lens) }
   claim if result is some(player) { not holds_up(matchup, player, lens) }
@@ -76,8 +78,25 @@ pub fn linchpin(matchup: Matchup, lens: Lens) -> Player? {
     every player: Player { is_ahead(matchup.without(player)) }
   }
 
+  claim if is_clear(matchup.total.results(), lens) {
+    match result {
+      some(player) => is_blamed(matchup, player, lens)
+      none => is_shared(matchup, lens)
+    }
+  }
+
   var found: Player? = none
   for player in 0..player_count {
+    invariant if is_clear(matchup.total.results(), lens) and found is some(chosen) {
+      chosen < player and rests_on(matchup, chosen, lens)
+    }
+
+    invariant every other in 0..player {
+      if is_clear(matchup.total.results(), lens) and rests_on(matchup, other, lens) {
+        found is some(chosen) and outranks(matchup, chosen, other)
+      }
+    }
+
     if holds_up(matchup, player, lens) { continue }
     rest = matchup.without(player)
     if found is some(other) and matchup.without(other).played() <= rest.played() { continue }
@@ -102,6 +121,7 @@ pub fn judge(matchup: Matchup) -> Verdict {
       and leads(matchup.total, :adjusted)
       and min(matchup.our_players, matchup.their_players) >= min_players
       and every player: Player { holds_up(matchup, player, :adjusted) })
+  claim deserves(matchup, result)
 
   if matchup.us == matchup.them { return :mirror }
   if matchup.total.played() < min_bouts { return :too_few_matches }
@@ -130,6 +150,55 @@ pub spec fn is_mostly_skill(total: Results) -> Bool {
   is_clear(total, :raw) and 2 * total.edge(:adjusted) < total.edge(:raw)
 }
 
+pub spec fn rests_on(matchup: Matchup, player: Player, lens: Lens) -> Bool {
+  not is_kept(matchup.total.results(), matchup.rest(player), lens)
+}
+
+pub spec fn is_shared(matchup: Matchup, lens: Lens) -> Bool {
+  every player: Player { not rests_on(matchup, player, lens) }
+}
+
+pub spec fn is_blamed(matchup: Matchup, player: Player, lens: Lens) -> Bool {
+  rests_on(matchup, player, lens) and every other: Player {
+    if rests_on(matchup, other, lens) { outranks(matchup, player, other) }
+  }
+}
+
+// Whoever has the most matches in a pairing leaves the fewest.
+spec fn outranks(matchup: Matchup, player: Player, other: Player) -> Bool {
+  (left, other_left) = (matchup.rest(player).played(), matchup.rest(other).played())
+  left < other_left or (left == other_left and player <= other)
+}
+
+// No two verdicts can both be deserved, so this says when each is given.
+pub spec fn deserves(matchup: Matchup, verdict: Verdict) -> Bool {
+  total = matchup.total.results()
+  has_edge = is_clear(total, :adjusted)
+  has_players = matchup.our_players >= 4 and matchup.their_players >= 4
+  if matchup.us == matchup.them { return verdict == :mirror }
+  match verdict {
+    :mirror => false
+    :too_few_matches => total.played() < 40
+    :no_edge => total.played() >= 40 and not has_edge and not is_mostly_skill(total)
+    :just_skill => not has_edge and is_mostly_skill(total)
+    :one_player(player) => has_edge and is_blamed(matchup, player, :adjusted)
+    :too_few_players => has_edge and is_shared(matchup, :adjusted) and not has_players
+    :counter => has_edge and is_shared(matchup, :adjusted) and has_players
+  }
+}
+
+// The whole rule for a counter, counted in the history itself.
+pub spec fn is_counter_in(history: [Rated], us: Character, them: Character) -> Bool {
+  total = results_of(history, us, them)
+  us != them
+    and players_of(history, us, them) >= 4
+    and players_of(history, them, us) >= 4
+    and is_clear(total, :adjusted)
+    and every player: Player {
+      is_kept(total, results_of(others(history, player), us, them), :adjusted)
+    }
+}
+
 spec fn beats_predictions(history: [Rated], us: Character, them: Character) -> Bool {
   1000 * history.count(it => it.bout.is_win(us, them))
     > history.sum(it => expected_wins(it, us, them))
@@ -148,10 +217,13 @@ pub spec fn has_evidence(history: [Rated], us: Character, them: Character) -> Bo
 }
 
 pub type Ruling { pub readonly matchup: Matchup, pub readonly verdict: Verdict }
+  claim deserves(@matchup, @verdict)
 
 pub fn Ruling.new(history: [Rated], us: Character, them: Character) -> Ruling {
   claim result.matchup.us == us and result.matchup.them == them
   claim result.matchup.total == tally(history, us, them)
+  claim result.matchup.is_from(history)
+  claim (result.verdict == :counter) == is_counter_in(history, us, them)
   claim if result.verdict == :counter { has_evidence(history, us, them) }
 
   matchup = Matchup(history, us, them)
