@@ -1,5 +1,6 @@
 // Which matches the page is looking at.
 import ./arena { Player, Stage, Update }
+import ./matchup { others }
 import ./ratings { Rated, whole }
 
 pub table Band | label: Str | ratings: Str {
@@ -11,6 +12,8 @@ pub table Band | label: Str | ratings: Str {
 // A match has one band, set by the average of the ratings that its players walked in with. Going by
 // either player alone would put one side's win in a different band from the other's loss.
 pub fn band_of(rated: Rated) -> Band {
+  claim every band: Band { (result == band) == is_in_band(rated, band) }
+
   average = (rated.winner_rating + rated.loser_rating) / (2 * whole)
   if average < 1400 { :rookie } else if average < 1600 { :regular } else { :elite }
 }
@@ -24,6 +27,8 @@ pub data Scope {
 }
 
 pub fn Scope.includes(self, rated: Rated) -> Bool {
+  claim result == is_in_view(rated, self)
+
   if @update is some(update) and rated.bout.update != update { return false }
   if @stage is some(stage) and rated.bout.stage != stage { return false }
   if @band is some(band) and band_of(rated) != band { return false }
@@ -33,5 +38,51 @@ pub fn Scope.includes(self, rated: Rated) -> Bool {
 
 // The matches were rated before they're narrowed, so no filter can change a prediction.
 pub fn Scope.select(self, history: [Rated]) -> List<Rated> {
+  claim result == history.filter(rated => is_in_view(rated, self))
+
+  // No match is made up or rated again, and none of the benched player's gets through.
+  claim every rated in result { history.has(rated) }
+  claim every rated in result {
+    @benched != rated.bout.winner.player and @benched != rated.bout.loser.player
+  }
+
   history.filter(rated => @includes(rated))
+}
+
+spec fn is_in_band(rated: Rated, band: Band) -> Bool {
+  both = rated.winner_rating + rated.loser_rating
+  match band {
+    :rookie => both < 2 * 1_400_000
+    :regular => 2 * 1_400_000 <= both < 2 * 1_600_000
+    :elite => 2 * 1_600_000 <= both
+  }
+}
+
+spec fn is_in_view(rated: Rated, scope: Scope) -> Bool {
+  (scope.update is none or scope.update == rated.bout.update)
+    and (scope.stage is none or scope.stage == rated.bout.stage)
+    and (if scope.band is some(band) { is_in_band(rated, band) })
+    and scope.benched != rated.bout.winner.player
+    and scope.benched != rated.bout.loser.player
+}
+
+// Benching a player leaves just the matches that the page's figures "without" them are about.
+pub proof fn bench_leaves_the_others(history: [Rated], scope: Scope, player: Player) {
+  require scope.benched is none
+  claim Scope { ..scope, benched: player }.select(history) == others(scope.select(history), player)
+
+  narrows_in_turn(history, scope, Scope { ..scope, benched: player }, player)
+}
+
+proof fn narrows_in_turn(history: [Rated], wide: Scope, narrow: Scope, player: Player) {
+  require every rated in history {
+    is_in_view(rated, narrow) == (is_in_view(rated, wide) and not rated.bout.has(player))
+  }
+
+  claim history.filter(rated => is_in_view(rated, narrow))
+    == others(history.filter(rated => is_in_view(rated, wide)), player)
+
+  if history.size > 0 {
+    narrows_in_turn(history[..history.size - 1], wide, narrow, player)
+  }
 }
