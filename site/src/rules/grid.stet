@@ -73,6 +73,7 @@ pub fn Grid.counters(self) -> Counters {
 // Every ordered pair of characters, mirrors included.
 pub fn pairings() -> List<(Character, Character)> {
   claim every pair: (Character, Character) { result.has(pair) }
+  claim every pair: (Character, Character) { result.count(it => it == pair) == 1 }
 
   Character.all.flat_map(us => Character.all.map(them => (us, them)))
 }

@@ -2,8 +2,8 @@
 import ./arena { Character, Player }
 import ./grid { Grid, pairings }
 import ./matchup { Matchup }
-import ./tally { Lens, Tally }
-import ./verdict { apparent_lens, holds_up, leads, linchpin }
+import ./tally { Lens, Tally, edges_cancel }
+import ./verdict { apparent_lens, holds_up, is_blamed, is_clear, is_shared, leads, linchpin }
 
 pub data Mirage {
   us: Character,
@@ -15,6 +15,28 @@ pub data Mirage {
   own: Tally,  // The player's own results, whichever side they were on.
 }
 
+// A clear lead over the ratings is judged there, whatever becomes of its lead in raw wins.
+spec fn judged_in(matchup: Matchup) -> Lens {
+  if is_clear(matchup.total.results(), :adjusted) { :adjusted } else { :raw }
+}
+
+pub spec fn vanishes(matchup: Matchup) -> Bool {
+  opaque
+
+  is_clear(matchup.total.results(), judged_in(matchup))
+    and not is_shared(matchup, judged_in(matchup))
+}
+
+pub spec fn describes(mirage: Mirage, matchup: Matchup) -> Bool {
+  opaque
+
+  (mirage.us, mirage.them) == (matchup.us, matchup.them)
+    and mirage.lens == judged_in(matchup)
+    and is_blamed(matchup, mirage.player, mirage.lens)
+    and mirage.total == matchup.total
+    and mirage.rest.results() == matchup.rest(mirage.player)
+}
+
 pub fn mirage_in(matchup: Matchup) -> Mirage? {
   spec shown_in = apparent_lens(matchup.total)
   claim (result is none)
@@ -24,6 +46,9 @@ pub fn mirage_in(matchup: Matchup) -> Mirage? {
     mirage.rest == matchup.without(mirage.player)
       and not holds_up(matchup, mirage.player, mirage.lens)
   }
+
+  claim (result is not none) == vanishes(matchup)
+  claim if result is some(mirage) { describes(mirage, matchup) }
 
   lens = apparent_lens(matchup.total)
   if not leads(matchup.total, lens) { return none }
@@ -56,9 +81,111 @@ pub fn Culprit.record(self) -> Tally {
 
 // Those with the most mirages come first.
 pub fn find_culprits(grid: Grid) -> List<Culprit> {
-  found = pairings().filter_map(((us, them)) => mirage_in(grid.at(us, them).matchup))
+  // Each advantage that vanishes is listed exactly once, and no other is listed at all.
+  claim every us: Character {
+    every them: Character {
+      result.sum(culprit => times_listed(culprit.mirages, us, them))
+        == Int(vanishes(grid.at(us, them).matchup))
+    }
+  }
+
+  // It's under the player who is blamed for it, with its own figures.
+  claim every culprit in result {
+    every mirage in culprit.mirages {
+      mirage.player == culprit.player and describes(mirage, grid.at(mirage.us, mirage.them).matchup)
+    }
+  }
+
+  // A real counter is never listed as gone, and nor is a mirror.
+  claim every culprit in result {
+    every mirage in culprit.mirages {
+      not grid.is_counter(mirage.us, mirage.them) and mirage.us != mirage.them
+    }
+  }
+
+  // Nobody is named twice, or for nothing.
+  claim result.all_distinct(culprit => culprit.player)
+  claim every culprit in result { not culprit.mirages.is_empty() }
+
+  by_player(find_mirages(grid))
+}
+
+fn find_mirages(grid: Grid) -> List<Mirage> {
+  claim every us: Character {
+    every them: Character {
+      times_listed(result, us, them) == Int(vanishes(grid.at(us, them).matchup))
+    }
+  }
+
+  claim every mirage in result { belongs(mirage, grid) }
+
+  pairs = pairings()
+  var found = List<Mirage>()
+  for at, (us, them) in pairs {
+    invariant every mirage in found { belongs(mirage, grid) }
+    invariant every pair: (Character, Character) {
+      times_listed(found, pair.0, pair.1)
+        == if vanishes(grid.at(pair.0, pair.1).matchup) {
+          pairs[..at].count(it => it == pair)
+        } else {
+          0
+        }
+    }
+
+    proof spares_counters(grid, us, them)
+    if mirage_in(grid.at(us, them).matchup) is some(mirage) { found.push(mirage) }
+  }
+
   found
-    .group_by(mirage => mirage.player)
-    .map((player, mirages) => Culprit { player, mirages })
-    .sorted_by(culprit => (-culprit.mirages.size, culprit.player))
+}
+
+fn by_player(found: [Mirage]) -> List<Culprit> {
+  claim every us: Character {
+    every them: Character {
+      result.sum(culprit => times_listed(culprit.mirages, us, them))
+        == times_listed(found, us, them)
+    }
+  }
+
+  claim every culprit in result {
+    every mirage in culprit.mirages { mirage.player == culprit.player and found.has(mirage) }
+  }
+
+  claim result.all_distinct(culprit => culprit.player)
+  claim every culprit in result { not culprit.mirages.is_empty() }
+
+  groups = found.group_by(mirage => mirage.player)
+  culprits = groups.map((player, mirages) => Culprit { player, mirages })
+  prove every us: Character {
+    every them: Character {
+      culprits.sum(culprit => times_listed(culprit.mirages, us, them))
+        == times_listed(found, us, them)
+    }
+  } by {
+    sum_by_groups(
+      found,
+      mirage => mirage.player,
+      groups,
+      mirage => Int(mirage.us == us and mirage.them == them),
+    )
+  }
+
+  culprits.sorted_by(culprit => (-culprit.mirages.size, culprit.player))
+}
+
+spec fn belongs(mirage: Mirage, grid: Grid) -> Bool {
+  describes(mirage, grid.at(mirage.us, mirage.them).matchup)
+    and not grid.is_counter(mirage.us, mirage.them)
+    and mirage.us != mirage.them
+}
+
+proof fn spares_counters(grid: Grid, us: Character, them: Character) {
+  claim if vanishes(grid.at(us, them).matchup) { not grid.is_counter(us, them) and us != them }
+
+  edges_cancel(grid.results(us, them), :raw)
+  edges_cancel(grid.results(us, them), :adjusted)
+}
+
+spec fn times_listed(mirages: [Mirage], us: Character, them: Character) -> Int {
+  mirages.sum(mirage => Int(mirage.us == us and mirage.them == them))
 }
