@@ -1,24 +1,50 @@
 // One character's record against all the others, and who deserves the credit for it.
-import ./arena { Character, Player, everyone, player_count }
+import ./arena { Character, Player, cast_size, everyone, player_count }
 import ./grid { Grid }
-import ./tally { Tally }
-import ./verdict { leads, leads_by_skill, min_bouts, survives }
+import ./matchup { others }
+import ./ratings { Rated }
+import ./tally { Results, Tally, edges_cancel, results_of }
+import ./verdict {
+  is_ahead, is_clear, is_kept, is_mostly_skill, leads, leads_by_skill, min_bouts, survives,
+}
 
 // `played_by` and `without` have an item for each player. Mirror matches are left out.
 pub type Reputation {
   pub readonly total: Tally,
   pub readonly played_by: List<Int>,
   pub readonly without: List<Tally>,
-}
+} where played_by.size == player_count and without.size == player_count
 
 pub fn Reputation.new(grid: Grid, us: Character) -> Reputation {
+  claim result.total.results() == total_against(grid, us, cast_size)
+  claim every player: Player {
+    result.without[player].results() == rest_against(grid, us, player, cast_size)
+  }
+
   var total = Tally {}
   var played_by = List.filled(player_count, 0), without = List.filled(player_count, Tally {})
-  for them in Character.all {
+  for at, them in Character.all {
+    invariant played_by.size == player_count and without.size == player_count
+    invariant total.results() == total_against(grid, us, at)
+    invariant every player: Player {
+      without[player].results() == rest_against(grid, us, player, at)
+    }
+
     if them == us { continue }
     matchup = grid.at(us, them).matchup
     total = total.plus(matchup.total)
+    spec before = without
     for player in 0..player_count {
+      invariant played_by.size == player_count and without.size == player_count
+      invariant every other: Player {
+        without[other].results()
+          == if other < player {
+            before[other].results().plus(matchup.rest(other))
+          } else {
+            before[other].results()
+          }
+      }
+
       played_by[player] += matchup.as_us[player].played()
       without[player] = without[player].plus(matchup.without(player))
     }
@@ -29,6 +55,11 @@ pub fn Reputation.new(grid: Grid, us: Character) -> Reputation {
 
 // Whoever played the character most.
 pub fn Reputation.star(self) -> Player? {
+  claim (result is none) == every player: Player { @played_by[player] <= 0 }
+  claim if result is some(star) {
+    every player: Player { @played_by[player] <= @played_by[star] }
+  }
+
   everyone().filter(player => @played_by[player] > 0).min_by(player => -@played_by[player])
 }
 
@@ -43,6 +74,19 @@ pub type Call =
 // The character gets the credit, or the blame, only for what the ratings didn't predict and no one
 // player accounts for.
 pub fn Reputation.call(self) -> Call {
+  claim every call: Call { (result == call) == @deserves(call) }
+
+  // No character is called strong or weak for what one player did.
+  claim if result == :strong_character {
+    is_ahead(@total) and every rest in @without { is_ahead(rest) }
+  }
+
+  claim if result == :weak_character {
+    is_behind(@total) and every rest in @without { is_behind(rest) }
+  }
+
+  proof edges_cancel(@total.results(), :raw)
+  proof edges_cancel(@total.results(), :adjusted)
   against = @total.flipped()
   if @total.played() < min_bouts { return :too_few_matches }
   if leads(@total, :adjusted) {
@@ -57,4 +101,90 @@ pub fn Reputation.call(self) -> Call {
 
   if leads_by_skill(@total) { return :strong_player }
   if leads_by_skill(against) { :weak_player } else { :ordinary }
+}
+
+// The rest of this file is README.md's rule for the call, and what it means in the history itself.
+
+spec fn is_behind(total: Tally) -> Bool { 1000 * total.wins < total.expected }
+
+spec fn Reputation.deserves(self, call: Call) -> Bool {
+  (ours, theirs) = (@total.results(), @total.results().flipped())
+  (is_over, is_under) = (is_clear(ours, :adjusted), is_clear(theirs, :adjusted))
+  stays_over = every rest in @without { is_kept(ours, rest.results(), :adjusted) }
+  stays_under = every rest in @without { is_kept(theirs, rest.results().flipped(), :adjusted) }
+  is_as_predicted = ours.played() >= 40 and not is_over and not is_under
+  match call {
+    :too_few_matches => ours.played() < 40
+    :strong_character => is_over and stays_over
+    :strong_player => (is_over and not stays_over) or (is_as_predicted and is_mostly_skill(ours))
+    :weak_character => is_under and stays_under
+    :weak_player => (is_under and not stays_under) or (is_as_predicted and is_mostly_skill(theirs))
+    :ordinary => is_as_predicted and not is_mostly_skill(ours) and not is_mostly_skill(theirs)
+  }
+}
+
+// The grid's cells for `us` against the other characters among the first `count`, added up.
+spec fn total_against(grid: Grid, us: Character, count: Int) -> Results {
+  if not (0 < count <= cast_size) { return Results { wins: 0, losses: 0, expected: 0 } }
+  (them, before) = (Character.all[count - 1], total_against(grid, us, count - 1))
+  if them == us { before } else { before.plus(grid.results(us, them)) }
+}
+
+spec fn rest_against(grid: Grid, us: Character, player: Player, count: Int) -> Results {
+  if not (0 < count <= cast_size) { return Results { wins: 0, losses: 0, expected: 0 } }
+  (them, before) = (Character.all[count - 1], rest_against(grid, us, player, count - 1))
+  if them == us { before } else { before.plus(grid.at(us, them).matchup.rest(player)) }
+}
+
+// How `us` did against the other characters among the first `count` of the cast.
+spec fn overall(history: [Rated], us: Character, count: Int) -> Results {
+  Results {
+    wins: history.count(it => is_win_for(it, us, count)),
+    losses: history.count(it => is_loss_for(it, us, count)),
+    expected: history.sum(it => {
+      Int(is_win_for(it, us, count)) * it.winner_chance
+        + Int(is_loss_for(it, us, count)) * (1000 - it.winner_chance)
+    }),
+  }
+}
+
+spec fn is_win_for(rated: Rated, us: Character, count: Int) -> Bool {
+  them = rated.bout.loser.character
+  rated.bout.winner.character == us and them != us and Int(them) < count
+}
+
+spec fn is_loss_for(rated: Rated, us: Character, count: Int) -> Bool {
+  them = rated.bout.winner.character
+  rated.bout.loser.character == us and them != us and Int(them) < count
+}
+
+// A call goes by just the character's matches against the others, with and without each player.
+pub proof fn goes_by_history(grid: Grid, history: [Rated], us: Character, player: Player) {
+  require grid.is_from(history)
+
+  spec reputation = Reputation(grid, us)
+  claim reputation.total.results() == overall(history, us, cast_size)
+  claim reputation.without[player].results() == overall(others(history, player), us, cast_size)
+
+  pairings_add_up(grid, history, us, player, cast_size)
+}
+
+proof fn pairings_add_up(grid: Grid, history: [Rated], us: Character, player: Player, count: Int) {
+  require grid.is_from(history), 0 <= count <= cast_size
+  claim total_against(grid, us, count) == overall(history, us, count)
+  claim rest_against(grid, us, player, count) == overall(others(history, player), us, count)
+
+  if count > 0 {
+    pairings_add_up(grid, history, us, player, count - 1)
+    adds_a_pairing(history, us, Character.all[count - 1])
+    adds_a_pairing(others(history, player), us, Character.all[count - 1])
+  }
+}
+
+proof fn adds_a_pairing(history: [Rated], us: Character, them: Character) {
+  spec before = overall(history, us, Int(them))
+  claim overall(history, us, Int(them) + 1)
+    == if them == us { before } else { before.plus(results_of(history, us, them)) }
+
+  if history.size > 0 { adds_a_pairing(history[..history.size - 1], us, them) }
 }

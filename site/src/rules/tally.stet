@@ -64,6 +64,14 @@ pub spec fn Tally.results(self) -> Results {
 
 pub spec fn Results.played(self) -> Int { @wins + @losses }
 
+pub spec fn Results.plus(self, more: Results) -> Results {
+  Results {
+    wins: @wins + more.wins,
+    losses: @losses + more.losses,
+    expected: @expected + more.expected,
+  }
+}
+
 pub spec fn Results.flipped(self) -> Results {
   Results { wins: @losses, losses: @wins, expected: 1000 * @played() - @expected }
 }

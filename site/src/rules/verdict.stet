@@ -25,7 +25,7 @@ pub fn needed_edge(played: Int) -> Int {
   (1250.0 / F64(max(played, 1)).sqrt()).ceil().to_int_clamped(min_edge, 1250)
 }
 
-spec fn is_ahead(total: Tally) -> Bool { 1000 * total.wins > total.expected }
+pub spec fn is_ahead(total: Tally) -> Bool { 1000 * total.wins > total.expected }
 
 // Whether there's an apparent advantage.
 pub fn leads(total: Tally, lens: Lens) -> Bool {
@@ -121,7 +121,7 @@ pub fn judge(matchup: Matchup) -> Verdict {
       and leads(matchup.total, :adjusted)
       and min(matchup.our_players, matchup.their_players) >= min_players
       and every player: Player { holds_up(matchup, player, :adjusted) })
-  claim deserves(matchup, result)
+  claim every verdict: Verdict { (result == verdict) == deserves(matchup, verdict) }
 
   if matchup.us == matchup.them { return :mirror }
   if matchup.total.played() < min_bouts { return :too_few_matches }
@@ -170,7 +170,6 @@ spec fn outranks(matchup: Matchup, player: Player, other: Player) -> Bool {
   left < other_left or (left == other_left and player <= other)
 }
 
-// No two verdicts can both be deserved, so this says when each is given.
 pub spec fn deserves(matchup: Matchup, verdict: Verdict) -> Bool {
   total = matchup.total.results()
   has_edge = is_clear(total, :adjusted)
@@ -216,6 +215,21 @@ pub spec fn has_evidence(history: [Rated], us: Character, them: Character) -> Bo
     and every player: Player { beats_predictions(others(history, player), us, them) }
 }
 
+proof fn counters_have_evidence(history: [Rated], us: Character, them: Character) {
+  claim if is_counter_in(history, us, them) { has_evidence(history, us, them) }
+
+  edge_is_ahead(results_of(history, us, them))
+  prove every player: Player {
+    if is_counter_in(history, us, them) { beats_predictions(others(history, player), us, them) }
+  } by {
+    edge_is_ahead(results_of(others(history, player), us, them))
+  }
+}
+
+proof fn edge_is_ahead(total: Results) {
+  claim if total.edge(:adjusted) > 0 { 1000 * total.wins > total.expected }
+}
+
 pub type Ruling { pub readonly matchup: Matchup, pub readonly verdict: Verdict }
   claim deserves(@matchup, @verdict)
 
@@ -226,6 +240,7 @@ pub fn Ruling.new(history: [Rated], us: Character, them: Character) -> Ruling {
   claim (result.verdict == :counter) == is_counter_in(history, us, them)
   claim if result.verdict == :counter { has_evidence(history, us, them) }
 
+  proof counters_have_evidence(history, us, them)
   matchup = Matchup(history, us, them)
   Ruling { matchup, verdict: judge(matchup) }
 }
