@@ -71,5 +71,9 @@ fn lengthen(counters: Counters, chains: [List<Character>]) -> List<List<Characte
 
 // The counters that make up a circle, ending with the one that closes it.
 pub fn arrows(circle: [Character]) -> Counters {
+  claim result.size == circle.size
+  claim every i in 1..circle.size { result[i - 1] == (circle[i - 1], circle[i]) }
+  claim if circle.last() is some(last) { result[circle.size - 1] == (last, circle[0]) }
+
   List.filled_by(circle.size, i => (circle[i], circle[(i + 1) % circle.size]))
 }

@@ -67,6 +67,8 @@ pub fn Grid.counters(self) -> Counters {
     every them: Character { result.has((us, them)) == @is_counter(us, them) }
   }
 
+  claim every pair: (Character, Character) { result.count(it => it == pair) <= 1 }
+
   pairings().filter(((us, them)) => @is_counter(us, them))
 }
 

@@ -29,17 +29,28 @@ pub fn Picks.new(history: [Rated]) -> Picks {
 
 // The cast, most picked first.
 pub fn Picks.ranking(self) -> List<Character> {
+  claim is_permutation(result, Character.all)
+  claim every i in 1..result.size { @of(result[i - 1]) >= @of(result[i]) }
+
   Character.all.sorted_by(character => -@of(character))
 }
 
 // Those who picked a character, keenest first.
 pub fn Picks.fans(self, character: Character) -> List<Player> {
+  claim every player: Player { result.has(player) == (@by(player, character) > 0) }
+  claim every i in 1..result.size { @by(result[i - 1], character) >= @by(result[i], character) }
+
   everyone()
     .filter(player => @by(player, character) > 0)
     .sorted_by(player => -@by(player, character))
 }
 
 pub fn Picks.favorite(self, player: Player) -> Character? {
+  claim (result is none) == every character: Character { @by(player, character) <= 0 }
+  claim if result is some(favorite) {
+    every character: Character { @by(player, character) <= @by(player, favorite) }
+  }
+
   Character.all
     .filter(character => @by(player, character) > 0)
     .min_by(character => -@by(player, character))
