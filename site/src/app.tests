@@ -1,5 +1,6 @@
 import test_tabs { BrowserTab, css, open_tab }
-import ./model { cells, edge, seats, win_rate }
+import ./model { Seat, cells, edge, pairing, seats, vanishes_without, verdict, win_rate, without }
+import ./rules/arena { handle }
 
 with test_tabs
 
@@ -45,6 +46,70 @@ test "an update, a stage and a band each narrow the grid, and Reset widens it ag
   tab.click("Reset")
   expect tab.texts(css(".cell")) == cells(all, edge)
   expect tab.count(css(".cell.too_few_matches")) == 0
+}
+
+// What a cell's tooltip says in the grid of raw wins, where every vanishing lead is marked.
+fn remark(rows: [Seat]) -> Text {
+  if vanishes_without(rows) is some(player) { return "rests on {handle(player)}" }
+  match verdict(rows) {
+    "Real counter" => "a real counter over {rows.size} matches"
+    "Too few matches" => "only {rows.size} matches"
+    else => "{rows.size} matches"
+  }
+}
+
+test "just the real counters, and the leads that rest on one player, are marked as that" {
+  rows = seats().filter(it => it.update == :overhaul and it.stage == :harbor)
+  tab = open_tab("/?update=overhaul&stage=harbor&lens=raw")
+  for us in Character.all {
+    for them in Character.all.filter(it => it != us) {
+      (found, cell) = (pairing(rows, us, them), "#cell-{us.name}-{them.name}")
+      (is_counter, is_carried) =
+        (verdict(found) == "Real counter", vanishes_without(found) is not none)
+      expect tab.attribute(css(cell), "data-tip")
+        == "{us.label} against {them.label}: {remark(found)}"
+      expect tab.count(css("{cell}.counter")) == Int(is_counter)
+      expect tab.count(css("{cell}.carried")) == Int(is_carried)
+      expect tab.count(css("{cell} svg")) == Int(is_counter or is_carried)
+    }
+  }
+
+  // A figure from too few matches isn't colored as ahead or behind.
+  expect tab.count(css(".cell.too_few_matches")) > 0
+  expect tab.count(css(".cell.too_few_matches.negative")) == 0
+}
+
+test "each filter, and each way to bench a player, leaves the other choices alone" {
+  chosen = seats().filter(
+    it => it.won and it.update == :overhaul and it.stage == :spire and it.average_rating >= 1600
+  )
+  tab = open_tab("/?update=launch&stage=dojo&band=regular&benched=0")
+  for choice in ["2.0", "Spire", "Elite"] { tab.click(choice) }
+  (all, rest) = ("{chosen.size} matches", "{without(chosen, 0).size} matches")
+  for bench in [css(".booth .bench"), "Halcyon on the bench"] {
+    expect tab.texts(css(".count")) == [rest]
+    tab.click("Without Halcyon: bring them back")
+    expect tab.texts(css(".count")) == [all]
+    tab.click(bench)
+  }
+
+  expect tab.texts(css(".count")) == [rest]
+}
+
+test "the page gives the bands and the bars as they are" {
+  tab = open_tab("/")
+  for (band, ratings) in [
+    ("Rookie", "under 1400"), ("Regular", "1400 to 1599"), ("Elite", "1600 and up"),
+  ] {
+    expect tab.attribute(css(".filters [data-tip]", text: band), "data-tip")?.ends_with(ratings)
+      == true
+  }
+
+  expect tab.has_text(
+    css(".method"),
+    "It takes 40 matches, 4 players on each side, and an edge of +5,",
+  )
+  expect tab.has_text(css(".method"), "half of the edge has to be left in 20 matches or more")
 }
 
 test "the choices are kept in the address" {

@@ -28,3 +28,9 @@ test "a replay is a new season, which a reload keeps" {
   tab.reload()
   expect tab.texts(css(".cell")) == expected
 }
+
+test "a miss is owned up to, and no filter changes the marks" {
+  tab = open_tab("/?season=30&update=finals&stage=dojo&benched=0")
+  expect tab.has_text(css("#answers header"), "found 8 of the 9 things")
+  expect tab.texts(css(".answer .mark")) == List.filled(8, Text("Found")) + ["Missed"]
+}

@@ -1,5 +1,5 @@
-import test_tabs { css, open_tab }
-import ../model { call, edge, predicted_rate, seats, win_rate, without }
+import test_tabs { BrowserTab, css, open_tab }
+import ../model { Seat, call, edge, is_clear, predicted_rate, seats, win_rate, without }
 import ../season/secrets { champion }
 
 with test_tabs
@@ -33,7 +33,43 @@ test "any character can be checked, under any filter" {
   expect tab.texts(css(".facts .rate"))[..2] == [win_rate(rows), predicted_rate(rows)]
 }
 
-test "every character gets the right call" {
+table reason_for(stamped: Str) -> Str {
+  "Strong character" => "It beats the ratings"
+  "Strong player"    => "Those wins come from who"
+  "Weak character"   => "It falls short of the ratings"
+  "Weak player"      => "Those losses come from who"
+  "Neither"          => "too close to the prediction"
+  else               => "no telling yet"
+}
+
+fn take_on(ours: [Seat], theirs: [Seat]) -> Str {
+  if is_clear(theirs, true) { return "is hopeless!" }
+  if not is_clear(ours, true) { return "is nothing special." }
+  if 10 * ours.count(it => it.won) >= 7 * ours.size { "is unbeatable!" } else { "is top tier!" }
+}
+
+fn expect_booth(tab: BrowserTab, rows: [Seat], character: Character) {
+  ours = rows.filter(it => it.us == character and it.them != character)
+  theirs = rows.filter(it => it.us != character and it.them == character)
+  expect tab.texts(css(".take")) == ["“{character.label} {take_on(ours, theirs)}”"]
+  expect tab.texts(css(".call .stamp")) == [call(rows, character)]
+  expect tab.has_text(css(".call"), reason_for(call(rows, character)))
+
+  counts = List.filled_by(48, player => ours.count(it => it.player == player))
+  most = counts.max() else 0
+  star = counts.find(most) else 0
+  rest = without(ours, star)
+  part = (1000.0 * F64(most) / F64(ours.size)).round() / 10.0
+  expect tab.texts(css(".facts .rate"))
+    == [win_rate(ours), predicted_rate(ours), if rest.size >= 20 { win_rate(rest) } else { "–" }]
+  expect tab.has_text(css(".facts"), "{handle(star)} played {part.to_fixed(1)}% of those matches.")
+  expect tab.count(css(".booth .bench")) == Int(part > 25.0)
+}
+
+test "every character gets the right call, and the right facts behind it" {
+  set_time_limit(120s)
+
+  // In the last two views, a character's keenest player leaves just 20 matches, and just 18.
   all = seats()
   var seen = Set<Text>()
   for (address, rows) in [
@@ -47,11 +83,21 @@ test "every character gets the right call" {
       "/?update=launch&stage=dojo&band=rookie",
       all.filter(it => it.update == :launch and it.stage == :dojo and it.average_rating < 1400),
     ),
+    (
+      "/?update=launch&stage=harbor&band=elite",
+      all.filter(it => it.update == :launch and it.stage == :harbor and it.average_rating >= 1600),
+    ),
+    (
+      "/?update=launch&stage=foundry&band=regular",
+      all.filter(
+        it => it.update == :launch and it.stage == :foundry and 1400 <= it.average_rating < 1600
+      ),
+    ),
   ] {
     tab = open_tab(address)
     for character in Character.all {
       tab.click("Check {character.label}")
-      expect tab.texts(css(".call .stamp")) == [call(rows, character)]
+      expect_booth(tab, rows, character)
       seen.add(call(rows, character))
     }
   }

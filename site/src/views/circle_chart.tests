@@ -1,5 +1,5 @@
 import test_tabs { css, open_tab }
-import ../model { edge, pairing, seats }
+import ../model { edge, pairing, seats, verdict }
 
 with test_tabs
 
@@ -46,4 +46,29 @@ test "an arrow opens its matchup" {
   tab = open_tab("/")
   tab.click(css(".arrow[data-tip^='Thorn counters Brakka'] text"))
   expect tab.texts(css(".inspector .name")) == ["Thorn", "Brakka"]
+}
+
+test "there's an arrow for each counter, from the winner to the loser, and for nothing else" {
+  rows = seats()
+  tab = open_tab("/")
+  var counters = 0
+  for us in Character.all {
+    for them in Character.all.filter(it => it != us) {
+      found = pairing(rows, us, them)
+      if verdict(found) != "Real counter" { continue }
+      counters += 1
+      expect tab.count(css(".arrow[data-tip='{us.label} counters {them.label} by {edge(found)}']"))
+        == 1
+    }
+  }
+
+  expect tab.count(css(".arrow")) == counters
+}
+
+test "a long list of circles can be shown in full" {
+  tab = open_tab("/?season=22")
+  listed = css(".circle-list [aria-pressed]")
+  expect tab.count(listed) == 6
+  tab.click("Show all 7")
+  expect tab.count(listed) == 7
 }

@@ -4,6 +4,7 @@ import ../model {
   win_rate, without,
 }
 import ../rules/arena { Character, Update }
+import ../rules/helpers { crowd }
 import ../season/secrets { champion, specialist }
 
 with test_tabs
@@ -24,7 +25,13 @@ test "a counter shows its evidence, from the winner's side" {
 
   players = Set.of(rows.flat_map(it => [it.player, it.rival]))
   var edges = List<Text>()
-  for player in players { edges.push(edge(without(rows, player))) }
+  for player in players {
+    rest = without(rows, player)
+    edges.push(edge(rest))
+    tip = "Without {handle(player)}: {edge(rest)} in {rest.size.with_commas()} matches"
+    expect tab.count(css(".absences .dot[data-tip='{tip}']")) == 1
+  }
+
   edges.sort()
   expect tab.count(css(".absences .dot")) == players.size
   expect tab.texts(css(".range"))
@@ -111,8 +118,22 @@ fn expected_checklist(rows: [Seat]) -> List<(Bool, Text)> {
   lines
 }
 
+fn opening_words(rows: [Seat]) -> Text {
+  (us, them) = (rows[0].us.label, rows[0].them.label)
+  if blamed(rows, false) is some(player) {
+    return "{us} beats the predictions, but that doesn't hold up without {handle(player)}."
+  }
+
+  match verdict(rows) {
+    "Real counter" => "{us} counters {them}."
+    "Just skill" => "{us} wins more often"
+    "Too few matches" => "Only {rows.size} match"
+    else => "Neither is far enough ahead"
+  }
+}
+
 test "every pairing opens from its leading side, with the right stamp and ticks" {
-  set_time_limit(120s)
+  set_time_limit(5m)
   all = seats()
   var seen = Set<(Bool, Text)>()
   for update in [Update.launch, :overhaul] {
@@ -127,6 +148,7 @@ test "every pairing opens from its leading side, with the right stamp and ticks"
         tab.click(css("#cell-{row.name}-{column.name}"))
         expect tab.texts(css(".inspector .name")) == [shown[0].us.label, shown[0].them.label]
         expect tab.texts(css(".inspector .stamp")) == [verdict(shown)]
+        expect tab.texts(css(".finding"))[0].starts_with(opening_words(shown))
         lines = checklist(tab)
         expect lines == expected_checklist(shown)
         for line in lines { seen.add(line) }
@@ -147,4 +169,11 @@ test "a real counter isn't opened from the side of a victim that wins more often
   tab = open_tab("/?season=2&update=overhaul&us=sovereign&them=gale")
   expect tab.texts(css(".inspector .name")) == ["Gale", "Sovereign"]
   expect tab.texts(css(".inspector .stamp")) == ["Real counter"]
+}
+
+// A made-up season has too many players to show this verdict.
+test "an edge among too few players isn't called a counter" {
+  ruling = Ruling(crowd(3, :vex, :gale, 18, 2), :vex, :gale)
+  expect stamp(ruling.verdict) == "Too few players"
+  expect finding(ruling).starts_with("Vex beats the predictions, but too few people")
 }

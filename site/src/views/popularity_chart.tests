@@ -1,5 +1,5 @@
 import test_tabs { BrowserTab, css, open_tab }
-import ../model { Seat, seats }
+import ../model { Seat, seats, without }
 import ../rules/arena { Character, handle }
 
 with test_tabs
@@ -44,4 +44,8 @@ test "the popularity chart is redrawn by an update, a stage and a band" {
   tab.click("Regular")
   rows.retain(it => 1400 <= it.average_rating < 1600)
   expect_chart(tab, rows)
+}
+
+test "the chart leaves out a benched player's matches" {
+  expect_chart(open_tab("/?benched=10"), without(seats(), 10))
 }
