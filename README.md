@@ -32,45 +32,84 @@ The filters, the bench, the season and the chosen matchup are in the address, so
    and move by up to 48 points in a player's first 30 matches, and up to 12 after that. Filters and
    the bench choose which matches are counted, and never change a prediction.
 2. **One character's wins against another are the other's losses.** So a match has one skill band,
-   set by the average of both players' ratings before it.
+   set by the average of both players' ratings before it: Rookie is under 1400, Elite is 1600 and
+   up, and Regular is between.
 3. **Mirror matches favor nobody.** One counts as a win and a loss, and as two picks. A character's
    overall record leaves them out.
-4. **A counter needs enough matches from several different players:**
-   - 40 matches, with 4 different players on each side;
-   - an edge of at least +5, and of at least 125 ÷ √matches, which luck seldom reaches;
-   - without any one player, on either side, half of that edge in 20 or more matches, or else an
-     edge that passes those bars for matches and size by itself.
+4. **A counter needs enough matches from several different players.** That's a clear lead over the
+   ratings, which holds up without any one player, and 4 different players on each side.
+   - A lead is *clear* if it has 40 matches, and is at least +5 and at least 125 ÷ √matches, which
+     luck seldom reaches. A lead in raw wins is measured from 50%, and one over the ratings is the
+     edge. Rates are rounded to a tenth first.
+   - It *holds up* without a player, whichever side they were on, if half of it is left in 20 or
+     more matches, or if what's left is clear by itself.
+   - It's *just skill* if it's clear only in raw wins, and the edge is under half of it.
+5. **An advantage vanishes if it's clear, and doesn't hold up without some player.** A pairing with
+   a clear lead over the ratings is judged on that lead alone, and any other on its raw wins. So a
+   real counter is never listed as gone. In season 1, Gale's 58.6% against Brakka falls to 53.1%
+   without Zugzwang, but it isn't listed, since its lead over the ratings holds up.
+6. **One player is blamed for it.** Of those without whom it doesn't hold up, that's whoever has the
+   most matches in the pairing, on either side. A tie goes to the first in rules/arena.stet.
+7. **The call on a character** goes by its matches against all the others. The first row that fits
+   is the call, and a *deficit* is a lead for its opponents.
 
-An advantage *vanishes* if it passes the bars for matches and size, in raw wins or over the ratings,
-and then fails the last test. A circle is three or more counters that lead back to the first.
+   | It has | The call |
+   |-|-|
+   | under 40 matches | Too few matches |
+   | a clear lead over the ratings, which holds up without any one player | Strong character |
+   | a clear lead over the ratings, which doesn't | Strong player |
+   | a clear deficit against the ratings, which holds up without any one player | Weak character |
+   | a clear deficit against the ratings, which doesn't | Weak player |
+   | a lead in raw wins that's just skill | Strong player |
+   | a deficit in raw wins that's just skill | Weak player |
+   | none of those | Neither |
+
+   Unlike a counter, a call doesn't need 4 players.
+8. **A circle** is three or more counters that lead back to the first.
+
+Each side of a pairing is judged by itself, so one can win more often while the other beats the
+ratings. Then the first can be listed as gone while the second is a counter, and the evidence opens
+from the counter's side.
 
 Ratings can't tell a player from the only character that they play, and among so many pairings and
 filters, luck will now and then pass for a counter. The page says both.
 
 ## What's proved
 
-These hold for any history of matches, for calls that return. The claims are in site/src/rules.
+These hold for any history of matches, for calls that return. The claims are in site/src/rules, and
+have the rules' numbers written out, so changing a bar in the code breaks a proof.
 
-- Each prediction comes from the ladder as the earlier matches left it. Reversing a match's result,
-  or changing anything after it, leaves both players' chances in it as they were.
-- A win never lowers a rating, a loss never raises one, and nobody else's rating moves.
-- Each cell of the grid has exactly its pairing's wins, losses and predicted wins. Opposite cells
-  have each other's wins and losses, their win rates add up to 100%, and their edges cancel.
-- A mirror's edge is zero, with or without skill, and it's never a counter.
-- Every counter in the grid has at least 40 matches and 4 different players on each side. It won
-  more than was predicted, and still did with any one player left out. No two characters counter
-  each other.
-- Every circle that's found is a real circle of the counters, and none is missed.
-- Each player's picks of each character are counted exactly.
+| About | What's proved | Where the proof stops |
+|-|-|-|
+| Predictions | Each comes from the ladder as the earlier matches left it. Reversing a match's result, or changing anything after it, leaves both players' chances in it as they were. The two chances add up to 100%. A larger lead never gives a smaller chance, one point makes a favorite, and 400 give 90.9%. | The rest of Elo's curve is tested, on every lead that there can be. |
+| Ratings | They start at 1500. The winner gains, and the loser drops, their own step times the chance that the loser was given. A step is 48 for a player's first 30 matches, and then 12. Nobody else's rating moves. | Ratings stop at 0 and 4000. The ladder's table and chart are only tested. |
+| Filters | A view has exactly the matches of its update, stage and band, in order, with their predictions unchanged, and none of the benched player's. Benching someone leaves the matches that the figures "without" them are about. | That each button sets its filter, and that each panel gets the view's matches, is only tested. |
+| The grid | Each cell has exactly its pairing's wins, losses and predicted wins, with and without each player. Opposite cells have each other's wins and losses, their win rates add up to 100%, and their edges cancel. | A mirror has no figures without a player. |
+| Mirrors | A mirror's edge is zero, with or without skill. It's never a counter, and never listed as gone. | |
+| Counters | A pairing is a counter exactly when it meets rule 4, and each other verdict is given exactly when it's due. A counter won more than was predicted, and still did with any one player left out. No two characters counter each other, and a counter never opens from its victim's side. | Which side any other pairing opens from is only tested, as is the checklist beside it. |
+| Vanishing advantages | The list has each that meets rule 5 exactly once, under the player whom rule 6 blames, with its figures with and without them. It has no others, and never a real counter. | The list's order, and the blamed player's own wins and losses, are only tested. |
+| The call | It's the one that rule 7 gives, on just the character's matches against the others. A strong character won more than was predicted, and still did with any one player left out. A weak one won less, in the same way. | How many of those matches each player played, and so who is named beside the call, is only tested. |
+| Circles | Every circle that's found is a real circle of the counters, and none is missed. | That none is listed twice, and that the shortest come first, is only tested. |
+| Popularity | Each player's picks of each character are counted exactly. The chart's characters, and each one's players, are in order of picks. | Adding up a character's picks, and its share of them all, is only tested. |
+
+The claims and the code share three definitions in rules/arena.stet, which have to be read:
+`Bout.is_win`, `Bout.has` and `Bout.fields`.
 
 ## What's only tested
 
-- Elo's curve and step sizes, the filters and the bands, and the exact bars for an edge's size and
-  for how much of it has to be left.
-- Which player a vanishing advantage is blamed on, the call on each character, and the ladder.
-- That the analysis finds everything planted in each of the first ten seasons.
-- Everything that's drawn. Page tests read figures, lists and drawings back, and compare most of
-  them with site/src/model.tests, a plain version that shares no code with the rules.
+Beside the last column above:
+
+- Everything that's drawn, since no claim is about a view. Page tests read back the figures,
+  verdicts, ticks, calls, lists and drawings, and compare most of them with site/src/model.tests, a
+  plain version that shares no code with the rules.
+- The made-up season and its answer key, and that the analysis finds everything planted in each of
+  the first ten seasons.
+
+## What's checked as it runs
+
+An index, a sum or a range that the compiler hasn't proved safe has a guard, which stops the call
+and never gives a wrong number. A value in the address that can't be read gets its default. None of
+the rules above depends on a check at run time.
 
 ## The code
 
