@@ -122,7 +122,6 @@ fn find_mirages(grid: Grid) -> List<Mirage> {
   pairs = pairings()
   var found = List<Mirage>()
   for at, (us, them) in pairs {
-    invariant every mirage in found { belongs(mirage, grid) }
     invariant every pair: (Character, Character) {
       times_listed(found, pair.0, pair.1)
         == if vanishes(grid.at(pair.0, pair.1).matchup) {
@@ -182,6 +181,7 @@ spec fn belongs(mirage: Mirage, grid: Grid) -> Bool {
 proof fn spares_counters(grid: Grid, us: Character, them: Character) {
   claim if vanishes(grid.at(us, them).matchup) { not grid.is_counter(us, them) and us != them }
 
+  // A mirror is its own opposite, so it has no lead in either lens.
   edges_cancel(grid.results(us, them), :raw)
   edges_cancel(grid.results(us, them), :adjusted)
 }

@@ -24,7 +24,6 @@ pub fn Reputation.new(grid: Grid, us: Character) -> Reputation {
   var total = Tally {}
   var played_by = List.filled(player_count, 0), without = List.filled(player_count, Tally {})
   for at, them in Character.all {
-    invariant played_by.size == player_count and without.size == player_count
     invariant total.results() == total_against(grid, us, at)
     invariant every player: Player {
       without[player].results() == rest_against(grid, us, player, at)
@@ -35,7 +34,6 @@ pub fn Reputation.new(grid: Grid, us: Character) -> Reputation {
     total = total.plus(matchup.total)
     spec before = without
     for player in 0..player_count {
-      invariant played_by.size == player_count and without.size == player_count
       invariant every other: Player {
         without[other].results()
           == if other < player {
@@ -85,8 +83,12 @@ pub fn Reputation.call(self) -> Call {
     is_behind(@total) and every rest in @without { is_behind(rest) }
   }
 
-  proof edges_cancel(@total.results(), :raw)
-  proof edges_cancel(@total.results(), :adjusted)
+  proof {
+    // A character can't both lead and trail in one lens, so just one call is deserved.
+    edges_cancel(@total.results(), :raw)
+    edges_cancel(@total.results(), :adjusted)
+  }
+
   against = @total.flipped()
   if @total.played() < min_bouts { return :too_few_matches }
   if leads(@total, :adjusted) {

@@ -219,11 +219,6 @@ proof fn counters_have_evidence(history: [Rated], us: Character, them: Character
   claim if is_counter_in(history, us, them) { has_evidence(history, us, them) }
 
   edge_is_ahead(results_of(history, us, them))
-  prove every player: Player {
-    if is_counter_in(history, us, them) { beats_predictions(others(history, player), us, them) }
-  } by {
-    edge_is_ahead(results_of(others(history, player), us, them))
-  }
 }
 
 proof fn edge_is_ahead(total: Results) {
