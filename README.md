@@ -90,10 +90,11 @@ have the rules' numbers written out, so changing a bar in the code breaks a proo
 | Vanishing advantages | The list has each that meets rule 5 exactly once, under the player whom rule 6 blames, with its figures with and without them. It has no others, and never a real counter. | The list's order, and the blamed player's own wins and losses, are only tested. |
 | The call | It's the one that rule 7 gives, on just the character's matches against the others. A strong character won more than was predicted, and still did with any one player left out. A weak one won less, in the same way. | How many of those matches each player played, and so who is named beside the call, is only tested. |
 | Circles | Every circle that's found is a real circle of the counters, and none is missed. | That none is listed twice, and that the shortest come first, is only tested. |
-| Popularity | Each player's picks of each character are counted exactly. The chart's characters, and each one's players, are in order of picks. | Adding up a character's picks, and its share of them all, is only tested. |
+| Popularity | Each player's picks of each character are counted exactly. The characters are in order of picks, and each one's keenest player picked it most. | Adding up a character's picks, and its share of them all, is only tested. |
 
-The claims and the code share three definitions in rules/arena.stet, which have to be read:
-`Bout.is_win`, `Bout.has` and `Bout.fields`.
+The claims say what they mean with a few one-line functions of the code, so a slip in one of those
+could change both: `Bout.is_win`, `Bout.has`, `Bout.fields`, `Ladder.rating`, `Grid.at`,
+`Grid.total`, `Grid.is_counter`, `Picks.by` and `Picks.of`. The tests cover them.
 
 ## What's only tested
 

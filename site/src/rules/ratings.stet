@@ -45,6 +45,7 @@ const rungs: List<Int> = List.filled_by(whole - 1 - even_chance, rung => {
 
 fn favorite_chance(lead: Rating) -> Chance {
   claim result >= even_chance
+  claim if lead >= whole { result > even_chance }
 
   even_chance + rungs.partition_point(rung => rung <= lead)
 }
