@@ -1,6 +1,6 @@
 import test_tabs { BrowserTab, css, open_tab }
 import ../model { Seat, call, edge, is_clear, predicted_rate, seats, win_rate, without }
-import ../season/secrets { champion }
+import ../season/secrets { champion, victim }
 
 with test_tabs
 
@@ -103,4 +103,14 @@ test "every character gets the right call, and the right facts behind it" {
   }
 
   expect seen.size == Call.all.size
+}
+
+test "a call that rests on an opponent names them, and shows what's left without them" {
+  rows = seats().filter(it => it.us == :vex and it.them != :vex and it.average_rating >= 1600)
+  tab = open_tab("/?band=elite&subject=vex")
+  expect tab.texts(css(".call .stamp")) == ["Strong player"]
+  expect tab.texts(css(".facts dt"))[2] == "Without Zugzwang"
+  expect tab.texts(css(".facts .rate"))[2] == win_rate(without(rows, victim))
+  tab.click(css(".booth .bench"))
+  expect tab.texts(css(".call .stamp")) == ["Neither"]
 }
