@@ -61,6 +61,18 @@ pub fn Reputation.star(self) -> Player? {
   everyone().filter(player => @played_by[player] > 0).min_by(player => -@played_by[player])
 }
 
+// The player to name beside the call.
+pub fn Reputation.named(self) -> Player? {
+  // A call that rests on one player is never pinned on someone who makes no difference to it.
+  claim if any player: Player { @rests_on(player) } {
+    result is some(named) and @rests_on(named)
+  } else {
+    result == @star()
+  }
+
+  @star()
+}
+
 pub type Call =
   | too_few_matches
   | strong_character
@@ -108,6 +120,15 @@ pub fn Reputation.call(self) -> Call {
 // The rest of this file is README.md's rule for the call, and what it means in the history itself.
 
 spec fn is_behind(total: Tally) -> Bool { 1000 * total.wins < total.expected }
+
+// Whether there's a clear lead or deficit against the ratings, which doesn't hold up without
+// `player`.
+spec fn Reputation.rests_on(self, player: Player) -> Bool {
+  (ours, rest) = (@total.results(), @without[player].results())
+  (is_clear(ours, :adjusted) and not is_kept(ours, rest, :adjusted))
+    or (is_clear(ours.flipped(), :adjusted)
+      and not is_kept(ours.flipped(), rest.flipped(), :adjusted))
+}
 
 spec fn Reputation.deserves(self, call: Call) -> Bool {
   (ours, theirs) = (@total.results(), @total.results().flipped())

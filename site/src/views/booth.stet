@@ -33,7 +33,7 @@ pub view Booth(grid: Grid, scope: Scope, edit subject: Character, on.narrow: Sco
       </div>
     </header>
     <h2 class="take">"“" <span>{@subject.label}</span> " {hot_take(@total)}”"</h2>
-    if @reputation.star() is some(star) {
+    if @reputation.named() is some(star) {
       <dl class="facts">
         <Fact label="It wins" rate={@total.win_rate()}>
           "of its {matches(@total.played())} against other characters."
@@ -47,7 +47,7 @@ pub view Booth(grid: Grid, scope: Scope, edit subject: Character, on.narrow: Sco
     <footer>
       <p class="call"><span class="stamp {@call.name}">{stamp(@call)}</span> " {reason(@call)}"</p>
       // Benching someone is only worth offering if they played a good part of the matches.
-      if @reputation.star() is some(star) and 4 * @reputation.played_by[star] > @total.played() {
+      if @reputation.named() is some(star) and 4 * @reputation.played_by[star] > @total.played() {
         <BenchButton player={star} scope={scope} on.narrow={on.narrow(value)}/>
       }
     </footer>
