@@ -64,7 +64,9 @@ The filters, the bench, the season and the chosen matchup are in the address, so
    | a deficit in raw wins that's just skill | Weak player |
    | none of those | Neither |
 
-   Unlike a counter, a call doesn't need 4 players.
+   Unlike a counter, a call doesn't need 4 players. If a lead or a deficit doesn't hold up, the
+   player named beside the call is whoever rule 6 blames, who may be an opponent. Otherwise it's
+   whoever played the character most.
 8. **A circle** is three or more counters that lead back to the first.
 
 Each side of a pairing is judged by itself, so one can win more often while the other beats the
@@ -88,7 +90,7 @@ have the rules' numbers written out, so changing a bar in the code breaks a proo
 | Mirrors | A mirror's edge is zero, with or without skill. It's never a counter, and never listed as gone. | |
 | Counters | A pairing is a counter exactly when it meets rule 4, and each other verdict is given exactly when it's due. A counter won more than was predicted, and still did with any one player left out. No two characters counter each other, and a counter never opens from its victim's side. | Which side any other pairing opens from is only tested, as is the checklist beside it. |
 | Vanishing advantages | The list has each that meets rule 5 exactly once, under the player whom rule 6 blames, with its figures with and without them. It has no others, and never a real counter. | The list's order, and the blamed player's own wins and losses, are only tested. |
-| The call | It's the one that rule 7 gives, on just the character's matches against the others. A strong character won more than was predicted, and still did with any one player left out. A weak one won less, in the same way. | How many of those matches each player played, and so who is named beside the call, is only tested. |
+| The call | It's the one that rule 7 gives, on just the character's matches against the others. A strong character won more than was predicted, and still did with any one player left out. A weak one won less, in the same way. A call that rests on one player names the one whom rule 6 blames. | How often each player played the character, and so who is named beside any other call, is only tested. |
 | Circles | Every circle that's found is a real circle of the counters, and none is missed. | That none is listed twice, and that the shortest come first, is only tested. |
 | Popularity | Each player's picks of each character are counted exactly. The characters are in order of picks, and each one's keenest player picked it most. | Adding up a character's picks, and its share of them all, is only tested. |
 

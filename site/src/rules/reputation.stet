@@ -61,6 +61,39 @@ pub fn Reputation.star(self) -> Player? {
   everyone().filter(player => @played_by[player] > 0).min_by(player => -@played_by[player])
 }
 
+// The player without whom a clear lead or deficit against the ratings doesn't hold up. They may be
+// an opponent. If there are several, it's the one with the most matches, and then the first.
+pub fn Reputation.linchpin(self) -> Player? {
+  claim (result is none) == every player: Player { not @rests_on(player) }
+  claim if result is some(blamed) {
+    @rests_on(blamed) and every other: Player {
+      if @rests_on(other) { @outranks(blamed, other) }
+    }
+  }
+
+  var found: Player? = none
+  for player in 0..player_count {
+    invariant if found is some(chosen) { chosen < player and @rests_on(chosen) }
+    invariant every other in 0..player {
+      if @rests_on(other) { found is some(chosen) and @outranks(chosen, other) }
+    }
+
+    if not @hangs_on(player) { continue }
+    if found is some(other) and @without[other].played() <= @without[player].played() { continue }
+    found = player
+  }
+
+  found
+}
+
+fn Reputation.hangs_on(self, player: Player) -> Bool {
+  claim result == @rests_on(player)
+
+  (rest, against) = (@without[player], @total.flipped())
+  (leads(@total, :adjusted) and not survives(@total, rest, :adjusted))
+    or (leads(against, :adjusted) and not survives(against, rest.flipped(), :adjusted))
+}
+
 // The player to name beside the call.
 pub fn Reputation.named(self) -> Player? {
   // A call that rests on one player is never pinned on someone who makes no difference to it.
@@ -70,7 +103,7 @@ pub fn Reputation.named(self) -> Player? {
     result == @star()
   }
 
-  @star()
+  if @linchpin() is some(player) { player } else { @star() }
 }
 
 pub type Call =
@@ -124,10 +157,18 @@ spec fn is_behind(total: Tally) -> Bool { 1000 * total.wins < total.expected }
 // Whether there's a clear lead or deficit against the ratings, which doesn't hold up without
 // `player`.
 spec fn Reputation.rests_on(self, player: Player) -> Bool {
+  opaque
+
   (ours, rest) = (@total.results(), @without[player].results())
   (is_clear(ours, :adjusted) and not is_kept(ours, rest, :adjusted))
     or (is_clear(ours.flipped(), :adjusted)
       and not is_kept(ours.flipped(), rest.flipped(), :adjusted))
+}
+
+// Whoever has the most matches leaves the fewest.
+spec fn Reputation.outranks(self, player: Player, other: Player) -> Bool {
+  (left, other_left) = (@without[player].results().played(), @without[other].results().played())
+  left < other_left or (left == other_left and player <= other)
 }
 
 spec fn Reputation.deserves(self, call: Call) -> Bool {

@@ -17,6 +17,13 @@ test "one player's streak is that player's" {
   expect calls(history) == (:strong_player, :weak_player)
 }
 
+test "a lead is pinned on the opponent who lost it, and not on the keenest player" {
+  var history = crowd(8, :vex, :gale, 5, 5)
+  for player in 0..8 { history += series(player, :vex, 40, :gale, 8, 0) }
+  reputation = Reputation(Grid(history), :vex)
+  expect (reputation.call(), reputation.star(), reputation.named()) == (:strong_player, 0, 40)
+}
+
 test "wins and losses that the ratings predicted are the players'" {
   expect calls(favored_crowd(8, :vex, :gale, 8, 2)) == (:strong_player, :weak_player)
 }

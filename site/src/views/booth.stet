@@ -14,6 +14,7 @@ pub view Booth(grid: Grid, scope: Scope, edit subject: Character, on.narrow: Sco
   live reputation = Reputation(grid, @subject)
   live total = @reputation.total
   live call = @reputation.call()
+  live named = @reputation.named()
 
   <section class="panel booth" tabindex="-1" style.--accent={color(@subject)}>
     <header>
@@ -33,7 +34,7 @@ pub view Booth(grid: Grid, scope: Scope, edit subject: Character, on.narrow: Sco
       </div>
     </header>
     <h2 class="take">"“" <span>{@subject.label}</span> " {hot_take(@total)}”"</h2>
-    if @reputation.named() is some(star) {
+    if @named is some(player) {
       <dl class="facts">
         <Fact label="It wins" rate={@total.win_rate()}>
           "of its {matches(@total.played())} against other characters."
@@ -41,26 +42,34 @@ pub view Booth(grid: Grid, scope: Scope, edit subject: Character, on.narrow: Sco
         <Fact label="Ratings predicted" rate={@total.predicted_rate()}>
           "from who was playing, which leaves an edge of {signed(@total.edge(:adjusted))}."
         </Fact>
-        <WithoutStar reputation={@reputation} star={star}/>
+        <Without reputation={@reputation} player={player}/>
       </dl>
     }
     <footer>
       <p class="call"><span class="stamp {@call.name}">{stamp(@call)}</span> " {reason(@call)}"</p>
-      // Benching someone is only worth offering if they played a good part of the matches.
-      if @reputation.named() is some(star) and 4 * @reputation.played_by[star] > @total.played() {
-        <BenchButton player={star} scope={scope} on.narrow={on.narrow(value)}/>
+      if @named is some(player) and is_worth_benching(@reputation, player) {
+        <BenchButton player={player} scope={scope} on.narrow={on.narrow(value)}/>
       }
     </footer>
   </section>
 }
 
-view WithoutStar(reputation: Reputation, star: Player) {
-  rest = reputation.without[star]
+fn is_worth_benching(reputation: Reputation, player: Player) -> Bool {
+  reputation.linchpin() == player or 4 * reputation.played_by[player] > reputation.total.played()
+}
+
+view Without(reputation: Reputation, player: Player) {
+  (rest, played) = (reputation.without[player], reputation.total.played())
   is_enough = rest.played() >= min_bouts_left
 
-  <Fact label="Without {handle(star)}" rate={if is_enough { rest.win_rate() } else { none }}>
+  <Fact label="Without {handle(player)}" rate={if is_enough { rest.win_rate() } else { none }}>
     if not is_enough { "Too few are left. " }
-    "{handle(star)} played {share(reputation.played_by[star], reputation.total.played())} of those matches."
+    if reputation.linchpin() == player {
+      if is_enough { "The edge becomes {signed(rest.edge(:adjusted))}. " }
+      "{handle(player)} was on one side or the other in {share(played - rest.played(), played)} of those matches."
+    } else {
+      "{handle(player)} played {share(reputation.played_by[player], played)} of those matches."
+    }
   </Fact>
 }
 

@@ -1,5 +1,5 @@
 import test_tabs { BrowserTab, css, open_tab }
-import ../model { Seat, call, edge, is_clear, predicted_rate, seats, win_rate, without }
+import ../model { Seat, blamed, call, edge, is_clear, predicted_rate, seats, win_rate, without }
 import ../season/secrets { champion, victim }
 
 with test_tabs
@@ -57,18 +57,27 @@ fn expect_booth(tab: BrowserTab, rows: [Seat], character: Character) {
 
   counts = List.filled_by(48, player => ours.count(it => it.player == player))
   most = counts.max() else 0
-  star = counts.find(most) else 0
-  rest = without(ours, star)
-  part = (1000.0 * F64(most) / F64(ours.size)).round() / 10.0
+  lone = if is_clear(ours, false) { blamed(ours, false) } else { blamed(theirs, false) }
+  named = lone else counts.find(most) else 0
+  rest = without(ours, named)
+  expect tab.texts(css(".facts dt"))[2] == "Without {handle(named)}"
   expect tab.texts(css(".facts .rate"))
     == [win_rate(ours), predicted_rate(ours), if rest.size >= 20 { win_rate(rest) } else { "–" }]
-  expect tab.has_text(css(".facts"), "{handle(star)} played {part.to_fixed(1)}% of those matches.")
-  expect tab.count(css(".booth .bench")) == Int(part > 25.0)
+
+  had = if lone is none { most } else { ours.size - rest.size }
+  part = (1000.0 * F64(had) / F64(ours.size)).round() / 10.0
+  did = if lone is none { "played" } else { "was on one side or the other in" }
+  expect tab.has_text(css(".facts"), "{handle(named)} {did} {part.to_fixed(1)}% of those matches.")
+  expect tab.has_text(css(".facts"), "The edge becomes {edge(rest)}.")
+    == (lone is not none and rest.size >= 20)
+  expect tab.texts(css(".booth .bench")).map(it => it.contains(handle(named)))
+    == List.filled(Int(lone is not none or part > 25.0), true)
 }
 
 test "every character gets the right call, and the right facts behind it" {
   set_time_limit(120s)
 
+  // In the fourth view, Vex's lead and Marina's deficit each rest on an opponent.
   // In the last two views, a character's keenest player leaves just 20 matches, and just 18.
   all = seats()
   var seen = Set<Text>()
@@ -78,6 +87,10 @@ test "every character gets the right call, and the right facts behind it" {
     (
       "/?stage=spire&band=regular",
       all.filter(it => it.stage == :spire and 1400 <= it.average_rating < 1600),
+    ),
+    (
+      "/?stage=spire&band=elite",
+      all.filter(it => it.stage == :spire and it.average_rating >= 1600),
     ),
     (
       "/?update=launch&stage=dojo&band=rookie",
