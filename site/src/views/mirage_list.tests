@@ -123,3 +123,17 @@ test "a player's matches are counted once, if both sides of a pairing rest on th
   listed = tab.texts(css(".culprit:nth-of-type(1) .pairing"))
   expect listed.has("Sovereign over Vex") and listed.has("Vex over Sovereign")
 }
+
+test "a row shows its lead, though the evidence opens from the other side" {
+  rows = pairing(seats(season: 2), :sovereign, :gale).filter(it => it.update == :overhaul)
+  rest = without(rows, champion)
+  tab = open_tab("/?season=2&update=overhaul")
+  tab.click(css(".mirage .pairing", text: "Sovereign over Gale"))
+  expect tab.texts(css(".inspector .name")) == ["Gale", "Sovereign"]
+  expect tab.has_text(
+    css("#inspector"),
+    "Sovereign wins {win_rate(rows)} of these. Without Halcyon, it's {win_rate(rest)} in {rest.size} matches.",
+  )
+  tab.click(css(".inspector .bench"))
+  expect tab.texts(css(".benched")) == ["Without Halcyon"]
+}
