@@ -69,6 +69,7 @@ test "a real counter isn't listed, though most of its raw lead is one player's" 
 }
 
 // Reads back the whole list: who is blamed, in what order, for what, and what's left of each lead.
+// It also opens every row.
 fn expect_list(tab: BrowserTab, rows: [Seat]) {
   vanishing = Character.all
     .flat_map(us => Character.all.map(them => pairing(rows, us, them)))
@@ -92,7 +93,19 @@ fn expect_list(tab: BrowserTab, rows: [Seat]) {
     (wins, losses) = (own.count(it => it.won), own.count(it => not it.won))
     expect tab.texts(css("{culprit} header .note"))
       == ["who won {wins.with_commas()} of these matches and lost {losses.with_commas()}"]
+    for found in blamed_for { expect_evidence(tab, found, player) }
   }
+}
+
+// Whichever side a row opens from, the evidence says what's left of that row's lead.
+fn expect_evidence(tab: BrowserTab, rows: [Seat], player: Int) {
+  rest = without(rows, player)
+  left = if is_clear(rows, false) { edge(rest) } else { win_rate(rest) }
+  tab.click(css(".mirage .pairing", text: "{rows[0].us.label} over {rows[0].them.label}"))
+  expect tab.has_text(
+    css("#inspector"),
+    "Without {handle(player)}, it's {left} in {rest.size} match",
+  )
 }
 
 fn change(rows: [Seat], player: Int) -> Text {
