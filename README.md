@@ -71,7 +71,7 @@ The filters, the bench, the season and the chosen matchup are in the address, so
 
 Each side of a pairing is judged by itself, so one can win more often while the other beats the
 ratings. Then the first can be listed as gone while the second is a counter, and the evidence opens
-from the counter's side.
+from the counter's side, with a line for the lead that's gone.
 
 Ratings can't tell a player from the only character that they play, and among so many pairings and
 filters, luck will now and then pass for a counter. The page says both.

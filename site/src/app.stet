@@ -80,7 +80,7 @@ view Dashboard(
         them={@them}
         on.pick={(@us, @them) = value}
       />
-      <Inspector ruling={@grid.leading_side(@us, @them)} scope={@scope} on.narrow={narrow(value)}/>
+      <Inspector grid={@grid} us={@us} them={@them} scope={@scope} on.narrow={narrow(value)}/>
     </div>
     <div class="pair level">
       <CircleChart grid={@grid} on.inspect={inspect(value)}/>

@@ -59,7 +59,7 @@ fn outlier(matchup: Matchup, lens: Lens) -> Player? {
 
 fn tick_label(edge: Int, lens: Lens) -> Text { figure(edge, lens).replace(".0", "") }
 
-fn what_is_left(matchup: Matchup, player: Player, lens: Lens) -> Text {
+pub fn what_is_left(matchup: Matchup, player: Player, lens: Lens) -> Text {
   rest = matchup.without(player)
   if rest.played() == 0 {
     return "{handle(player)} played in every one of these matches."

@@ -23,3 +23,12 @@ dd { display: grid; grid-template-columns: 1fr 3.6rem; align-items: center; marg
 .checklist strong { margin-left: auto; text-align: right }
 
 .widen { align-self: start }
+
+.other-side {
+  display: flex;
+  gap: 0.5rem;
+  align-items: center;
+  justify-content: space-between;
+  padding-top: 0.7rem;
+  border-top: 1px solid var(--rule);
+}

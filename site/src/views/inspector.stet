@@ -1,19 +1,23 @@
 // The case for and against one matchup being a counter.
 import icons { Icon }
-import ../rules/arena { handle }
+import ../rules/arena { Character, handle }
+import ../rules/grid { Grid }
 import ../rules/matchup { Matchup }
+import ../rules/mirages { mirage_in }
 import ../rules/scope { Scope }
 import ../rules/tally { Tally }
 import ../rules/verdict {
   Ruling, Verdict, apparent_lens, leads, linchpin, min_bouts, min_players, needed_edge,
 }
-import ./absences { Absences }
+import ./absences { Absences, what_is_left }
 import ./cast { Name }
 import ./figures { matches, percent, signed }
 import ./filters { BenchButton }
 
-pub view Inspector(ruling: Ruling, scope: Scope, on.narrow: Scope) {
+pub view Inspector(grid: Grid, us: Character, them: Character, scope: Scope, on.narrow: Scope) {
+  ruling = grid.leading_side(us, them)
   matchup = ruling.matchup
+  opposite = grid.at(matchup.them, matchup.us).matchup
 
   <section class="panel inspector" id="inspector" tabindex="-1" aria-label="The chosen matchup">
     <header>
@@ -40,6 +44,16 @@ pub view Inspector(ruling: Ruling, scope: Scope, on.narrow: Scope) {
           <BenchButton player={player} scope={scope} on.narrow={on.narrow(value)}/>
         }
       </Absences>
+    }
+    // The other side can still win more often, and be listed as gone without one player.
+    if mirage_in(opposite) is some(mirage) {
+      <div class="other-side">
+        <p class="lone">
+          "{mirage.us.label} wins {percent(mirage.total.win_rate())} of these. "
+          {what_is_left(opposite, mirage.player, mirage.lens)}
+        </p>
+        <BenchButton player={mirage.player} scope={scope} on.narrow={on.narrow(value)}/>
+      </div>
     }
   </section>
 }

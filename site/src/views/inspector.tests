@@ -1,9 +1,9 @@
 import test_tabs { BrowserTab, css, open_tab }
 import ../model {
   Seat, blamed, cells, edge, head_counts, is_clear, pairing, predicted_rate, seats, verdict,
-  win_rate, without,
+  vanishes_without, win_rate, without,
 }
-import ../rules/arena { Character, Update }
+import ../rules/arena { Update }
 import ../rules/helpers { crowd }
 import ../season/secrets { champion, specialist }
 
@@ -149,6 +149,8 @@ test "every pairing opens from its leading side, with the right stamp and ticks"
         expect tab.texts(css(".inspector .name")) == [shown[0].us.label, shown[0].them.label]
         expect tab.texts(css(".inspector .stamp")) == [verdict(shown)]
         expect tab.texts(css(".finding"))[0].starts_with(opening_words(shown))
+        other_side = if is_reversed { asked } else { opposite }
+        expect tab.count(css(".other-side")) == Int(vanishes_without(other_side) is not none)
         lines = checklist(tab)
         expect lines == expected_checklist(shown)
         for line in lines { seen.add(line) }
