@@ -48,24 +48,17 @@ pub fn Matchup.players(self) -> List<Player> {
 
 // Each player's part in the results, first while playing `us` and then while playing `them`.
 fn split_by_player(history: [Rated], us: Character, them: Character) -> (Parts, Parts) {
-  claim if us != them {
-    is_seat(result.0, history, us, them) and is_seat(result.1, history, them, us)
-  }
-
-  claim if us != them {
-    every player: Player {
-      is_share(result.0[player], result.1[player], history, player, us, them)
-    }
+  claim is_seat(result.0, history, us, them) and is_seat(result.1, history, them, us)
+  claim every player: Player {
+    is_share(result.0[player], result.1[player], history, player, us, them)
   }
 
   var as_us = [Tally {}; player_count], as_them = [Tally {}; player_count]
   for at, rated in history {
-    invariant if us != them { is_seat(as_us, history[..at], us, them) }
-    invariant if us != them { is_seat(as_them, history[..at], them, us) }
-    invariant if us != them {
-      every player: Player {
-        is_share(as_us[player], as_them[player], history[..at], player, us, them)
-      }
+    invariant is_seat(as_us, history[..at], us, them)
+    invariant is_seat(as_them, history[..at], them, us)
+    invariant every player: Player {
+      is_share(as_us[player], as_them[player], history[..at], player, us, them)
     }
 
     (winner, loser) = (rated.bout.winner.player, rated.bout.loser.player)
@@ -96,12 +89,10 @@ fn count_players(parts: Parts) -> Int {
 
 pub spec fn Matchup.is_from(self, history: [Rated]) -> Bool {
   @total.results() == results_of(history, @us, @them)
-    and if @us != @them {
-      @our_players == players_of(history, @us, @them)
-        and @their_players == players_of(history, @them, @us)
-        and every player: Player {
-          @rest(player) == results_of(others(history, player), @us, @them)
-        }
+    and @our_players == players_of(history, @us, @them)
+    and @their_players == players_of(history, @them, @us)
+    and every player: Player {
+      @rest(player) == results_of(others(history, player), @us, @them)
     }
 }
 
