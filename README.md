@@ -86,7 +86,7 @@ have the rules' numbers written out, so changing a bar in the code breaks a proo
 | Predictions | Each comes from the ladder as the earlier matches left it. Reversing a match's result, or changing anything after it, leaves both players' chances in it as they were. The two chances add up to 100%. A larger lead never gives a smaller chance, one point makes a favorite, and 400 give 90.9%. | The rest of Elo's curve is tested, on every lead that there can be. |
 | Ratings | They start at 1500. The winner gains, and the loser drops, their own step times the chance that the loser was given. A step is 48 for a player's first 30 matches, and then 12. Nobody else's rating moves. | Ratings stop at 0 and 4000. The ladder's table and chart are only tested. |
 | Filters | A view has exactly the matches of its update, stage and band, in order, with their predictions unchanged, and none of the benched player's. Benching someone leaves the matches that the figures "without" them are about. | That each button sets its filter, and that each panel gets the view's matches, is only tested. |
-| The grid | Each cell has exactly its pairing's wins, losses and predicted wins, with and without each player. Opposite cells have each other's wins and losses, their win rates add up to 100%, and their edges cancel. | A mirror has no figures without a player. |
+| The grid | Each cell has exactly its pairing's wins, losses and predicted wins, with and without each player. Opposite cells have each other's wins and losses, their win rates add up to 100%, and their edges cancel. | |
 | Mirrors | A mirror's edge is zero, with or without skill. It's never a counter, and never listed as gone. | |
 | Counters | A pairing is a counter exactly when it meets rule 4, and each other verdict is given exactly when it's due. A counter won more than was predicted, and still did with any one player left out. No two characters counter each other, and a counter never opens from its victim's side. | Which side any other pairing opens from is only tested, as is the checklist beside it. |
 | Vanishing advantages | The list has each that meets rule 5 exactly once, under the player whom rule 6 blames, with its figures with and without them. It has no others, and never a real counter. | The list's order, and the blamed player's own wins and losses, are only tested. |

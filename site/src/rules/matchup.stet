@@ -61,11 +61,14 @@ fn split_by_player(history: [Rated], us: Character, them: Character) -> (Parts, 
       is_share(as_us[player], as_them[player], history[..at], player, us, them)
     }
 
+    // A mirror match is both a win and a loss, as it is in the total.
     (winner, loser) = (rated.bout.winner.player, rated.bout.loser.player)
     if rated.bout.is_win(us, them) {
       as_us[winner].add_win(rated)
       as_them[loser].add_win(rated)
-    } else if rated.bout.is_win(them, us) {
+    }
+
+    if rated.bout.is_win(them, us) {
       as_us[loser].add_loss(rated)
       as_them[winner].add_loss(rated)
     }

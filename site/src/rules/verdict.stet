@@ -237,5 +237,8 @@ pub fn Ruling.new(history: [Rated], us: Character, them: Character) -> Ruling {
 
   proof counters_have_evidence(history, us, them)
   matchup = Matchup(history, us, them)
+
+  // judge says this too, but Ruling's claim is only proved with the two cases apart.
+  if us == them { return Ruling { matchup, verdict: :mirror } }
   Ruling { matchup, verdict: judge(matchup) }
 }
