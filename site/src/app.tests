@@ -1,4 +1,4 @@
-import test_tabs { BrowserTab, css, open_tab }
+import test_tabs { BrowserTab, css, open_tab, role, wait }
 import ./model { Seat, cells, edge, pairing, seats, vanishes_without, verdict, win_rate, without }
 import ./rules/arena { handle }
 
@@ -127,6 +127,21 @@ test "the arrow keys move through the grid, and stop at its edge" {
   for key in ["right", "right", "up"] { tab.press(key) }
   expect tab.is_focused(css("#cell-brakka-mochi"))
   expect tab.attribute(css("[aria-selected=true] .cell"), "id") == "cell-brakka-mochi"
+}
+
+test "the keyboard can find out which ratings a band covers" {
+  tab = open_tab("/")
+  tab.focus("All skill bands")
+  tab.press("tab")
+  wait(1s)
+  expect tab.texts(role(:tooltip)) == ["The two players' ratings average under 1400"]
+}
+
+test "the keyboard can read a dot's figure, even while someone else is on the bench" {
+  rest = without(without(pairing(seats(), :brakka, :vex), 0), 1)
+  tab = open_tab("/?benched=0")
+  tab.press_in("List the dots", "enter")
+  expect tab.is_visible("Without Kestrel: {edge(rest)} in {rest.size} matches")
 }
 
 test "a damaged link still leads somewhere" {
