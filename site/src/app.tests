@@ -144,6 +144,18 @@ test "the keyboard can read a dot's figure, even while someone else is on the be
   expect tab.is_visible("Without Kestrel: {edge(rest)} in {rest.size} matches")
 }
 
+test "no tooltip tells the mouse something that the keyboard can't find out" {
+  tab = open_tab(each("/", "/?benched=7&lens=raw&us=sovereign&them=gale"))
+
+  // A button's tooltip comes up with the focus, and an arrow's figure is in the grid too.
+  expect tab.count(css("[data-tip]:not(button, .arrow, .dot)")) == 0
+
+  tab.press_in("List the dots", "enter")
+  listed = tab.texts(css(".absences li"))
+  expect listed.size > 0 and listed.size == tab.count(css(".dot"))
+  for line in listed { expect tab.count(css(".dot[data-tip='{line}']")) == 1 }
+}
+
 test "a damaged link still leads somewhere" {
   tab = open_tab("/?update=nine&us=nobody")
   expect tab.texts(css(".count")) == ["32,000 matches"]
