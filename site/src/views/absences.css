@@ -30,3 +30,8 @@ figcaption { display: flex; flex-wrap: wrap; gap: 0 0.6rem; align-items: baselin
 .dot.linchpin { width: 15px; height: 15px; background: var(--lone); box-shadow: 0 0 0 5px #ffc24b33 }
 
 .outlier { display: flex; gap: 0.5rem; align-items: center; justify-content: space-between }
+
+details { margin: 0; padding: 0; border: 0 }
+summary { padding: 0 }
+ul { max-height: 7.5rem; margin: 0.4rem 0 0; padding: 0; overflow-y: auto; list-style: none }
+li { margin: 0 }

@@ -35,7 +35,7 @@ pub view Absences(matchup: Matchup, lens: Lens, action: view(Player)) {
           class.linchpin={@lone == player}
           style.left="{@scale.at(rest.edge(lens))}%"
           style.top="{12 + player * 29 % player_count * 76 / player_count}%"
-          data-tip="Without {handle(player)}: {score(rest, lens)} in {matches(rest.played())}"
+          data-tip={dot_label(matchup, player, lens)}
         ></span>
       }
     </div>
@@ -48,6 +48,14 @@ pub view Absences(matchup: Matchup, lens: Lens, action: view(Player)) {
         "Whoever is left out, it stays between {figure(lowest, lens)} and {figure(highest, lens)}."
       </p>
     }
+    <details class="note">
+      <summary>"List the dots"</summary>
+      <ul tabindex="0" aria-label="The dots, from left to right">
+        for player in @players.sorted_by(it => matchup.without(it).edge(lens)) {
+          <li>{dot_label(matchup, player, lens)}</li>
+        }
+      </ul>
+    </details>
   </figure>
 }
 
@@ -58,6 +66,11 @@ fn outlier(matchup: Matchup, lens: Lens) -> Player? {
 }
 
 fn tick_label(edge: Int, lens: Lens) -> Text { figure(edge, lens).replace(".0", "") }
+
+fn dot_label(matchup: Matchup, player: Player, lens: Lens) -> Text {
+  rest = matchup.without(player)
+  "Without {handle(player)}: {score(rest, lens)} in {matches(rest.played())}"
+}
 
 pub fn what_is_left(matchup: Matchup, player: Player, lens: Lens) -> Text {
   rest = matchup.without(player)

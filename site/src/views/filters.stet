@@ -29,12 +29,11 @@ pub view Filters(scope: Scope, count: Int, on.change: Scope) {
         title="Skill"
         all_label="All skill bands"
         items={Band.all}
+        tips={Band.all.map(band => "The two players' ratings average {band.ratings}")}
         chosen={scope.band}
         on.choose={on.change(Scope { ..scope, band: value })}
       >
-        view label(band) {
-          <span data-tip="The two players' ratings average {band.ratings}">{band.label}</span>
-        }
+        view label(band) { {band.label} }
       </Choices>
     </div>
     <div class="summary">
@@ -59,6 +58,7 @@ view Choices<T: Equal + Owned + Copy>(
   title: Str,
   all_label: Str,
   items: [T],
+  tips: List<Text> = [],
   chosen: T?,
   on.choose: T?,
   label: view(T),
@@ -70,7 +70,13 @@ view Choices<T: Equal + Owned + Copy>(
         "All"
       </button>
       for i, item in items key i {
-        <button aria-pressed={chosen == some(item)} on.click={on.choose(item)}>label(item)</button>
+        <button
+          aria-pressed={chosen == some(item)}
+          data-tip={tips.get(i)}
+          on.click={on.choose(item)}
+        >
+          label(item)
+        </button>
       }
     </div>
   </div>
