@@ -129,6 +129,15 @@ test "the arrow keys move through the grid, and stop at its edge" {
   expect tab.attribute(css("[aria-selected=true] .cell"), "id") == "cell-brakka-mochi"
 }
 
+test "the chosen cell stands out more while it has the keyboard's focus" {
+  tab = open_tab("/")
+  cell = css("#cell-brakka-vex")
+  tab.focus("Skill removed")
+  before = tab.bounding_box(cell)
+  tab.press("tab")
+  expect tab.is_focused(cell) and tab.bounding_box(cell).width > before.width
+}
+
 test "the keyboard can find out which ratings a band covers" {
   tab = open_tab("/")
   tab.focus("All skill bands")
