@@ -31,6 +31,7 @@
 .cell:hover { filter: brightness(1.25) }
 .cell :global(svg) { position: absolute; top: 2px; right: 2px; width: 0.8rem; height: 0.8rem }
 [aria-selected="true"] .cell { outline: 2px solid white; outline-offset: 1px }
+[role="gridcell"] .cell:focus-visible { z-index: 1; outline: 4px solid var(--ring); outline-offset: 1px; scale: 1.1 }
 
 .cell.mirror { background: none; color: #7d84a6 }
 .cell.counter, .swatch.counter { border-color: var(--ahead); font-weight: 700 }
