@@ -180,6 +180,19 @@ test "the page fits a phone" {
   expect not tab.overflows_horizontally(css("#matchups"))
 }
 
+// Whether an element is in the window, and clear of the filters that stick to its top.
+fn is_in_sight(tab: BrowserTab, selector: Str, window_height: Int) -> Bool {
+  (bar, box) = (tab.bounding_box(css(".filters")), tab.bounding_box(css(selector)))
+  bar.y + bar.height <= box.y and box.y + box.height <= F64(window_height)
+}
+
+test "Show me brings the verdict into sight on a small laptop" {
+  tab = open_tab("/")
+  tab.resize(1280, 600)
+  tab.click("Show me: The specialist")
+  expect is_in_sight(tab, "#inspector > header", 600)
+}
+
 test "no mix of filters breaks the page" {
   set_time_limit(120s)
   tab = open_tab("/?benched=0")
