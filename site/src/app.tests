@@ -193,6 +193,27 @@ test "Show me brings the verdict into sight on a small laptop" {
   expect is_in_sight(tab, "#inspector > header", 600)
 }
 
+test "however a matchup is opened, its verdict is in sight in a window of any shape" {
+  set_time_limit(120s)
+
+  // A benched player makes the filter bar its tallest, and it wraps differently at each width.
+  tab = open_tab("/?benched=7")
+  openers = [
+    css(".mirage .pairing", text: "Mochi over Marina"),
+    css(".arrow.lit[data-tip^='Vex'] text"),
+  ]
+  for (width, height) in [
+    (360, 640), (641, 900), (768, 1024), (844, 390), (1024, 768), (1280, 600),
+  ] {
+    tab.resize(width, height)
+    for opener in openers {
+      tab.click(opener)
+      expect is_in_sight(tab, "#inspector > header", height)
+      expect is_in_sight(tab, "#inspector .finding", height)
+    }
+  }
+}
+
 test "no mix of filters breaks the page" {
   set_time_limit(120s)
   tab = open_tab("/?benched=0")
