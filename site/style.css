@@ -130,6 +130,11 @@ h3 { font-size: 1.25rem; line-height: 1.2 }
 .choices button:hover { color: var(--ink); background: var(--rule) }
 .choices button[aria-pressed="true"] { color: var(--night); background: var(--ink) }
 
+/* At these widths the filter bar wraps, and whatever is scrolled to has to clear it. */
+@media (40rem < width <= 75rem) {
+  :root { scroll-padding-top: 11.5rem }
+}
+
 @media (max-width: 66rem) {
   .pair, .pair.level { grid-template-columns: minmax(0, 1fr) }
 }

@@ -46,7 +46,7 @@ view Dashboard(
 
   fn inspect(pair: (Character, Character)) {
     (@us, @them) = pair
-    Window.scroll_into_view("inspector")
+    Window.scroll_to("inspector")
     Window.focus("inspector")
   }
 
