@@ -175,9 +175,11 @@ test "a damaged link still leads somewhere" {
 
 test "the page fits a phone" {
   tab = open_tab("/?benched=7&us=sovereign&them=marina")
-  tab.resize(360, 740)
-  expect not tab.overflows_horizontally(css("html"))
-  expect not tab.overflows_horizontally(css("#matchups"))
+  for width in [360, 320] {
+    tab.resize(width, 740)
+    expect not tab.overflows_horizontally(css("html"))
+    expect not tab.overflows_horizontally(css("#matchups"))
+  }
 }
 
 // Whether an element is in the window, and clear of the filters that stick to its top.
