@@ -173,12 +173,20 @@ test "a damaged link still leads somewhere" {
   expect tab.count(css(".cell")) == 64
 }
 
-test "the page fits a phone" {
+test "nothing spills sideways, from the narrowest phone to a laptop" {
+  set_time_limit(120s)
+
   tab = open_tab("/?benched=7&us=sovereign&them=marina")
-  for width in [360, 320] {
+
+  // These take in both sides of each width at which the layout changes.
+  for width in [320, 360, 480, 640, 641, 800, 1056, 1057, 1280] {
     tab.resize(width, 740)
-    expect not tab.overflows_horizontally(css("html"))
-    expect not tab.overflows_horizontally(css("#matchups"))
+    for part in [
+      "html", ".filters", ".booth", "#popularity", "#matchups", "#inspector", "#circles",
+      "#mirages", "#players", "#answers",
+    ] {
+      expect not tab.overflows_horizontally(css(part))
+    }
   }
 }
 
