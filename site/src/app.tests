@@ -213,7 +213,7 @@ test "however a matchup is opened, its verdict is in sight in a window of any sh
     css(".arrow.lit[data-tip^='Vex'] text"),
   ]
   for (width, height) in [
-    (360, 640), (641, 900), (768, 1024), (844, 390), (1024, 768), (1280, 600),
+    (320, 568), (360, 640), (641, 900), (768, 1024), (844, 390), (1024, 768), (1280, 600),
   ] {
     tab.resize(width, height)
     for opener in openers {

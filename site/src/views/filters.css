@@ -42,6 +42,6 @@
   }
 
   .choices button { padding: 0 0.5rem; font-size: 0.8rem }
-  .summary { flex: 1; font-size: 0.8rem }
+  .summary { flex: 1; flex-wrap: wrap; gap: 0.25rem 0.5rem; font-size: 0.8rem }
   .count { margin-right: auto }
 }
