@@ -66,9 +66,13 @@ test "there's an arrow for each counter, from the winner to the loser, and for n
 }
 
 test "a long list of circles can be shown in full" {
-  tab = open_tab("/?season=22")
+  // A season seldom has more than 7 circles, and no other has more than this one's 10.
+  (season, circles) = each((22, 7), (1912, 10))
+  tab = open_tab("/?season={season}")
   listed = css(".circle-list [aria-pressed]")
   expect tab.count(listed) == 6
-  tab.click("Show all 7")
-  expect tab.count(listed) == 7
+  tab.click("Show all {circles}")
+  expect tab.count(listed) == circles
+  tab.click("Show fewer")
+  expect tab.count(listed) == 6
 }
