@@ -27,8 +27,8 @@ pub fn snapshots(history: [Bout]) -> List<Snapshot> {
 
 // The ladder at the end of an update, or of the whole season if that's none.
 pub fn ladder_at_end(taken: [Snapshot], update: Update?) -> Ladder {
-  last =
-    taken.last_where(snapshot => update is none or snapshot.update == update) else return Ladder()
+  last = taken.last_where(snapshot => update is none or snapshot.update == update)
+    else panic("every update has matches")
   last.ladder
 }
 

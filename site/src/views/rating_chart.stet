@@ -30,7 +30,8 @@ pub view RatingChart(snapshots: List<Snapshot>, followed: Player, update: Update
   >
     for era in Update.all {
       start = snapshots.last_where(it => Int(it.update) < Int(era))?.played else 0
-      end = snapshots.last_where(it => it.update == era)?.played else start
+      end = snapshots.last_where(it => it.update == era)?.played
+        else panic("every update has matches")
       <div
         class="era"
         class.chosen={update == era}
