@@ -20,7 +20,8 @@ It's written in Stet, whose pages are experimental and have mostly been tried in
 - **Switch the grid** between raw wins and wins with skill removed. Click a cell, or move with the
   arrow keys, to see its evidence.
 - **Pick a circle** of counters to light it up.
-- **Bench a player** to take their matches out of everything, and watch what vanishes.
+- **Bench a player** to take their matches out of the figures, and watch what vanishes. The bench
+  holds one player, and changes neither the ratings nor the answer key.
 - **The answer key** lists what was planted in the season, and whether the page found it. Replay
   the season to try other luck.
 
@@ -85,13 +86,13 @@ have the rules' numbers written out, so changing a bar in the code breaks a proo
 |-|-|-|
 | Predictions | Each comes from the ladder as the earlier matches left it. Reversing a match's result, or changing anything after it, leaves both players' chances in it as they were. The two chances add up to 100%. A larger lead never gives a smaller chance, one point makes a favorite, and 400 give 90.9%. | The rest of Elo's curve is tested, on every lead that there can be. |
 | Ratings | They start at 1500. The winner gains, and the loser drops, their own step times the chance that the loser was given. A step is 48 for a player's first 30 matches, and then 12. Nobody else's rating moves. | Ratings stop at 0 and 4000. The ladder's table and chart are only tested. |
-| Filters | A view has exactly the matches of its update, stage and band, in order, with their predictions unchanged, and none of the benched player's. Benching someone leaves the matches that the figures "without" them are about. | That each button sets its filter, and that each panel gets the view's matches, is only tested. |
+| Filters | A view has exactly the matches of its update, stage and band, in order, with their predictions unchanged, and none of the benched player's. With the bench empty, benching someone leaves the matches that the figures "without" them are about. | With someone on the bench, those figures leave out both players, and benching the second brings the first back. That each button sets its filter, and that each panel gets the view's matches, is only tested. |
 | The grid | Each cell has exactly its pairing's wins, losses and predicted wins, with and without each player. Opposite cells have each other's wins and losses, their win rates add up to 100%, and their edges cancel. | |
 | Mirrors | A mirror's edge is zero, with or without skill. It's never a counter, and never listed as gone. | |
-| Counters | A pairing is a counter exactly when it meets rule 4, and each other verdict is given exactly when it's due. A counter won more than was predicted, and still did with any one player left out. No two characters counter each other, and a counter never opens from its victim's side. | Which side any other pairing opens from is only tested, as is the checklist beside it. |
+| Counters | A pairing is a counter exactly when it meets rule 4, and each other verdict is given exactly when it's due. A counter won more than was predicted, and still did with any one player left out. No two characters counter each other, and a counter never opens from its victim's side. | Which side any other pairing opens from is only tested, as are the checklist beside it and the line for the other side's lead. Meeting rule 4 doesn't mean that a counter isn't luck (question 1). |
 | Vanishing advantages | The list has each that meets rule 5 exactly once, under the player whom rule 6 blames, with its figures with and without them. It has no others, and never a real counter. | The list's order, and the blamed player's own wins and losses, are only tested. |
 | The call | It's the one that rule 7 gives, on just the character's matches against the others. A strong character won more than was predicted, and still did with any one player left out. A weak one won less, in the same way. A call that rests on one player names the one whom rule 6 blames. | How often each player played the character, and so who is named beside any other call, is only tested. |
-| Circles | Every circle that's found is a real circle of the counters, and none is missed. | That none is listed twice, and that the shortest come first, is only tested. |
+| Circles | Every circle that's found is a real circle of the counters, and none is missed. | That none is listed twice, and that the shortest come first, is only tested. Its counters may come from different updates (question 2). |
 | Popularity | Each player's picks of each character are counted exactly. The characters are in order of picks, and each one's keenest player picked it most. | Adding up a character's picks, and its share of them all, is only tested. |
 
 The claims say what they mean with a few one-line functions of the code, so a slip in one of those

@@ -103,6 +103,8 @@ pub fn Reputation.named(self) -> Player? {
     result == @star()
   }
 
+  claim if @linchpin() is some(blamed) { result == blamed }
+
   if @linchpin() is some(player) { player } else { @star() }
 }
 
