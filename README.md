@@ -14,6 +14,38 @@ It's written in Stet, whose pages are experimental and have mostly been tried in
     stet prove          # proves the claims
     stet release        # writes the site to site/dist, to be served at the top of a site
 
+## Open questions for the owner
+
+The spec leaves these open, so each stays as it is until it's answered. The rules that they name are
+below. The counts are from all 100 mixes of the filters, with nobody on the bench.
+
+1. **Should a counter have to be clear without each player?** Rule 4 only asks for half of the lead
+   in 20 matches, which luck can supply. So one player's lead can be stamped "Real counter", as
+   Quasar's is at `?update=launch&stage=dojo&us=mochi&them=marina`. Even Sovereign is a "Strong
+   character" at `?season=10&update=launch`. Asking for a lead that's clear by itself would stop
+   nearly all false counters, but lose over a third of the true ones:
+
+   | "Real counter" stamps in seasons 1 to 100 | Today | If stricter |
+   |-|-|-|
+   | on a lead that was planted as one player's | 366 | 7 |
+   | where nothing was planted | 458 | 18 |
+   | on a pairing with a planted counter | 26,855 | 16,892 |
+
+2. **Should a circle's counters have to hold at the same time?** With all updates chosen, season 1
+   has a circle through Cinder over Brakka, which ended with 1.0, and Thorn over Gale, which began
+   with 2.0. Three seasons in four have such a circle. The page could mark or drop a circle that no
+   single update has.
+3. **Is a lead "gone" if too few matches are left to tell?** Rule 5 says so, and that's 48% of the
+   list's rows in seasons 1 to 30. They read "too few left", and in 7% of them the lead that's left
+   is no smaller. They could go under a heading of their own.
+4. **Should a real counter's raw lead be listed if it rests on one player?** Rule 5 leaves it out,
+   as with Gale over Brakka. Listing it would show one pairing as both real and gone.
+5. **Is one match enough to be one of a counter's 4 players, and should a call need 4 too?** Asking
+   for 3 matches each would lose 2% of the true counters and 12% of the false ones. In seasons 1 to
+   30, no strong or weak character had fewer than 4 players.
+6. **Should a call that rests on an opponent have its own stamp?** At `?band=elite&subject=vex`,
+   Vex is a "Strong player" because Zugzwang falls apart against it. It could say "Weak opponent".
+
 ## Using it
 
 - **Click an update, a stage or a skill band** to redraw the page for just those matches.
