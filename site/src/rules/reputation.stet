@@ -78,7 +78,7 @@ pub fn Reputation.linchpin(self) -> Player? {
       if @rests_on(other) { found is some(chosen) and @outranks(chosen, other) }
     }
 
-    if not @hangs_on(player) { continue }
+    if not @vanishes_without(player) { continue }
     if found is some(other) and @without[other].played() <= @without[player].played() { continue }
     found = player
   }
@@ -86,7 +86,7 @@ pub fn Reputation.linchpin(self) -> Player? {
   found
 }
 
-fn Reputation.hangs_on(self, player: Player) -> Bool {
+fn Reputation.vanishes_without(self, player: Player) -> Bool {
   claim result == @rests_on(player)
 
   (rest, against) = (@without[player], @total.flipped())

@@ -54,6 +54,7 @@ pub view Booth(grid: Grid, scope: Scope, edit subject: Character, on.narrow: Sco
   </section>
 }
 
+// That's someone whom the call rests on, or who played a good part of the matches.
 fn is_worth_benching(reputation: Reputation, player: Player) -> Bool {
   reputation.linchpin() == player or 4 * reputation.played_by[player] > reputation.total.played()
 }
