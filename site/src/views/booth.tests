@@ -127,3 +127,8 @@ test "a call that rests on an opponent names them, and shows what's left without
   tab.click(css(".booth .bench"))
   expect tab.texts(css(".call .stamp")) == ["Neither"]
 }
+
+test "a character that's only clearly strong with its key player is unproven" {
+  tab = open_tab("/?season=10&update=launch")
+  expect tab.texts(css(".call .stamp")) == ["Unproven"]
+}

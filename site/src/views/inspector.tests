@@ -179,3 +179,8 @@ test "an edge among too few players isn't called a counter" {
   expect stamp(ruling.verdict) == "Too few players"
   expect finding(ruling).starts_with("Vex beats the predictions, but too few people")
 }
+
+test "a lead that's only clear with its key player is unproven" {
+  tab = open_tab("/?update=launch&stage=dojo&us=mochi&them=marina")
+  expect tab.texts(css(".inspector .stamp")) == ["Unproven"]
+}
