@@ -235,6 +235,22 @@ pub proof fn goes_by_history(grid: Grid, history: [Rated], us: Character, player
   pairings_add_up(grid, history, us, player, cast_size)
 }
 
+// A character is only called strong or weak if that's clear without each player who was in a third
+// or more of its matches.
+pub proof fn call_is_nobodys_own(grid: Grid, history: [Rated], us: Character, player: Player) {
+  require grid.is_from(history)
+
+  spec call = Reputation(grid, us).call()
+  spec met = history.filter(it => is_win_for(it, us, cast_size) or is_loss_for(it, us, cast_size))
+  spec rest = overall(others(history, player), us, cast_size)
+  claim if 3 * met.count(it => it.bout.has(player)) >= met.size {
+    (if call == :strong_character { is_clear(rest, :adjusted) })
+      and (if call == :weak_character { is_clear(rest.flipped(), :adjusted) })
+  }
+
+  goes_by_history(grid, history, us, player)
+}
+
 proof fn pairings_add_up(grid: Grid, history: [Rated], us: Character, player: Player, count: Int) {
   require grid.is_from(history), 0 <= count <= cast_size
   claim total_against(grid, us, count) == overall(history, us, count)

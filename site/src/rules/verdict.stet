@@ -203,6 +203,16 @@ spec fn beats_predictions(history: [Rated], us: Character, them: Character) -> B
     > history.sum(it => expected_wins(it, us, them))
 }
 
+// Whether the lead is clear without each player who was in a third or more of its matches.
+spec fn is_nobodys_own(history: [Rated], us: Character, them: Character) -> Bool {
+  met = history.filter(it => it.bout.is_win(us, them) or it.bout.is_win(them, us))
+  every player: Player {
+    if 3 * met.count(it => it.bout.has(player)) >= met.size {
+      is_clear(results_of(others(history, player), us, them), :adjusted)
+    }
+  }
+}
+
 // The evidence behind a counter, counted in the history itself.
 pub spec fn has_evidence(history: [Rated], us: Character, them: Character) -> Bool {
   wins = history.count(it => it.bout.is_win(us, them))
@@ -212,6 +222,7 @@ pub spec fn has_evidence(history: [Rated], us: Character, them: Character) -> Bo
     and players_of(history, us, them) >= 4
     and players_of(history, them, us) >= 4
     and beats_predictions(history, us, them)
+    and is_nobodys_own(history, us, them)
     and every player: Player { beats_predictions(others(history, player), us, them) }
 }
 
