@@ -70,17 +70,23 @@ The filters, the bench, the season and the chosen matchup are in the address, so
 3. **Mirror matches favor nobody.** One counts as a win and a loss, and as two picks. A character's
    overall record leaves them out.
 4. **A counter needs enough matches from several different players.** That's a clear lead over the
-   ratings, which holds up without any one player, and 4 different players on each side.
+   ratings, which holds up without any one player and is clear without each key player, and 4
+   different players on each side.
    - A lead is *clear* if it has 40 matches, and is at least +5 and at least 125 ÷ √matches, which
      luck seldom reaches. A lead in raw wins is measured from 50%, and one over the ratings is the
      edge. Rates are rounded to a tenth first.
    - It *holds up* without a player, whichever side they were on, if half of it is left in 20 or
      more matches, or if what's left is clear by itself.
+   - A *key player* is on one side or the other in a third or more of the matches being judged.
+   - It's *unproven* if all that it lacks is to be clear without a key player. That player is named,
+     and of several, it's the one with the most matches, with ties as in rule 6. An unproven pairing
+     isn't a counter, so it has no arrow and is in no circle.
    - It's *just skill* if it's clear only in raw wins, and the edge is under half of it.
 5. **An advantage vanishes if it's clear, and doesn't hold up without some player.** A pairing with
    a clear lead over the ratings is judged on that lead alone, and any other on its raw wins. So a
-   real counter is never listed as gone. In season 1, Gale's 58.6% against Brakka falls to 53.1%
-   without Zugzwang, but it isn't listed, since its lead over the ratings holds up.
+   real counter is never listed as gone, and nor is an unproven one. In season 1, Gale's 58.6%
+   against Brakka falls to 53.1% without Zugzwang, but it isn't listed, since its lead over the
+   ratings holds up.
 6. **One player is blamed for it.** Of those without whom it doesn't hold up, that's whoever has the
    most matches in the pairing, on either side. A tie goes to the first in rules/arena.stet.
 7. **The call on a character** goes by its matches against all the others. The first row that fits

@@ -91,6 +91,10 @@ pub fn is_clear(rows: [Seat], is_raw: Bool) -> Bool {
   rows.size >= 40 and lead(rows, is_raw) >= max(50.0, 1250.0 / F64(rows.size).sqrt())
 }
 
+pub fn matches_of(rows: [Seat], player: Int) -> Int {
+  rows.count(it => it.player == player or it.rival == player)
+}
+
 // The player whom a clear lead rests on, if it rests on anyone.
 pub fn blamed(rows: [Seat], is_raw: Bool) -> Int? {
   if not is_clear(rows, is_raw) { return none }
@@ -101,7 +105,16 @@ pub fn blamed(rows: [Seat], is_raw: Bool) -> Int? {
       rest = without(rows, player)
       not is_clear(rest, is_raw) and (rest.size < 20 or lead(rest, is_raw) < half)
     })
-    .max_by(player => (rows.count(it => it.player == player or it.rival == player), -player))
+    .max_by(player => (matches_of(rows, player), -player))
+}
+
+// The key player without whom there's no clear lead over the ratings.
+pub fn doubted(rows: [Seat]) -> Int? {
+  List
+    .filled_by(48, player => player)
+    .filter(player => F64(matches_of(rows, player)) >= F64(rows.size) / 3.0)
+    .filter(player => not is_clear(without(rows, player), false))
+    .max_by(player => (matches_of(rows, player), -player))
 }
 
 // The player without whom a pairing's advantage vanishes.
@@ -125,7 +138,8 @@ pub fn verdict(rows: [Seat]) -> Str {
 
   if blamed(rows, false) is not none { return "One player" }
   (ours, theirs) = head_counts(rows)
-  if ours >= 4 and theirs >= 4 { "Real counter" } else { "Too few players" }
+  if ours < 4 or theirs < 4 { return "Too few players" }
+  if doubted(rows) is none { "Real counter" } else { "Unproven" }
 }
 
 // The stamp on a character.

@@ -94,7 +94,7 @@ pub fn Grid.leading_side(self, us: Character, them: Character) -> read Ruling {
 
 fn weight(verdict: Verdict) -> Int {
   match verdict {
-    :counter | :one_player(_) | :too_few_players => 2
+    :counter | :unproven(_) | :one_player(_) | :too_few_players => 2
     :just_skill => 1
     :mirror | :too_few_matches | :no_edge => 0
   }

@@ -1,5 +1,5 @@
 // Decides whether one character really counters another.
-import ./arena { Character, Player, player_count }
+import ./arena { Character, Player, everyone, player_count }
 import ./matchup { Matchup, others, players_of }
 import ./ratings { Rated }
 import ./tally { Lens, Results, Tally, expected_wins, results_of, tally }
@@ -106,6 +106,26 @@ pub fn linchpin(matchup: Matchup, lens: Lens) -> Player? {
   found
 }
 
+// Whether a lead over the ratings is left in doubt by the `rest` of its matches: the player who is
+// missing from them was in a third or more, which makes a key player, and they aren't clear alone.
+pub fn is_in_doubt(total: Tally, rest: Tally) -> Bool {
+  claim result == not is_confirmed(total.results(), rest.results())
+
+  3 * (total.played() - rest.played()) >= total.played() and not leads(rest, :adjusted)
+}
+
+// The key player without whom there's no clear lead. Of several, it's chosen as a linchpin is.
+pub fn doubted_player(matchup: Matchup) -> Player? {
+  claim match result {
+    some(player) => is_doubted(matchup, player)
+    none => is_proven(matchup)
+  }
+
+  everyone()
+    .filter(player => is_in_doubt(matchup.total, matchup.without(player)))
+    .min_by(player => (matchup.without(player).played(), player))
+}
+
 pub type Verdict =
   | mirror
   | too_few_matches
@@ -113,6 +133,7 @@ pub type Verdict =
   | just_skill          // It wins more often, but the ratings account for most of that.
   | one_player(Player)  // It beats the ratings, but not without this player.
   | too_few_players
+  | unproven(Player)  // It would be a counter, but isn't clear without this key player.
   | counter
 
 pub fn judge(matchup: Matchup) -> Verdict {
@@ -120,7 +141,8 @@ pub fn judge(matchup: Matchup) -> Verdict {
     == (matchup.us != matchup.them
       and leads(matchup.total, :adjusted)
       and min(matchup.our_players, matchup.their_players) >= min_players
-      and every player: Player { holds_up(matchup, player, :adjusted) })
+      and every player: Player { holds_up(matchup, player, :adjusted) }
+      and is_proven(matchup))
   claim every verdict: Verdict { (result == verdict) == deserves(matchup, verdict) }
 
   if matchup.us == matchup.them { return :mirror }
@@ -131,6 +153,7 @@ pub fn judge(matchup: Matchup) -> Verdict {
 
   if linchpin(matchup, :adjusted) is some(player) { return :one_player(player) }
   if min(matchup.our_players, matchup.their_players) < min_players { return :too_few_players }
+  if doubted_player(matchup) is some(player) { return :unproven(player) }
   :counter
 }
 
@@ -144,6 +167,11 @@ pub spec fn is_clear(total: Results, lens: Lens) -> Bool {
 
 pub spec fn is_kept(total: Results, rest: Results, lens: Lens) -> Bool {
   is_clear(rest, lens) or (rest.played() >= 20 and 2 * rest.edge(lens) >= total.edge(lens))
+}
+
+// A player who was in a third or more of the matches has to leave a lead that's clear by itself.
+pub spec fn is_confirmed(total: Results, rest: Results) -> Bool {
+  3 * (total.played() - rest.played()) < total.played() or is_clear(rest, :adjusted)
 }
 
 pub spec fn is_mostly_skill(total: Results) -> Bool {
@@ -161,6 +189,20 @@ pub spec fn is_shared(matchup: Matchup, lens: Lens) -> Bool {
 pub spec fn is_blamed(matchup: Matchup, player: Player, lens: Lens) -> Bool {
   rests_on(matchup, player, lens) and every other: Player {
     if rests_on(matchup, other, lens) { outranks(matchup, player, other) }
+  }
+}
+
+spec fn hangs_on(matchup: Matchup, player: Player) -> Bool {
+  not is_confirmed(matchup.total.results(), matchup.rest(player))
+}
+
+spec fn is_proven(matchup: Matchup) -> Bool {
+  every player: Player { not hangs_on(matchup, player) }
+}
+
+spec fn is_doubted(matchup: Matchup, player: Player) -> Bool {
+  hangs_on(matchup, player) and every other: Player {
+    if hangs_on(matchup, other) { outranks(matchup, player, other) }
   }
 }
 
@@ -182,7 +224,9 @@ pub spec fn deserves(matchup: Matchup, verdict: Verdict) -> Bool {
     :just_skill => not has_edge and is_mostly_skill(total)
     :one_player(player) => has_edge and is_blamed(matchup, player, :adjusted)
     :too_few_players => has_edge and is_shared(matchup, :adjusted) and not has_players
-    :counter => has_edge and is_shared(matchup, :adjusted) and has_players
+    :unproven(player) =>
+      has_edge and is_shared(matchup, :adjusted) and has_players and is_doubted(matchup, player)
+    :counter => has_edge and is_shared(matchup, :adjusted) and has_players and is_proven(matchup)
   }
 }
 
@@ -195,6 +239,9 @@ pub spec fn is_counter_in(history: [Rated], us: Character, them: Character) -> B
     and is_clear(total, :adjusted)
     and every player: Player {
       is_kept(total, results_of(others(history, player), us, them), :adjusted)
+    }
+    and every player: Player {
+      is_confirmed(total, results_of(others(history, player), us, them))
     }
 }
 

@@ -79,8 +79,53 @@ test "an edge has to be left in 20 matches" {
 
   // The others keep well over half of the star's edge, so only their number is in question.
   others = crowd(4, :vex, :gale, 4, 1)
-  expect verdict(star + others) == :counter
+  expect verdict(star + others) == :unproven(20)
   expect verdict(star + others[1..]) == :one_player(20)
+}
+
+test "a counter has to be clear without a player who was in a third of its matches" {
+  // The crowd's +16.7 in 48 matches is over half of the lead, but it takes +18.1 to be clear.
+  var as_us = List<Rated>(), as_them = List<Rated>(), as_both = List<Rated>()
+  for other in 0..8 {
+    as_us += series(20, :vex, 24 + other, :gale, 3, 0)
+    as_them += series(other, :vex, 20, :gale, 3, 0)
+    as_both += series(20, :vex, 24 + other, :gale, 2, 0) + series(other, :vex, 20, :gale, 1, 0)
+  }
+
+  for star in [as_us, as_them, as_both] {
+    expect verdict(crowd(8, :vex, :gale, 4, 2) + star) == :unproven(20)
+    expect verdict(crowd(8, :vex, :gale, 4, 2) + star[1..]) == :counter
+    expect verdict(crowd(8, :vex, :gale, 5, 1) + star) == :counter
+  }
+}
+
+test "it takes 40 matches to be clear without a key player" {
+  (star, others) = (series(20, :vex, 40, :gale, 30, 0), crowd(4, :vex, :gale, 9, 1))
+  expect verdict(star + others) == :counter
+  expect verdict(star + others[1..]) == :unproven(20)
+}
+
+test "of several key players, the one who is named had the most matches, and then comes first" {
+  history = crowd(4, :vex, :gale, 5, 1) + series(20, :vex, 40, :gale, 30, 0)
+  expect verdict(history) == :unproven(20)
+  expect verdict(history + series(0, :vex, 40, :gale, 1, 0)) == :unproven(40)
+}
+
+test "a key player who leaves a clear lead isn't named, though they had the most matches" {
+  var history = crowd(4, :vex, :gale, 2, 0)
+  for rival in 24..28 {
+    history += series(20, :vex, rival, :gale, 8, 5) + series(21, :vex, rival, :gale, 8, 1)
+  }
+
+  // That's +16.7 in 60 without player 21, which is just clear, and one more loss takes it under.
+  expect verdict(history) == :counter
+  expect verdict(history + series(0, :vex, 24, :gale, 0, 1)) == :unproven(21)
+}
+
+test "a lead that lacks something else as well isn't called unproven" {
+  matchup = Matchup(crowd(3, :vex, :gale, 15, 1), :vex, :gale)
+  expect doubted_player(matchup) == 0
+  expect judge(matchup) == :too_few_players
 }
 
 test "exactly half of an edge is enough to keep" {

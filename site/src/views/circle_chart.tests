@@ -65,9 +65,19 @@ test "there's an arrow for each counter, from the winner to the loser, and for n
   expect tab.count(css(".arrow")) == counters
 }
 
+test "an unproven lead has no arrow, and is in no circle" {
+  tab = open_tab("/?band=elite&us=gale&them=brakka")
+  expect tab.texts(css(".inspector .stamp")) == ["Unproven"]
+  expect tab.count(css(".arrow[data-tip^='Gale counters Brakka']")) == 0
+  expect tab.count(css(".arrow[data-tip^='Gale counters Marina']")) == 1
+  expect tab.count(css(".circle-list button")) == 2
+  expect tab.is_visible("Brakka beats Vex, Vex beats Thorn, Thorn beats Brakka")
+  expect tab.is_visible(second_circle)
+}
+
 test "a long list of circles can be shown in full" {
   // A season seldom has more than 7 circles, and no other has more than this one's 10.
-  (season, circles) = each((22, 7), (1912, 10))
+  (season, circles) = each((120, 7), (1912, 10))
   tab = open_tab("/?season={season}")
   listed = css(".circle-list [aria-pressed]")
   expect tab.count(listed) == 6

@@ -65,6 +65,7 @@ table stamp(verdict: Verdict) -> Str {
   :just_skill      => "Just skill"
   :one_player(_)   => "One player"
   :too_few_players => "Too few players"
+  :unproven(_)     => "Unproven"
   :counter         => "Real counter"
 }
 
@@ -83,6 +84,8 @@ fn finding(ruling: Ruling) -> Text {
       "{us} beats the predictions, but that doesn't hold up without {handle(player)}."
     :too_few_players =>
       "{us} beats the predictions, but too few people have played this to trust it."
+    :unproven(player) =>
+      "{us} beats the predictions, but that isn't clear without {handle(player)}. It may be real."
     :counter => "{us} counters {them}. Skill doesn't explain it, and neither does any one player."
   }
 }

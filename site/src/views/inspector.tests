@@ -1,11 +1,11 @@
 import test_tabs { BrowserTab, css, open_tab }
 import ../model {
-  Seat, blamed, cells, edge, head_counts, is_clear, pairing, predicted_rate, seats, verdict,
-  vanishes_without, win_rate, without,
+  Seat, blamed, cells, doubted, edge, head_counts, is_clear, matches_of, pairing, predicted_rate,
+  seats, verdict, vanishes_without, win_rate, without,
 }
 import ../rules/arena { Update }
 import ../rules/helpers { crowd }
-import ../season/secrets { champion, specialist }
+import ../season/secrets { champion, specialist, victim }
 
 with test_tabs
 
@@ -126,6 +126,10 @@ fn opening_words(rows: [Seat]) -> Text {
 
   match verdict(rows) {
     "Real counter" => "{us} counters {them}."
+    "Unproven" => {
+      player = doubted(rows) else panic("an unproven lead has a key player")
+      "{us} beats the predictions, but that isn't clear without {handle(player)}."
+    }
     "Just skill" => "{us} wins more often"
     "Too few matches" => "Only {rows.size} match"
     else => "Neither is far enough ahead"
@@ -166,11 +170,19 @@ test "every pairing opens from its leading side, with the right stamp and ticks"
 }
 
 test "a real counter isn't opened from the side of a victim that wins more often" {
+  rows = seats(season: 173).filter(it => 1400 <= it.average_rating < 1600)
+  expect verdict(pairing(rows, :vex, :marina)) == "Just skill"
+  tab = open_tab("/?season=173&band=regular&us=vex&them=marina")
+  expect tab.texts(css(".inspector .name")) == ["Marina", "Vex"]
+  expect tab.texts(css(".inspector .stamp")) == ["Real counter"]
+}
+
+test "an unproven lead isn't opened from the side that trails it but wins more often" {
   rows = seats(season: 2).filter(it => it.update == :overhaul)
   expect verdict(pairing(rows, :sovereign, :gale)) == "Just skill"
   tab = open_tab("/?season=2&update=overhaul&us=sovereign&them=gale")
   expect tab.texts(css(".inspector .name")) == ["Gale", "Sovereign"]
-  expect tab.texts(css(".inspector .stamp")) == ["Real counter"]
+  expect tab.texts(css(".inspector .stamp")) == ["Unproven"]
 }
 
 // A made-up season has too many players to show this verdict.
@@ -183,4 +195,19 @@ test "an edge among too few players isn't called a counter" {
 test "a lead that's only clear with its key player is unproven" {
   tab = open_tab("/?update=launch&stage=dojo&us=mochi&them=marina")
   expect tab.texts(css(".inspector .stamp")) == ["Unproven"]
+  expect tab.texts(css("#cell-mochi-marina")) == ["+22.0"]
+  expect not tab.has_text(css("#mirages"), "Mochi over Marina")
+}
+
+test "a counter needn't be clear without a player who was in under a third of its matches" {
+  rows = pairing(seats(), :gale, :brakka)
+  expect (matches_of(rows, victim), rows.size, edge(without(rows, victim))) == (365, 1323, "+4.1")
+  expect open_tab("/?us=gale&them=brakka").texts(css(".inspector .stamp")) == ["Real counter"]
+}
+
+test "a lead that's clear without its key player is a counter" {
+  rows = pairing(seats(), :gale, :marina).filter(it => it.average_rating >= 1600)
+  expect (matches_of(rows, victim), rows.size, edge(without(rows, victim))) == (186, 291, "+12.4")
+  tab = open_tab("/?band=elite&us=gale&them=marina")
+  expect tab.texts(css(".inspector .stamp")) == ["Real counter"]
 }
