@@ -1,5 +1,7 @@
 import test_tabs { BrowserTab, css, open_tab, role, wait }
-import ./model { Seat, cells, edge, pairing, seats, vanishes_without, verdict, win_rate, without }
+import ./model {
+  Seat, cells, doubted, edge, pairing, seats, vanishes_without, verdict, win_rate, without,
+}
 import ./rules/arena { handle }
 
 with test_tabs
@@ -53,30 +55,49 @@ fn remark(rows: [Seat]) -> Text {
   if vanishes_without(rows) is some(player) { return "rests on {handle(player)}" }
   match verdict(rows) {
     "Real counter" => "a real counter over {rows.size} matches"
+    "Unproven" => "unproven without {handle(doubted(rows) else panic("it has a key player"))}"
     "Too few matches" => "only {rows.size} matches"
     else => "{rows.size} matches"
   }
 }
 
-test "just the real counters, and the leads that rest on one player, are marked as that" {
-  rows = seats().filter(it => it.update == :overhaul and it.stage == :harbor)
-  tab = open_tab("/?update=overhaul&stage=harbor&lens=raw")
+test "just the real counters, the unproven leads and those that rest on one player are marked" {
+  set_time_limit(120s)
+
+  stage = each(Stage.harbor, Stage.dojo)
+  rows = seats().filter(it => it.update == :overhaul and it.stage == stage)
+  tab = open_tab("/?update=overhaul&stage={stage.name}&lens=raw")
   for us in Character.all {
     for them in Character.all.filter(it => it != us) {
       (found, cell) = (pairing(rows, us, them), "#cell-{us.name}-{them.name}")
       (is_counter, is_carried) =
         (verdict(found) == "Real counter", vanishes_without(found) is not none)
+      is_unproven = verdict(found) == "Unproven"
       expect tab.attribute(css(cell), "data-tip")
         == "{us.label} against {them.label}: {remark(found)}"
       expect tab.count(css("{cell}.counter")) == Int(is_counter)
       expect tab.count(css("{cell}.carried")) == Int(is_carried)
-      expect tab.count(css("{cell} svg")) == Int(is_counter or is_carried)
+      expect tab.count(css("{cell}.unproven")) == Int(is_unproven)
+      expect tab.count(css("{cell} svg")) == Int(is_counter or is_unproven or is_carried)
+
+      // A lead is never more than one of real, unproven and gone.
+      expect Int(is_counter) + Int(is_unproven) + Int(is_carried) <= 1
     }
   }
+
+  expect tab.count(css(".cell.unproven")) == Int(stage == :dojo)
 
   // A figure from too few matches isn't colored as ahead or behind.
   expect tab.count(css(".cell.too_few_matches")) > 0
   expect tab.count(css(".cell.too_few_matches.negative")) == 0
+}
+
+test "an unproven lead's mark is spoken, and is in the grid's key" {
+  tab = open_tab("/?update=launch&stage=dojo")
+  expect tab.name_of(css(".cell.unproven"))
+    == "Mochi against Marina: +22.0, unproven without Quasar"
+  expect tab.count(css(".cell.unproven svg")) == 1
+  expect tab.texts(css("#matchups .key li:has(.unproven)")) == ["Unproven without a key player"]
 }
 
 test "each filter, and each way to bench a player, leaves the other choices alone" {

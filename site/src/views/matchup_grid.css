@@ -35,6 +35,7 @@
 
 .cell.mirror { background: none; color: #7d84a6 }
 .cell.counter, .swatch.counter { border-color: var(--ahead); font-weight: 700 }
+.cell.unproven, .swatch.unproven { border: 2px dotted var(--ink) }
 .cell.carried, .swatch.carried { border: 2px dashed var(--lone) }
 .carried :global(svg) { color: var(--lone) }
 

@@ -72,6 +72,10 @@ pub view MatchupGrid(
     </div>
     <ul class="key note">
       <li><span class="swatch counter"><Icon name={icons.swords}/></span>"Real counter"</li>
+      <li>
+        <span class="swatch unproven"><Icon name={icons.circle_question_mark}/></span>
+        "Unproven without a key player"
+      </li>
       <li><span class="swatch carried"><Icon name={icons.user}/></span>"Rests on one player"</li>
       <li><span class="swatch too_few_matches"></span>"Under {min_bouts} matches"</li>
       <li><span class="ramp"></span>"Behind to ahead"</li>
@@ -110,6 +114,7 @@ view Cell(ruling: Ruling, lens: Lens, is_picked: Bool, on.pick) {
     >
       {@figure}
       if ruling.verdict == :counter { <Icon name={icons.swords}/> }
+      if ruling.verdict is :unproven(_) { <Icon name={icons.circle_question_mark}/> }
       if @lone is not none { <Icon name={icons.user}/> }
     </button>
   </div>
@@ -128,6 +133,7 @@ fn remark(ruling: Ruling, lone: Player?) -> Text {
   match ruling.verdict {
     :mirror => "a mirror match"
     :too_few_matches => "only {played}"
+    :unproven(player) => "unproven without {handle(player)}"
     :counter => "a real counter over {played}"
     else => played
   }
