@@ -131,6 +131,10 @@ test "the page gives the bands and the bars as they are" {
     "It takes 40 matches, 4 players on each side, and an edge of +5,",
   )
   expect tab.has_text(css(".method"), "half of the edge has to be left in 20 matches or more")
+  expect tab.has_text(
+    css(".method"),
+    "clear by itself without each key player, who is anyone in a third or more of the matches",
+  )
 }
 
 test "the choices are kept in the address" {

@@ -1,6 +1,6 @@
 // A slow, plain version of the analysis, for the page's tests to compare with. It takes the
 // season's results, and shares no code with the rules.
-import ./rules/arena { Character, Stage, Update }
+import ./rules/arena { Character, Stage, Update, handle }
 import ./season/season { play_season }
 
 // One player's view of one match. `chance` is in thousandths.
@@ -115,6 +115,19 @@ pub fn doubted(rows: [Seat]) -> Int? {
     .filter(player => F64(matches_of(rows, player)) >= F64(rows.size) / 3.0)
     .filter(player => not is_clear(without(rows, player), false))
     .max_by(player => (matches_of(rows, player), -player))
+}
+
+// What the page says of an unproven lead, and of the key player whom it names.
+pub fn doubt_about(rows: [Seat], player: Int) -> Text {
+  (name, rest) = (handle(player), without(rows, player))
+  part = "{name} was in {matches_of(rows, player).with_commas()} of the {rows.size.with_commas()} matches"
+  if rest.size < 40 {
+    return "{part}, and the {rest.size} left are too few to tell."
+  }
+
+  bar = (max(50.0, 1250.0 / F64(rest.size).sqrt()).ceil() / 10.0).to_fixed(1)
+  left = "{edge(rest)} in {rest.size.with_commas()} matches"
+  "{part}. Without {name}, the edge is {left}, where +{bar} would be clear."
 }
 
 // The player without whom a pairing's advantage vanishes.

@@ -2,18 +2,19 @@
 import ../rules/arena { Player, handle, player_count }
 import ../rules/matchup { Matchup }
 import ../rules/tally { Lens }
-import ../rules/verdict { leads, linchpin }
+import ../rules/verdict { Verdict, leads, linchpin }
+import ./doubt { why_unproven }
 import ./figures { figure, matches, score }
 import ./scale { Scale }
 
 const tick_step = 50
 
-pub view Absences(matchup: Matchup, lens: Lens, action: view(Player)) {
+pub view Absences(matchup: Matchup, verdict: Verdict, lens: Lens, action: view(Player)) {
   // A player who was in every match leaves nothing to plot.
   live players = matchup.players().filter(player => matchup.without(player).played() > 0)
   live edges = @players.map(player => matchup.without(player).edge(lens))
   live scale = Scale.around(@edges + [matchup.total.edge(lens)], tick_step, 5.0, 95.0)
-  live lone = outlier(matchup, lens)
+  live lone = if verdict is :unproven(player) { player } else { outlier(matchup, lens) }
 
   <figure class="absences">
     <figcaption>
@@ -41,7 +42,14 @@ pub view Absences(matchup: Matchup, lens: Lens, action: view(Player)) {
     </div>
     if @lone is some(player) {
       <div class="outlier">
-        <p class="lone">{what_is_left(matchup, player, lens)}</p>action(player)
+        <p class="lone">
+          if verdict is :unproven(_) {
+            {why_unproven(player, matchup.total, matchup.without(player))}
+          } else {
+            {what_is_left(matchup, player, lens)}
+          }
+        </p>
+        action(player)
       </div>
     } else if @edges.min() is some(lowest) and @edges.max() is some(highest) {
       <p class="range note">

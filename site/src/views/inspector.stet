@@ -1,13 +1,14 @@
 // The case for and against one matchup being a counter.
 import icons { Icon }
-import ../rules/arena { Character, handle }
+import ../rules/arena { Character, Player, handle }
 import ../rules/grid { Grid }
 import ../rules/matchup { Matchup }
 import ../rules/mirages { mirage_in }
 import ../rules/scope { Scope }
 import ../rules/tally { Tally }
 import ../rules/verdict {
-  Ruling, Verdict, apparent_lens, leads, linchpin, min_bouts, min_players, needed_edge,
+  Ruling, Verdict, apparent_lens, doubted_player, leads, linchpin, min_bouts, min_players,
+  needed_edge,
 }
 import ./absences { Absences, what_is_left }
 import ./cast { Name }
@@ -39,7 +40,7 @@ pub view Inspector(grid: Grid, us: Character, them: Character, scope: Scope, on.
       </button>
     }
     if ruling.verdict is not :mirror | :too_few_matches {
-      <Absences matchup={matchup} lens={apparent_lens(matchup.total)}>
+      <Absences matchup={matchup} verdict={ruling.verdict} lens={apparent_lens(matchup.total)}>
         view action(player) {
           <BenchButton player={player} scope={scope} on.narrow={on.narrow(value)}/>
         }
@@ -135,13 +136,20 @@ view Checklist(matchup: Matchup) {
     }
     if has_edge {
       lone = linchpin(matchup, :adjusted)
-      <Check
-        is_met={lone is none}
-        need="Holds up without any one player"
-        found={if lone is some(player) { "Needs {handle(player)}" } else { "Yes" }}
-      />
+      <CheckWithout need="Holds up without any one player" needed={lone}/>
+      if lone is none {
+        <CheckWithout need="Clear without each key player" needed={doubted_player(matchup)}/>
+      }
     }
   </ul>
+}
+
+view CheckWithout(need: Str, needed: Player?) {
+  <Check
+    is_met={needed is none}
+    need={need}
+    found={if needed is some(player) { "Needs {handle(player)}" } else { "Yes" }}
+  />
 }
 
 view Check(is_met: Bool, need: Str, found: Str) {

@@ -1,7 +1,7 @@
 import test_tabs { BrowserTab, css, open_tab }
 import ../model {
-  Seat, blamed, cells, doubted, edge, head_counts, is_clear, matches_of, pairing, predicted_rate,
-  seats, verdict, vanishes_without, win_rate, without,
+  Seat, blamed, cells, doubt_about, doubted, edge, head_counts, is_clear, matches_of, pairing,
+  predicted_rate, seats, verdict, vanishes_without, win_rate, without,
 }
 import ../rules/arena { Update }
 import ../rules/helpers { crowd }
@@ -20,8 +20,8 @@ test "a counter shows its evidence, from the winner's side" {
   expect tab.texts(css(".rates dt")) == ["Won {wins}, lost {rows.size - wins}", "Ratings predicted"]
   expect tab.texts(css(".rates dd")) == [win_rate(rows), predicted_rate(rows)]
   expect tab.texts(css(".checklist strong"))
-    == [rows.size.with_commas(), "{ours.size} and {theirs.size}", edge(rows), "Yes"]
-  expect tab.count(css(".checklist .ahead")) == 4
+    == [rows.size.with_commas(), "{ours.size} and {theirs.size}", edge(rows), "Yes", "Yes"]
+  expect tab.count(css(".checklist .ahead")) == 5
 
   players = Set.of(rows.flat_map(it => [it.player, it.rival]))
   var edges = List<Text>()
@@ -113,6 +113,9 @@ fn expected_checklist(rows: [Seat]) -> List<(Bool, Text)> {
     lines.push((false, "Needs {handle(player)}"))
   } else if is_clear(rows, false) {
     lines.push((true, "Yes"))
+    lines.push(
+      if doubted(rows) is some(player) { (false, "Needs {handle(player)}") } else { (true, "Yes") }
+    )
   }
 
   lines
@@ -139,8 +142,8 @@ fn opening_words(rows: [Seat]) -> Text {
 test "every pairing opens from its leading side, with the right stamp and ticks" {
   set_time_limit(5m)
   all = seats()
-  var seen = Set<(Bool, Text)>()
-  for update in [Update.launch, :overhaul] {
+  var seen = Set<(Bool, Text)>(), seen_unproven = 0
+  for update in [Update.launch, :hotfix, :overhaul] {
     rows = all.filter(it => it.update == update and it.stage == :harbor)
     tab = open_tab("/?update={update.name}&stage=harbor")
     for row in Character.all {
@@ -155,6 +158,11 @@ test "every pairing opens from its leading side, with the right stamp and ticks"
         expect tab.texts(css(".finding"))[0].starts_with(opening_words(shown))
         other_side = if is_reversed { asked } else { opposite }
         expect tab.count(css(".other-side")) == Int(vanishes_without(other_side) is not none)
+        if verdict(shown) == "Unproven" and doubted(shown) is some(player) {
+          expect tab.texts(css(".outlier p")) == [doubt_about(shown, player)]
+          seen_unproven += 1
+        }
+
         lines = checklist(tab)
         expect lines == expected_checklist(shown)
         for line in lines { seen.add(line) }
@@ -162,11 +170,12 @@ test "every pairing opens from its leading side, with the right stamp and ticks"
     }
   }
 
-  // These two views were chosen because they fall on both sides of each bar.
+  // These views were chosen because they fall on both sides of each bar.
   expect seen.has((false, "39")) and seen.has((true, "40"))
   expect seen.any(it => it.1.starts_with("3 and ")) and seen.any(it => it.1.ends_with(" and 3"))
   expect seen.any(it => it.0 and it.1.starts_with("4 and "))
   expect seen.has((true, "Yes")) and seen.any(it => it.1.starts_with("Needs "))
+  expect seen_unproven > 0
 }
 
 test "a real counter isn't opened from the side of a victim that wins more often" {
@@ -197,6 +206,31 @@ test "a lead that's only clear with its key player is unproven" {
   expect tab.texts(css(".inspector .stamp")) == ["Unproven"]
   expect tab.texts(css("#cell-mochi-marina")) == ["+22.0"]
   expect not tab.has_text(css("#mirages"), "Mochi over Marina")
+  expect tab.texts(css(".outlier p"))
+    == ["Quasar was in 23 of the 48 matches, and the 25 left are too few to tell."]
+  expect tab.texts(css(".checklist li:has(.behind)"))
+    == ["Clear without each key player Needs Quasar"]
+
+  tab.click(css(".inspector .bench"))
+  expect tab.texts(css(".benched")) == ["Without Quasar"]
+}
+
+test "an unproven lead opens from its own side, with what's left and what would be clear" {
+  tab = open_tab("/?band=elite&us=brakka&them=gale")
+  expect tab.texts(css(".inspector .name")) == ["Gale", "Brakka"]
+  expect tab.texts(css(".inspector .stamp")) == ["Unproven"]
+  expect tab.texts(css(".outlier p")) == [
+    "Zugzwang was in 179 of the 276 matches. Without Zugzwang, the edge is +6.5 in 97 matches, where +12.7 would be clear.",
+  ]
+  expect tab.attribute(css(".dot.linchpin"), "data-tip") == "Without Zugzwang: +6.5 in 97 matches"
+}
+
+test "exactly a third makes a key player, and exactly 40 matches are enough to tell" {
+  tab = open_tab("/?season=2&update=finals&stage=spire&us=mochi&them=marina")
+  expect tab.texts(css(".inspector .stamp")) == ["Unproven"]
+  expect tab.texts(css(".outlier p")) == [
+    "Quasar was in 20 of the 60 matches. Without Quasar, the edge is +11.0 in 40 matches, where +19.8 would be clear.",
+  ]
 }
 
 test "a counter needn't be clear without a player who was in under a third of its matches" {

@@ -16,7 +16,9 @@ pub view Method() {
       <p>
         "It takes {min_bouts} matches, {min_players} players on each side, and an edge of +{min_edge / 10}, "
         "or more where luck could do that much. Without any one player, half of the edge has to be left in "
-        "{min_bouts_left} matches or more, unless what's left is a clear edge by itself."
+        "{min_bouts_left} matches or more, unless what's left is a clear edge by itself. "
+        "And it has to be clear by itself without each key player, who is anyone in a third or more of the "
+        "matches. A lead that lacks only that is unproven."
       </p>
     </div>
     <div>

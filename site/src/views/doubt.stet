@@ -1,0 +1,16 @@
+// Why a lead or a deficit is unproven.
+import ../rules/arena { Player, handle }
+import ../rules/tally { Tally }
+import ../rules/verdict { min_bouts, needed_edge }
+import ./figures { matches, signed }
+
+// `rest` is what's left of `total` without the key player.
+pub fn why_unproven(player: Player, total: Tally, rest: Tally) -> Text {
+  (name, left) = (handle(player), rest.played())
+  part = "{name} was in {(total.played() - left).with_commas()} of the {matches(total.played())}"
+  if left < min_bouts { return "{part}, and the {left} left are too few to tell." }
+
+  edge = signed(rest.edge(:adjusted))
+  bar = signed(needed_edge(left))
+  "{part}. Without {name}, the edge is {edge} in {matches(left)}, where {bar} would be clear."
+}
