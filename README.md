@@ -19,18 +19,6 @@ It's written in Stet, whose pages are experimental and have mostly been tried in
 The spec leaves these open, so each stays as it is until it's answered. The rules that they name are
 below. The counts are from all 100 mixes of the filters, with nobody on the bench.
 
-1. **Should a counter have to be clear without each player?** Rule 4 only asks for half of the lead
-   in 20 matches, which luck can supply. So one player's lead can be stamped "Real counter", as
-   Quasar's is at `?update=launch&stage=dojo&us=mochi&them=marina`. Even Sovereign is a "Strong
-   character" at `?season=10&update=launch`. Asking for a lead that's clear by itself would stop
-   nearly all false counters, but lose over a third of the true ones:
-
-   | "Real counter" stamps in seasons 1 to 100 | Today | If stricter |
-   |-|-|-|
-   | on a lead that was planted as one player's | 366 | 7 |
-   | where nothing was planted | 458 | 18 |
-   | on a pairing with a planted counter | 26,855 | 16,892 |
-
 2. **Should a circle's counters have to hold at the same time?** With all updates chosen, season 1
    has a circle through Cinder over Brakka, which ended with 1.0, and Thorn over Gale, which began
    with 2.0. Three seasons in four have such a circle. The page could mark or drop a circle that no
@@ -95,17 +83,18 @@ The filters, the bench, the season and the chosen matchup are in the address, so
    | It has | The call |
    |-|-|
    | under 40 matches | Too few matches |
-   | a clear lead over the ratings, which holds up without any one player | Strong character |
-   | a clear lead over the ratings, which doesn't | Strong player |
-   | a clear deficit against the ratings, which holds up without any one player | Weak character |
-   | a clear deficit against the ratings, which doesn't | Weak player |
+   | a clear lead over the ratings, which doesn't hold up without some player | Strong player |
+   | a clear deficit against the ratings, which doesn't hold up without some player | Weak player |
+   | a clear lead or deficit against the ratings, which isn't clear without a key player | Unproven |
+   | a clear lead over the ratings | Strong character |
+   | a clear deficit against the ratings | Weak character |
    | a lead in raw wins that's just skill | Strong player |
    | a deficit in raw wins that's just skill | Weak player |
    | none of those | Neither |
 
    Unlike a counter, a call doesn't need 4 players. If a lead or a deficit doesn't hold up, the
-   player named beside the call is whoever rule 6 blames, who may be an opponent. Otherwise it's
-   whoever played the character most.
+   player named beside the call is whoever rule 6 blames, who may be an opponent. If it's
+   unproven, it's the key player whom rule 4 names. Otherwise it's whoever played the character most.
 8. **A circle** is three or more counters that lead back to the first.
 
 Each side of a pairing is judged by itself, so one can win more often while the other beats the
@@ -127,7 +116,7 @@ have the rules' numbers written out, so changing a bar in the code breaks a proo
 | Filters | A view has exactly the matches of its update, stage and band, in order, with their predictions unchanged, and none of the benched player's. With the bench empty, benching someone leaves the matches that the figures "without" them are about. | With someone on the bench, those figures leave out both players, and benching the second brings the first back. That each button sets its filter, and that each panel gets the view's matches, is only tested. |
 | The grid | Each cell has exactly its pairing's wins, losses and predicted wins, with and without each player. Opposite cells have each other's wins and losses, their win rates add up to 100%, and their edges cancel. | |
 | Mirrors | A mirror's edge is zero, with or without skill. It's never a counter, and never listed as gone. | |
-| Counters | A pairing is a counter exactly when it meets rule 4, and each other verdict is given exactly when it's due. A counter won more than was predicted, and still did with any one player left out. No two characters counter each other, and a counter never opens from its victim's side. | Which side any other pairing opens from is only tested, as are the checklist beside it and the line for the other side's lead. Meeting rule 4 doesn't mean that a counter isn't luck (question 1). |
+| Counters | A pairing is a counter exactly when it meets rule 4, and each other verdict is given exactly when it's due. A counter won more than was predicted, and still did with any one player left out. No two characters counter each other, and a counter never opens from its victim's side. | Which side any other pairing opens from is only tested, as are the checklist beside it and the line for the other side's lead. Meeting rule 4 doesn't mean that a counter isn't luck. |
 | Vanishing advantages | The list has each that meets rule 5 exactly once, under the player whom rule 6 blames, with its figures with and without them. It has no others, and never a real counter. | The list's order, and the blamed player's own wins and losses, are only tested. |
 | The call | It's the one that rule 7 gives, on just the character's matches against the others. A strong character won more than was predicted, and still did with any one player left out. A weak one won less, in the same way. A call that rests on one player names the one whom rule 6 blames. | How often each player played the character, and so who is named beside any other call, is only tested. |
 | Circles | Every circle that's found is a real circle of the counters, and none is missed. | That none is listed twice, and that the shortest come first, is only tested. Its counters may come from different updates (question 2). |

@@ -114,6 +114,8 @@ h3 { font-size: 1.25rem; line-height: 1.2 }
   transform: skewX(-10deg);
 }
 
+.stamp.unproven { background: var(--ink); color: var(--night) }
+
 .choices { display: flex; gap: 2px; padding: 3px; border-radius: 8px; background: var(--well) }
 
 .choices button {

@@ -117,7 +117,7 @@ pub fn doubted(rows: [Seat]) -> Int? {
     .max_by(player => (matches_of(rows, player), -player))
 }
 
-// What the page says of an unproven lead, and of the key player whom it names.
+// What the page says of an unproven lead or deficit, and of the key player whom it names.
 pub fn doubt_about(rows: [Seat], player: Int) -> Text {
   (name, rest) = (handle(player), without(rows, player))
   part = "{name} was in {matches_of(rows, player).with_commas()} of the {rows.size.with_commas()} matches"
@@ -127,7 +127,8 @@ pub fn doubt_about(rows: [Seat], player: Int) -> Text {
 
   bar = (max(50.0, 1250.0 / F64(rest.size).sqrt()).ceil() / 10.0).to_fixed(1)
   left = "{edge(rest)} in {rest.size.with_commas()} matches"
-  "{part}. Without {name}, the edge is {left}, where +{bar} would be clear."
+  sign = if is_clear(rows, false) { "+" } else { "−" }
+  "{part}. Without {name}, the edge is {left}, where {sign}{bar} would be clear."
 }
 
 // The player without whom a pairing's advantage vanishes.
@@ -161,11 +162,13 @@ pub fn call(rows: [Seat], character: Character) -> Str {
   theirs = rows.filter(it => it.us != character and it.them == character)
   if ours.size < 40 { return "Too few matches" }
   if is_clear(ours, false) {
-    return if blamed(ours, false) is none { "Strong character" } else { "Strong player" }
+    if blamed(ours, false) is not none { return "Strong player" }
+    return if doubted(ours) is none { "Strong character" } else { "Unproven" }
   }
 
   if is_clear(theirs, false) {
-    return if blamed(theirs, false) is none { "Weak character" } else { "Weak player" }
+    if blamed(theirs, false) is not none { return "Weak player" }
+    return if doubted(theirs) is none { "Weak character" } else { "Unproven" }
   }
 
   if is_just_skill(ours) { return "Strong player" }

@@ -5,7 +5,8 @@ import ./matchup { others }
 import ./ratings { Rated }
 import ./tally { Results, Tally, edges_cancel, results_of }
 import ./verdict {
-  is_ahead, is_clear, is_kept, is_mostly_skill, leads, leads_by_skill, min_bouts, survives,
+  is_ahead, is_clear, is_confirmed, is_in_doubt, is_kept, is_mostly_skill, leads, leads_by_skill,
+  min_bouts, survives,
 }
 
 // `played_by` and `without` have an item for each player. Mirror matches are left out.
@@ -94,18 +95,55 @@ fn Reputation.vanishes_without(self, player: Player) -> Bool {
     or (leads(against, :adjusted) and not survives(against, rest.flipped(), :adjusted))
 }
 
+// The key player without whom a clear lead or deficit against the ratings isn't clear. Of several,
+// it's chosen as a linchpin is.
+pub fn Reputation.doubted_player(self) -> Player? {
+  claim (result is none) == every player: Player { not @hangs_on(player) }
+  claim if result is some(doubted) {
+    @hangs_on(doubted) and every other: Player {
+      if @hangs_on(other) { @outranks(doubted, other) }
+    }
+  }
+
+  var found: Player? = none
+  for player in 0..player_count {
+    invariant if found is some(chosen) { chosen < player and @hangs_on(chosen) }
+    invariant every other in 0..player {
+      if @hangs_on(other) { found is some(chosen) and @outranks(chosen, other) }
+    }
+
+    if not @is_in_doubt_without(player) { continue }
+    if found is some(other) and @without[other].played() <= @without[player].played() { continue }
+    found = player
+  }
+
+  found
+}
+
+fn Reputation.is_in_doubt_without(self, player: Player) -> Bool {
+  claim result == @hangs_on(player)
+
+  (rest, against) = (@without[player], @total.flipped())
+  (leads(@total, :adjusted) and is_in_doubt(@total, rest))
+    or (leads(against, :adjusted) and is_in_doubt(against, rest.flipped()))
+}
+
 // The player to name beside the call.
 pub fn Reputation.named(self) -> Player? {
   // A call that rests on one player is never pinned on someone who makes no difference to it.
   claim if any player: Player { @rests_on(player) } {
     result is some(named) and @rests_on(named)
+  } else if any player: Player { @hangs_on(player) } {
+    result is some(named) and @hangs_on(named)
   } else {
     result == @star()
   }
 
   claim if @linchpin() is some(blamed) { result == blamed }
+  claim if @call() == :unproven { result is not none and result == @doubted_player() }
 
-  if @linchpin() is some(player) { player } else { @star() }
+  if @linchpin() is some(player) { return player }
+  if @doubted_player() is some(player) { player } else { @star() }
 }
 
 pub type Call =
@@ -114,6 +152,7 @@ pub type Call =
   | strong_player
   | weak_character
   | weak_player
+  | unproven
   | ordinary
 
 // The character gets the credit, or the blame, only for what the ratings didn't predict and no one
@@ -140,12 +179,14 @@ pub fn Reputation.call(self) -> Call {
   if @total.played() < min_bouts { return :too_few_matches }
   if leads(@total, :adjusted) {
     is_shared = @without.all(rest => survives(@total, rest, :adjusted))
-    return if is_shared { :strong_character } else { :strong_player }
+    if not is_shared { return :strong_player }
+    return if @doubted_player() is none { :strong_character } else { :unproven }
   }
 
   if leads(against, :adjusted) {
     is_shared = @without.all(rest => survives(against, rest.flipped(), :adjusted))
-    return if is_shared { :weak_character } else { :weak_player }
+    if not is_shared { return :weak_player }
+    return if @doubted_player() is none { :weak_character } else { :unproven }
   }
 
   if leads_by_skill(@total) { return :strong_player }
@@ -167,6 +208,16 @@ spec fn Reputation.rests_on(self, player: Player) -> Bool {
       and not is_kept(ours.flipped(), rest.flipped(), :adjusted))
 }
 
+// Whether there's a clear lead or deficit against the ratings, and `player` is a key player without
+// whom it isn't clear.
+spec fn Reputation.hangs_on(self, player: Player) -> Bool {
+  opaque
+
+  (ours, rest) = (@total.results(), @without[player].results())
+  (is_clear(ours, :adjusted) and not is_confirmed(ours, rest))
+    or (is_clear(ours.flipped(), :adjusted) and not is_confirmed(ours.flipped(), rest.flipped()))
+}
+
 // Whoever has the most matches leaves the fewest.
 spec fn Reputation.outranks(self, player: Player, other: Player) -> Bool {
   (left, other_left) = (@without[player].results().played(), @without[other].results().played())
@@ -178,13 +229,15 @@ spec fn Reputation.deserves(self, call: Call) -> Bool {
   (is_over, is_under) = (is_clear(ours, :adjusted), is_clear(theirs, :adjusted))
   stays_over = every rest in @without { is_kept(ours, rest.results(), :adjusted) }
   stays_under = every rest in @without { is_kept(theirs, rest.results().flipped(), :adjusted) }
+  is_proven = every player: Player { not @hangs_on(player) }
   is_as_predicted = ours.played() >= 40 and not is_over and not is_under
   match call {
     :too_few_matches => ours.played() < 40
-    :strong_character => is_over and stays_over
+    :strong_character => is_over and stays_over and is_proven
     :strong_player => (is_over and not stays_over) or (is_as_predicted and is_mostly_skill(ours))
-    :weak_character => is_under and stays_under
+    :weak_character => is_under and stays_under and is_proven
     :weak_player => (is_under and not stays_under) or (is_as_predicted and is_mostly_skill(theirs))
+    :unproven => ((is_over and stays_over) or (is_under and stays_under)) and not is_proven
     :ordinary => is_as_predicted and not is_mostly_skill(ours) and not is_mostly_skill(theirs)
   }
 }
@@ -224,6 +277,11 @@ spec fn is_loss_for(rated: Rated, us: Character, count: Int) -> Bool {
   rated.bout.loser.character == us and them != us and Int(them) < count
 }
 
+// Whether just one side played `us`.
+spec fn is_judged(rated: Rated, us: Character) -> Bool {
+  (rated.bout.winner.character == us) != (rated.bout.loser.character == us)
+}
+
 // A call goes by just the character's matches against the others, with and without each player.
 pub proof fn goes_by_history(grid: Grid, history: [Rated], us: Character, player: Player) {
   require grid.is_from(history)
@@ -241,14 +299,26 @@ pub proof fn call_is_nobodys_own(grid: Grid, history: [Rated], us: Character, pl
   require grid.is_from(history)
 
   spec call = Reputation(grid, us).call()
-  spec met = history.filter(it => is_win_for(it, us, cast_size) or is_loss_for(it, us, cast_size))
+  spec had = history.count(it => is_judged(it, us) and it.bout.has(player))
   spec rest = overall(others(history, player), us, cast_size)
-  claim if 3 * met.count(it => it.bout.has(player)) >= met.size {
+  claim if 3 * had >= history.count(it => is_judged(it, us)) {
     (if call == :strong_character { is_clear(rest, :adjusted) })
       and (if call == :weak_character { is_clear(rest.flipped(), :adjusted) })
   }
 
   goes_by_history(grid, history, us, player)
+  counts_matches(history, us, player)
+  prove if call is :strong_character | :weak_character { not Reputation(grid, us).hangs_on(player) }
+}
+
+// A player's matches are those that go missing without them.
+proof fn counts_matches(history: [Rated], us: Character, player: Player) {
+  spec played = overall(history, us, cast_size).played()
+  claim history.count(it => is_judged(it, us)) == played
+  claim history.count(it => is_judged(it, us) and it.bout.has(player))
+    == played - overall(others(history, player), us, cast_size).played()
+
+  if history.size > 0 { counts_matches(history[..history.size - 1], us, player) }
 }
 
 proof fn pairings_add_up(grid: Grid, history: [Rated], us: Character, player: Player, count: Int) {

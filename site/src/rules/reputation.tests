@@ -47,3 +47,19 @@ test "mirror matches don't count toward a reputation" {
   expect reputation.star() == 3
   expect Reputation(Grid(history), :mochi).star() is none
 }
+
+test "a lead or a deficit has to be clear without a player who was in a third of its matches" {
+  var star = List<Rated>()
+  for rival in 24..32 { star += series(20, :vex, rival, :gale, 3, 0) }
+  history = crowd(8, :vex, :gale, 4, 2) + star
+  expect calls(history) == (:unproven, :unproven)
+  expect [Character.vex, :gale].all(it => Reputation(Grid(history), it).named() == 20)
+  expect calls(history[..history.size - 1]) == (:strong_character, :weak_character)
+  expect calls(crowd(8, :vex, :gale, 5, 1) + star) == (:strong_character, :weak_character)
+}
+
+test "an unproven call names the key player with the most matches, and then the first" {
+  history = crowd(4, :vex, :gale, 5, 1) + series(20, :vex, 40, :gale, 30, 0)
+  expect Reputation(Grid(history), :gale).named() == 20
+  expect Reputation(Grid(history + series(0, :vex, 40, :gale, 1, 0)), :vex).named() == 40
+}

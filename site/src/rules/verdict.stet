@@ -252,12 +252,16 @@ spec fn beats_predictions(history: [Rated], us: Character, them: Character) -> B
 
 // Whether the lead is clear without each player who was in a third or more of its matches.
 spec fn is_nobodys_own(history: [Rated], us: Character, them: Character) -> Bool {
-  met = history.filter(it => it.bout.is_win(us, them) or it.bout.is_win(them, us))
   every player: Player {
-    if 3 * met.count(it => it.bout.has(player)) >= met.size {
+    if 3 * history.count(it => is_between(it, us, them) and it.bout.has(player))
+        >= history.count(it => is_between(it, us, them)) {
       is_clear(results_of(others(history, player), us, them), :adjusted)
     }
   }
+}
+
+spec fn is_between(rated: Rated, us: Character, them: Character) -> Bool {
+  rated.bout.is_win(us, them) or rated.bout.is_win(them, us)
 }
 
 // The evidence behind a counter, counted in the history itself.
@@ -277,6 +281,35 @@ proof fn counters_have_evidence(history: [Rated], us: Character, them: Character
   claim if is_counter_in(history, us, them) { has_evidence(history, us, them) }
 
   edge_is_ahead(results_of(history, us, them))
+  if is_counter_in(history, us, them) { counters_are_nobodys_own(history, us, them) }
+}
+
+proof fn counters_are_nobodys_own(history: [Rated], us: Character, them: Character) {
+  require is_counter_in(history, us, them)
+  claim is_nobodys_own(history, us, them)
+
+  spec played = results_of(history, us, them).played()
+  prove every player: Player {
+    history.count(it => is_between(it, us, them)) == played
+      and history.count(it => is_between(it, us, them) and it.bout.has(player))
+        == played - results_of(others(history, player), us, them).played()
+  } by {
+    counts_meetings(history, us, them, player)
+  }
+}
+
+// A player's matches in a pairing are those that go missing without them.
+proof fn counts_meetings(history: [Rated], us: Character, them: Character, player: Player) {
+  require us != them
+
+  spec played = results_of(history, us, them).played()
+  claim history.count(it => is_between(it, us, them)) == played
+  claim history.count(it => is_between(it, us, them) and it.bout.has(player))
+    == played - results_of(others(history, player), us, them).played()
+
+  if history.size > 0 {
+    counts_meetings(history[..history.size - 1], us, them, player)
+  }
 }
 
 proof fn edge_is_ahead(total: Results) {

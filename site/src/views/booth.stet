@@ -7,6 +7,7 @@ import ../rules/scope { Scope }
 import ../rules/tally { Tally }
 import ../rules/verdict { leads, min_bouts_left }
 import ./cast { Emblem, color }
+import ./doubt { why_unproven }
 import ./figures { matches, percent, share, signed }
 import ./filters { BenchButton }
 
@@ -56,7 +57,9 @@ pub view Booth(grid: Grid, scope: Scope, edit subject: Character, on.narrow: Sco
 
 // That's someone whom the call rests on, or who played a good part of the matches.
 fn is_worth_benching(reputation: Reputation, player: Player) -> Bool {
-  reputation.linchpin() == player or 4 * reputation.played_by[player] > reputation.total.played()
+  reputation.linchpin() == player
+    or reputation.doubted_player() == player
+    or 4 * reputation.played_by[player] > reputation.total.played()
 }
 
 view Without(reputation: Reputation, player: Player) {
@@ -68,6 +71,8 @@ view Without(reputation: Reputation, player: Player) {
     if reputation.linchpin() == player {
       if is_enough { "The edge becomes {signed(rest.edge(:adjusted))}. " }
       "{handle(player)} was on one side or the other in {share(played - rest.played(), played)} of those matches."
+    } else if reputation.call() == :unproven {
+      {why_unproven(player, reputation.total, rest)}
     } else {
       "{handle(player)} played {share(reputation.played_by[player], played)} of those matches."
     }
@@ -100,6 +105,7 @@ table stamp(call: Call) -> Str {
   :strong_player    => "Strong player"
   :weak_character   => "Weak character"
   :weak_player      => "Weak player"
+  :unproven         => "Unproven"
   :ordinary         => "Neither"
 }
 
@@ -109,5 +115,6 @@ table reason(call: Call) -> Str {
   :strong_player    => "Those wins come from who was playing."
   :weak_character   => "It falls short of the ratings, whoever is left out."
   :weak_player      => "Those losses come from who was playing."
+  :unproven         => "It may be the character, but it isn't clear without one key player."
   :ordinary         => "Overall, it's too close to the prediction to call."
 }

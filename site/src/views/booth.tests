@@ -1,5 +1,8 @@
 import test_tabs { BrowserTab, css, open_tab }
-import ../model { Seat, blamed, call, edge, is_clear, predicted_rate, seats, win_rate, without }
+import ../model {
+  Seat, blamed, call, doubt_about, doubted, edge, is_clear, predicted_rate, seats, win_rate,
+  without,
+}
 import ../season/secrets { champion, victim }
 
 with test_tabs
@@ -38,6 +41,7 @@ table reason_for(stamped: Str) -> Str {
   "Strong player"    => "Those wins come from who"
   "Weak character"   => "It falls short of the ratings"
   "Weak player"      => "Those losses come from who"
+  "Unproven"         => "isn't clear without one key player"
   "Neither"          => "too close to the prediction"
   else               => "no telling yet"
 }
@@ -57,12 +61,20 @@ fn expect_booth(tab: BrowserTab, rows: [Seat], character: Character) {
 
   counts = List.filled_by(48, player => ours.count(it => it.player == player))
   most = counts.max() else 0
-  lone = if is_clear(ours, false) { blamed(ours, false) } else { blamed(theirs, false) }
-  named = lone else counts.find(most) else 0
+  leading = if is_clear(ours, false) { ours } else { theirs }
+  lone = blamed(leading, false)
+  key_player = if call(rows, character) == "Unproven" { doubted(leading) } else { none }
+  named = lone else key_player else counts.find(most) else 0
   rest = without(ours, named)
   expect tab.texts(css(".facts dt"))[2] == "Without {handle(named)}"
   expect tab.texts(css(".facts .rate"))
     == [win_rate(ours), predicted_rate(ours), if rest.size >= 20 { win_rate(rest) } else { "–" }]
+
+  if key_player is not none {
+    expect tab.texts(css(".facts .note"))[2] == doubt_about(ours, named)
+    expect tab.texts(css(".booth .bench")) == ["Bench {handle(named)}"]
+    return
+  }
 
   had = if lone is none { most } else { ours.size - rest.size }
   part = (1000.0 * F64(had) / F64(ours.size)).round() / 10.0
@@ -78,6 +90,7 @@ test "every character gets the right call, and the right facts behind it" {
   set_time_limit(120s)
 
   // In the fourth view, Vex's lead and Marina's deficit each rest on an opponent.
+  // In the fifth, Gale's deficit is unproven.
   // In the last two views, a character's keenest player leaves just 20 matches, and just 18.
   all = seats()
   var seen = Set<Text>()
@@ -91,6 +104,10 @@ test "every character gets the right call, and the right facts behind it" {
     (
       "/?stage=spire&band=elite",
       all.filter(it => it.stage == :spire and it.average_rating >= 1600),
+    ),
+    (
+      "/?season=9&update=finals&stage=dojo",
+      seats(season: 9).filter(it => it.update == :finals and it.stage == :dojo),
     ),
     (
       "/?update=launch&stage=dojo&band=rookie",
@@ -131,4 +148,15 @@ test "a call that rests on an opponent names them, and shows what's left without
 test "a character that's only clearly strong with its key player is unproven" {
   tab = open_tab("/?season=10&update=launch")
   expect tab.texts(css(".call .stamp")) == ["Unproven"]
+  expect tab.texts(css(".facts .note"))[2]
+    == "Halcyon was in 711 of the 881 matches. Without Halcyon, the edge is +7.3 in 170 matches, where +9.6 would be clear."
+  tab.click(css(".booth .bench"))
+  expect tab.texts(css(".benched")) == ["Without Halcyon"]
+}
+
+test "an unproven call with under 40 matches left says that they're too few to tell" {
+  tab = open_tab("/?season=23&update=launch&stage=spire&band=elite&subject=mochi")
+  expect tab.texts(css(".call .stamp")) == ["Unproven"]
+  expect tab.texts(css(".facts .note"))[2]
+    == "Quasar was in 113 of the 137 matches, and the 24 left are too few to tell."
 }

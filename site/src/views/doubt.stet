@@ -11,6 +11,6 @@ pub fn why_unproven(player: Player, total: Tally, rest: Tally) -> Text {
   if left < min_bouts { return "{part}, and the {left} left are too few to tell." }
 
   edge = signed(rest.edge(:adjusted))
-  bar = signed(needed_edge(left))
+  bar = signed(if total.edge(:adjusted) < 0 { -needed_edge(left) } else { needed_edge(left) })
   "{part}. Without {name}, the edge is {edge} in {matches(left)}, where {bar} would be clear."
 }
