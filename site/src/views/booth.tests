@@ -160,3 +160,10 @@ test "an unproven call with under 40 matches left says that they're too few to t
   expect tab.texts(css(".facts .note"))[2]
     == "Quasar was in 113 of the 137 matches, and the 24 left are too few to tell."
 }
+
+test "a call that rests on an opponent says so" {
+  tab = open_tab("/?band=elite&subject=vex")
+  expect tab.texts(css(".call .stamp")) == ["Weak opponent"]
+  tab.visit("/?stage=spire&band=elite&subject=marina")
+  expect tab.texts(css(".call .stamp")) == ["Strong opponent"]
+}
