@@ -282,6 +282,11 @@ spec fn is_judged(rated: Rated, us: Character) -> Bool {
   (rated.bout.winner.character == us) != (rated.bout.loser.character == us)
 }
 
+spec fn plays(rated: Rated, player: Player, us: Character) -> Bool {
+  (rated.bout.winner.player == player and rated.bout.winner.character == us)
+    or (rated.bout.loser.player == player and rated.bout.loser.character == us)
+}
+
 // A call goes by just the character's matches against the others, with and without each player.
 pub proof fn goes_by_history(grid: Grid, history: [Rated], us: Character, player: Player) {
   require grid.is_from(history)
@@ -309,6 +314,25 @@ pub proof fn call_is_nobodys_own(grid: Grid, history: [Rated], us: Character, pl
   goes_by_history(grid, history, us, player)
   counts_matches(history, us, player)
   prove if call is :strong_character | :weak_character { not Reputation(grid, us).hangs_on(player) }
+}
+
+// A call that rests on one player is put down to the character's players just when that one played
+// it at least as often as they faced it.
+pub proof fn call_takes_the_right_side(
+  grid: Grid,
+  history: [Rated],
+  us: Character,
+  player: Player,
+) {
+  require grid.is_from(history)
+
+  spec reputation = Reputation(grid, us)
+  spec played = history.count(it => is_judged(it, us) and plays(it, player, us))
+  spec faced =
+    history.count(it => is_judged(it, us) and it.bout.has(player) and not plays(it, player, us))
+  claim if reputation.linchpin() == player {
+    (reputation.call() is :strong_player | :weak_player) == (played >= faced)
+  }
 }
 
 // A player's matches are those that go missing without them.
