@@ -31,8 +31,6 @@ below. The counts are from all 100 mixes of the filters, with nobody on the benc
 5. **Is one match enough to be one of a counter's 4 players, and should a call need 4 too?** Asking
    for 3 matches each would lose 2% of the true counters and 12% of the false ones. In seasons 1 to
    30, no strong or weak character had fewer than 4 players.
-6. **Should a call that rests on an opponent have its own stamp?** At `?band=elite&subject=vex`,
-   Vex is a "Strong player" because Zugzwang falls apart against it. It could say "Weak opponent".
 
 ## Using it
 
@@ -83,8 +81,8 @@ The filters, the bench, the season and the chosen matchup are in the address, so
    | It has | The call |
    |-|-|
    | under 40 matches | Too few matches |
-   | a clear lead over the ratings, which doesn't hold up without some player | Strong player |
-   | a clear deficit against the ratings, which doesn't hold up without some player | Weak player |
+   | a clear lead over the ratings, which doesn't hold up without some player | Strong player, or Weak opponent |
+   | a clear deficit against the ratings, which doesn't hold up without some player | Weak player, or Strong opponent |
    | a clear lead or deficit against the ratings, which isn't clear without a key player | Unproven |
    | a clear lead over the ratings | Strong character |
    | a clear deficit against the ratings | Weak character |
@@ -93,8 +91,9 @@ The filters, the bench, the season and the chosen matchup are in the address, so
    | none of those | Neither |
 
    Unlike a counter, a call doesn't need 4 players. If a lead or a deficit doesn't hold up, the
-   player named beside the call is whoever rule 6 blames, who may be an opponent. If it's
-   unproven, it's the key player whom rule 4 names. Otherwise it's whoever played the character most.
+   player named beside the call is whoever rule 6 blames, and the call is the one on an opponent if
+   they faced the character in more of those matches than they played it. An unproven call names the
+   key player as in rule 4, and any other names whoever played the character most.
 8. **A circle** is three or more counters that lead back to the first.
 
 Each side of a pairing is judged by itself, so one can win more often while the other beats the

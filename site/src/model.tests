@@ -156,18 +156,28 @@ pub fn verdict(rows: [Seat]) -> Str {
   if doubted(rows) is none { "Real counter" } else { "Unproven" }
 }
 
+fn is_opponent(rows: [Seat], player: Int) -> Bool {
+  rows.count(it => it.rival == player) > rows.count(it => it.player == player)
+}
+
 // The stamp on a character.
 pub fn call(rows: [Seat], character: Character) -> Str {
   ours = rows.filter(it => it.us == character and it.them != character)
   theirs = rows.filter(it => it.us != character and it.them == character)
   if ours.size < 40 { return "Too few matches" }
   if is_clear(ours, false) {
-    if blamed(ours, false) is not none { return "Strong player" }
+    if blamed(ours, false) is some(player) {
+      return if is_opponent(ours, player) { "Weak opponent" } else { "Strong player" }
+    }
+
     return if doubted(ours) is none { "Strong character" } else { "Unproven" }
   }
 
   if is_clear(theirs, false) {
-    if blamed(theirs, false) is not none { return "Weak player" }
+    if blamed(theirs, false) is some(player) {
+      return if is_opponent(ours, player) { "Strong opponent" } else { "Weak player" }
+    }
+
     return if doubted(theirs) is none { "Weak character" } else { "Unproven" }
   }
 

@@ -94,6 +94,7 @@ pub spec fn Matchup.is_from(self, history: [Rated]) -> Bool {
   @total.results() == results_of(history, @us, @them)
     and @our_players == players_of(history, @us, @them)
     and @their_players == players_of(history, @them, @us)
+    and is_seat(@as_us, history, @us, @them)
     and every player: Player {
       @rest(player) == results_of(others(history, player), @us, @them)
     }

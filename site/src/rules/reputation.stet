@@ -22,6 +22,10 @@ pub fn Reputation.new(grid: Grid, us: Character) -> Reputation {
     result.without[player].results() == rest_against(grid, us, player, cast_size)
   }
 
+  claim every player: Player {
+    result.played_by[player] == played_against(grid, us, player, cast_size)
+  }
+
   var total = Tally {}
   var played_by = List.filled(player_count, 0), without = List.filled(player_count, Tally {})
   for at, them in Character.all {
@@ -29,6 +33,8 @@ pub fn Reputation.new(grid: Grid, us: Character) -> Reputation {
     invariant every player: Player {
       without[player].results() == rest_against(grid, us, player, at)
     }
+
+    invariant every player: Player { played_by[player] == played_against(grid, us, player, at) }
 
     if them == us { continue }
     matchup = grid.at(us, them).matchup
@@ -44,6 +50,11 @@ pub fn Reputation.new(grid: Grid, us: Character) -> Reputation {
           }
       }
 
+      invariant every other: Player {
+        played_by[other]
+          == played_against(grid, us, other, if other < player { at + 1 } else { at })
+      }
+
       played_by[player] += matchup.as_us[player].played()
       without[player] = without[player].plus(matchup.without(player))
     }
@@ -51,6 +62,13 @@ pub fn Reputation.new(grid: Grid, us: Character) -> Reputation {
 
   Reputation { total, played_by, without }
 }
+
+// How many of the matches a player was in on the other side.
+pub fn Reputation.faced_by(self, player: Player) -> Int {
+  @total.played() - @without[player].played() - @played_by[player]
+}
+
+fn Reputation.is_opponent(self, player: Player) -> Bool { @faced_by(player) > @played_by[player] }
 
 // Whoever played the character most.
 pub fn Reputation.star(self) -> Player? {
@@ -152,6 +170,8 @@ pub type Call =
   | strong_player
   | weak_character
   | weak_player
+  | weak_opponent
+  | strong_opponent
   | unproven
   | ordinary
 
@@ -178,14 +198,18 @@ pub fn Reputation.call(self) -> Call {
   against = @total.flipped()
   if @total.played() < min_bouts { return :too_few_matches }
   if leads(@total, :adjusted) {
-    is_shared = @without.all(rest => survives(@total, rest, :adjusted))
-    if not is_shared { return :strong_player }
+    if @linchpin() is some(player) {
+      return if @is_opponent(player) { :weak_opponent } else { :strong_player }
+    }
+
     return if @doubted_player() is none { :strong_character } else { :unproven }
   }
 
   if leads(against, :adjusted) {
-    is_shared = @without.all(rest => survives(against, rest.flipped(), :adjusted))
-    if not is_shared { return :weak_player }
+    if @linchpin() is some(player) {
+      return if @is_opponent(player) { :strong_opponent } else { :weak_player }
+    }
+
     return if @doubted_player() is none { :weak_character } else { :unproven }
   }
 
@@ -224,6 +248,17 @@ spec fn Reputation.outranks(self, player: Player, other: Player) -> Bool {
   left < other_left or (left == other_left and player <= other)
 }
 
+// Whether the player whom rule 6 blames faced the character more often than they played it.
+spec fn Reputation.blames_an_opponent(self) -> Bool {
+  any player: Player {
+    @rests_on(player)
+      and (every other: Player {
+        if @rests_on(other) { @outranks(player, other) }
+      })
+      and @total.results().played() - @without[player].results().played() > 2 * @played_by[player]
+  }
+}
+
 spec fn Reputation.deserves(self, call: Call) -> Bool {
   (ours, theirs) = (@total.results(), @total.results().flipped())
   (is_over, is_under) = (is_clear(ours, :adjusted), is_clear(theirs, :adjusted))
@@ -234,9 +269,13 @@ spec fn Reputation.deserves(self, call: Call) -> Bool {
   match call {
     :too_few_matches => ours.played() < 40
     :strong_character => is_over and stays_over and is_proven
-    :strong_player => (is_over and not stays_over) or (is_as_predicted and is_mostly_skill(ours))
+    :strong_player => (is_over and not stays_over and not @blames_an_opponent())
+      or (is_as_predicted and is_mostly_skill(ours))
     :weak_character => is_under and stays_under and is_proven
-    :weak_player => (is_under and not stays_under) or (is_as_predicted and is_mostly_skill(theirs))
+    :weak_player => (is_under and not stays_under and not @blames_an_opponent())
+      or (is_as_predicted and is_mostly_skill(theirs))
+    :weak_opponent => is_over and @blames_an_opponent()
+    :strong_opponent => is_under and @blames_an_opponent()
     :unproven => ((is_over and stays_over) or (is_under and stays_under)) and not is_proven
     :ordinary => is_as_predicted and not is_mostly_skill(ours) and not is_mostly_skill(theirs)
   }
@@ -253,6 +292,16 @@ spec fn rest_against(grid: Grid, us: Character, player: Player, count: Int) -> R
   if not (0 < count <= cast_size) { return Results { wins: 0, losses: 0, expected: 0 } }
   (them, before) = (Character.all[count - 1], rest_against(grid, us, player, count - 1))
   if them == us { before } else { before.plus(grid.at(us, them).matchup.rest(player)) }
+}
+
+spec fn played_against(grid: Grid, us: Character, player: Player, count: Int) -> Int {
+  if not (0 < count <= cast_size) { return 0 }
+  (them, before) = (Character.all[count - 1], played_against(grid, us, player, count - 1))
+  if them == us {
+    before
+  } else {
+    before + grid.at(us, them).matchup.as_us[player].results().played()
+  }
 }
 
 // How `us` did against the other characters among the first `count` of the cast.
@@ -287,6 +336,13 @@ spec fn plays(rated: Rated, player: Player, us: Character) -> Bool {
     or (rated.bout.loser.player == player and rated.bout.loser.character == us)
 }
 
+// How often `player` played `us` against the other characters among the first `count`.
+spec fn times_played(history: [Rated], us: Character, player: Player, count: Int) -> Int {
+  history.count(
+    it => (is_win_for(it, us, count) or is_loss_for(it, us, count)) and plays(it, player, us)
+  )
+}
+
 // A call goes by just the character's matches against the others, with and without each player.
 pub proof fn goes_by_history(grid: Grid, history: [Rated], us: Character, player: Player) {
   require grid.is_from(history)
@@ -294,6 +350,7 @@ pub proof fn goes_by_history(grid: Grid, history: [Rated], us: Character, player
   spec reputation = Reputation(grid, us)
   claim reputation.total.results() == overall(history, us, cast_size)
   claim reputation.without[player].results() == overall(others(history, player), us, cast_size)
+  claim reputation.played_by[player] == times_played(history, us, player, cast_size)
 
   pairings_add_up(grid, history, us, player, cast_size)
 }
@@ -333,6 +390,11 @@ pub proof fn call_takes_the_right_side(
   claim if reputation.linchpin() == player {
     (reputation.call() is :strong_player | :weak_player) == (played >= faced)
   }
+
+  claim reputation.played_by[player] == played and reputation.faced_by(player) == faced
+
+  goes_by_history(grid, history, us, player)
+  counts_matches(history, us, player)
 }
 
 // A player's matches are those that go missing without them.
@@ -341,6 +403,11 @@ proof fn counts_matches(history: [Rated], us: Character, player: Player) {
   claim history.count(it => is_judged(it, us)) == played
   claim history.count(it => is_judged(it, us) and it.bout.has(player))
     == played - overall(others(history, player), us, cast_size).played()
+  claim history.count(it => is_judged(it, us) and plays(it, player, us))
+    == times_played(history, us, player, cast_size)
+  claim history.count(it => is_judged(it, us) and it.bout.has(player) and not plays(it, player, us))
+    == history.count(it => is_judged(it, us) and it.bout.has(player))
+      - times_played(history, us, player, cast_size)
 
   if history.size > 0 { counts_matches(history[..history.size - 1], us, player) }
 }
@@ -349,11 +416,13 @@ proof fn pairings_add_up(grid: Grid, history: [Rated], us: Character, player: Pl
   require grid.is_from(history), 0 <= count <= cast_size
   claim total_against(grid, us, count) == overall(history, us, count)
   claim rest_against(grid, us, player, count) == overall(others(history, player), us, count)
+  claim played_against(grid, us, player, count) == times_played(history, us, player, count)
 
   if count > 0 {
     pairings_add_up(grid, history, us, player, count - 1)
     adds_a_pairing(history, us, Character.all[count - 1])
     adds_a_pairing(others(history, player), us, Character.all[count - 1])
+    adds_a_seat(history, us, Character.all[count - 1], player)
   }
 }
 
@@ -363,4 +432,12 @@ proof fn adds_a_pairing(history: [Rated], us: Character, them: Character) {
     == if them == us { before } else { before.plus(results_of(history, us, them)) }
 
   if history.size > 0 { adds_a_pairing(history[..history.size - 1], us, them) }
+}
+
+proof fn adds_a_seat(history: [Rated], us: Character, them: Character, player: Player) {
+  claim times_played(history, us, player, Int(them) + 1)
+    == times_played(history, us, player, Int(them))
+      + if them == us { 0 } else { history.count(it => it.bout.fields(player, us, them)) }
+
+  if history.size > 0 { adds_a_seat(history[..history.size - 1], us, them, player) }
 }

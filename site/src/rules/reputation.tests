@@ -14,14 +14,27 @@ test "a character is strong or weak if many players show it" {
 
 test "one player's streak is that player's" {
   history = crowd(8, :vex, :gale, 5, 5) + series(20, :vex, 40, :gale, 60, 0)
-  expect calls(history) == (:strong_player, :weak_player)
+
+  // Players 20 and 40 have as many matches, so 20 is blamed, who played Vex and faced Gale.
+  expect calls(history) == (:strong_player, :strong_opponent)
 }
 
 test "a lead is pinned on the opponent who lost it, and not on the keenest player" {
   var history = crowd(8, :vex, :gale, 5, 5)
   for player in 0..8 { history += series(player, :vex, 40, :gale, 8, 0) }
   reputation = Reputation(Grid(history), :vex)
-  expect (reputation.call(), reputation.star(), reputation.named()) == (:strong_player, 0, 40)
+  expect (reputation.call(), reputation.star(), reputation.named()) == (:weak_opponent, 0, 40)
+}
+
+test "someone who faced a character just as often as they played it isn't its opponent" {
+  var history = crowd(8, :vex, :gale, 5, 5)
+  for other in 0..8 {
+    history += series(20, :vex, 24 + other, :gale, 4, 0) + series(other, :vex, 20, :gale, 4, 0)
+  }
+
+  expect calls(history) == (:strong_player, :weak_player)
+  expect calls(history + series(0, :vex, 20, :gale, 1, 0)) == (:weak_opponent, :weak_player)
+  expect calls(history + series(20, :vex, 24, :gale, 1, 0)) == (:strong_player, :strong_opponent)
 }
 
 test "wins and losses that the ratings predicted are the players'" {

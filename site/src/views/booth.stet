@@ -47,7 +47,14 @@ pub view Booth(grid: Grid, scope: Scope, edit subject: Character, on.narrow: Sco
       </dl>
     }
     <footer>
-      <p class="call"><span class="stamp {@call.name}">{stamp(@call)}</span> " {reason(@call)}"</p>
+      <p class="call">
+        <span class="stamp {@call.name}">{stamp(@call)}</span>
+        " {reason(@call)}"
+        if @call is :weak_opponent | :strong_opponent and @named is some(player) {
+          " {handle(player)} faced {@subject.label} in {matches(@reputation.faced_by(player))}"
+          " and played it in {@reputation.played_by[player].with_commas()}."
+        }
+      </p>
       if @named is some(player) and is_worth_benching(@reputation, player) {
         <BenchButton player={player} scope={scope} on.narrow={on.narrow(value)}/>
       }
@@ -105,6 +112,8 @@ table stamp(call: Call) -> Str {
   :strong_player    => "Strong player"
   :weak_character   => "Weak character"
   :weak_player      => "Weak player"
+  :weak_opponent    => "Weak opponent"
+  :strong_opponent  => "Strong opponent"
   :unproven         => "Unproven"
   :ordinary         => "Neither"
 }
@@ -115,6 +124,8 @@ table reason(call: Call) -> Str {
   :strong_player    => "Those wins come from who was playing."
   :weak_character   => "It falls short of the ratings, whoever is left out."
   :weak_player      => "Those losses come from who was playing."
+  :weak_opponent    => "Those wins come from one opponent losing to it."
+  :strong_opponent  => "Those losses come from one opponent beating it."
   :unproven         => "It may be the character, but it isn't clear without one key player."
   :ordinary         => "Overall, it's too close to the prediction to call."
 }

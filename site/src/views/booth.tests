@@ -41,6 +41,8 @@ table reason_for(stamped: Str) -> Str {
   "Strong player"    => "Those wins come from who"
   "Weak character"   => "It falls short of the ratings"
   "Weak player"      => "Those losses come from who"
+  "Weak opponent"    => "one opponent losing to it"
+  "Strong opponent"  => "one opponent beating it"
   "Unproven"         => "isn't clear without one key player"
   "Neither"          => "too close to the prediction"
   else               => "no telling yet"
@@ -138,7 +140,7 @@ test "every character gets the right call, and the right facts behind it" {
 test "a call that rests on an opponent names them, and shows what's left without them" {
   rows = seats().filter(it => it.us == :vex and it.them != :vex and it.average_rating >= 1600)
   tab = open_tab("/?band=elite&subject=vex")
-  expect tab.texts(css(".call .stamp")) == ["Strong player"]
+  expect tab.texts(css(".call .stamp")) == ["Weak opponent"]
   expect tab.texts(css(".facts dt"))[2] == "Without Zugzwang"
   expect tab.texts(css(".facts .rate"))[2] == win_rate(without(rows, victim))
   tab.click(css(".booth .bench"))
@@ -163,7 +165,17 @@ test "an unproven call with under 40 matches left says that they're too few to t
 
 test "a call that rests on an opponent says so" {
   tab = open_tab("/?band=elite&subject=vex")
-  expect tab.texts(css(".call .stamp")) == ["Weak opponent"]
+  expect tab.texts(css(".call")) == [
+    "Weak opponent Those wins come from one opponent losing to it. Zugzwang faced Vex in 360 matches and played it in 36.",
+  ]
   tab.visit("/?stage=spire&band=elite&subject=marina")
-  expect tab.texts(css(".call .stamp")) == ["Strong opponent"]
+  expect tab.texts(css(".call")) == [
+    "Strong opponent Those losses come from one opponent beating it. Quasar faced Marina in 51 matches and played it in 11.",
+  ]
+}
+
+test "a call that rests on someone who mostly played the character is that player's" {
+  tab = open_tab("/?season=8&update=hotfix&stage=harbor&band=elite&subject=gale")
+  expect tab.texts(css(".call")) == ["Weak player Those losses come from who was playing."]
+  expect tab.texts(css(".facts dt"))[2] == "Without Zugzwang"
 }
