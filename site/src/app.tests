@@ -154,6 +154,14 @@ test "the arrow keys move through the grid, and stop at its edge" {
   expect tab.attribute(css("[aria-selected=true] .cell"), "id") == "cell-brakka-mochi"
 }
 
+test "Alt+Left in the grid moves no cell" {
+  tab = open_tab("/")
+  tab.press_in(css("#cell-brakka-vex"), "alt+left")
+  expect tab.attribute(css("[aria-selected=true] .cell"), "id") == "cell-brakka-vex"
+  tab.press("left")
+  expect tab.attribute(css("[aria-selected=true] .cell"), "id") == "cell-brakka-brakka"
+}
+
 test "the chosen cell stands out more while it has the keyboard's focus" {
   tab = open_tab("/")
   cell = css("#cell-brakka-vex")
