@@ -162,6 +162,48 @@ test "Alt+Left in the grid moves no cell" {
   expect tab.attribute(css("[aria-selected=true] .cell"), "id") == "cell-brakka-brakka"
 }
 
+test "no arrow key with Alt, Ctrl or Meta moves a cell" {
+  tab = open_tab("/")
+  tab.focus(css("#cell-brakka-vex"))
+  before = tab.address()
+  for held in ["alt", "ctrl", "meta", "alt+ctrl", "alt+meta", "ctrl+meta", "ctrl+shift"] {
+    for arrow in ["left", "right", "up", "down"] {
+      tab.press("{held}+{arrow}")
+      expect tab.is_focused(css("#cell-brakka-vex")) and tab.address() == before
+    }
+  }
+}
+
+// A test's browser has no Back key, but it does scroll for these, unless the page stops them.
+fn scrolls(tab: BrowserTab, control: Str, key: Str) -> Bool {
+  tab.focus(css(control))
+  wait(1s)
+  before = tab.bounding_box(css(".masthead")).y
+  tab.press(key)
+  wait(1s)
+  tab.bounding_box(css(".masthead")).y != before
+}
+
+test "the browser gets its shortcuts from every panel, and the grid keeps just the bare arrows" {
+  set_time_limit(120s)
+
+  tab = open_tab("/")
+  for control in [
+    ".filters [aria-label='All stages']",
+    ".booth .bench",
+    "#cell-brakka-vex",
+    "#inspector summary",
+    ".circle-list button:first-child",
+    ".culprit:nth-of-type(1) .bench",
+    "#players tbody tr:first-child td:last-child button",
+    "#answers header button",
+  ] {
+    expect scrolls(tab, control, "alt+down")
+  }
+
+  expect not scrolls(tab, "#cell-brakka-vex", "down")
+}
+
 test "the chosen cell stands out more while it has the keyboard's focus" {
   tab = open_tab("/")
   cell = css("#cell-brakka-vex")
