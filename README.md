@@ -36,7 +36,7 @@ below. The counts are from all 100 mixes of the filters, with nobody on the benc
 
 - **Click an update, a stage or a skill band** to redraw the page for just those matches.
 - **Switch the grid** between raw wins and wins with skill removed. Click a cell, or move with the
-  arrow keys, to see its evidence.
+  arrow keys, to see its evidence. An arrow with Alt, Ctrl or Meta is left to the browser.
 - **Pick a circle** of counters to light it up.
 - **Bench a player** to take their matches out of the figures, and watch what vanishes. The bench
   holds one player, and changes neither the ratings nor the answer key.

@@ -15,7 +15,11 @@ pub view MatchupGrid(
   them: Character,
   on.pick: (Character, Character),
 ) {
-  fn step(down: Int, right: Int) {
+  fn step(press: KeyEvent, down: Int, right: Int) {
+    // With one of these held, an arrow is a shortcut of the browser's, such as Back.
+    if press.alt or press.ctrl or press.meta { return }
+    press.prevent_default()
+
     row = Character.all[(Int(us) + down).clamp(0, cast_size - 1)]
     column = Character.all[(Int(them) + right).clamp(0, cast_size - 1)]
     on.pick((row, column))
@@ -45,10 +49,10 @@ pub view MatchupGrid(
       class="matrix"
       role="grid"
       aria-label="Matchups"
-      on.keydown.up.prevent={step(-1, 0)}
-      on.keydown.down.prevent={step(1, 0)}
-      on.keydown.left.prevent={step(0, -1)}
-      on.keydown.right.prevent={step(0, 1)}
+      on.keydown.up={step(event, -1, 0)}
+      on.keydown.down={step(event, 1, 0)}
+      on.keydown.left={step(event, 0, -1)}
+      on.keydown.right={step(event, 0, 1)}
     >
       <div role="row">
         <div role="columnheader"><span class="sr-only">"Character"</span></div>
