@@ -87,6 +87,10 @@ pub fn Grid.leading_side(self, us: Character, them: Character) -> read Ruling {
   // A real counter never opens from its victim's side.
   claim if @is_counter(us, them) or @is_counter(them, us) { result.verdict == :counter }
 
+  // An unproven lead opens from the side that leads, too.
+  claim if @at(us, them).verdict is :unproven(_) { result == @at(us, them) }
+  claim if @at(them, us).verdict is :unproven(_) { result == @at(them, us) }
+
   proof edges_cancel(@results(us, them), :adjusted)
   is_reversed = weight(@at(them, us).verdict) > weight(@at(us, them).verdict)
   if is_reversed { @at(them, us) } else { @at(us, them) }

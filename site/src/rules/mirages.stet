@@ -103,6 +103,11 @@ pub fn find_culprits(grid: Grid) -> List<Culprit> {
     }
   }
 
+  // Nor is an unproven lead, which may be real.
+  claim every culprit in result {
+    every mirage in culprit.mirages { grid.at(mirage.us, mirage.them).verdict is not :unproven(_) }
+  }
+
   // Nobody is named twice, or for nothing.
   claim result.all_distinct(culprit => culprit.player)
   claim every culprit in result { not culprit.mirages.is_empty() }
@@ -175,11 +180,13 @@ fn by_player(found: [Mirage]) -> List<Culprit> {
 spec fn belongs(mirage: Mirage, grid: Grid) -> Bool {
   describes(mirage, grid.at(mirage.us, mirage.them).matchup)
     and not grid.is_counter(mirage.us, mirage.them)
+    and grid.at(mirage.us, mirage.them).verdict is not :unproven(_)
     and mirage.us != mirage.them
 }
 
 proof fn spares_counters(grid: Grid, us: Character, them: Character) {
   claim if vanishes(grid.at(us, them).matchup) { not grid.is_counter(us, them) and us != them }
+  claim if vanishes(grid.at(us, them).matchup) { grid.at(us, them).verdict is not :unproven(_) }
 
   // A mirror is its own opposite, so it has no lead in either lens.
   edges_cancel(grid.results(us, them), :raw)

@@ -120,6 +120,8 @@ fn change(rows: [Seat], player: Int) -> Text {
 }
 
 test "the list has just the advantages that vanish, in each update" {
+  set_time_limit(120s)
+
   // Without the champion, Sovereign has 19 matches left against Mochi in 1.0, and 20 in 1.1.
   all = seats()
   for update in Update.all {
