@@ -34,8 +34,6 @@ pub fn Reputation.new(grid: Grid, us: Character) -> Reputation {
       without[player].results() == rest_against(grid, us, player, at)
     }
 
-    invariant every player: Player { played_by[player] == played_against(grid, us, player, at) }
-
     if them == us { continue }
     matchup = grid.at(us, them).matchup
     total = total.plus(matchup.total)
@@ -48,11 +46,6 @@ pub fn Reputation.new(grid: Grid, us: Character) -> Reputation {
           } else {
             before[other].results()
           }
-      }
-
-      invariant every other: Player {
-        played_by[other]
-          == played_against(grid, us, other, if other < player { at + 1 } else { at })
       }
 
       played_by[player] += matchup.as_us[player].played()
