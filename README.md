@@ -14,24 +14,6 @@ It's written in Stet, whose pages are experimental and have mostly been tried in
     stet prove          # proves the claims
     stet release        # writes the site to site/dist, to be served at the top of a site
 
-## Open questions for the owner
-
-The spec leaves these open, so each stays as it is until it's answered. The rules that they name are
-below. The counts are from all 100 mixes of the filters, with nobody on the bench.
-
-2. **Should a circle's counters have to hold at the same time?** With all updates chosen, season 1
-   has a circle through Cinder over Brakka, which ended with 1.0, and Thorn over Gale, which began
-   with 2.0. Three seasons in four have such a circle. The page could mark or drop a circle that no
-   single update has.
-3. **Is a lead "gone" if too few matches are left to tell?** Rule 5 says so, and that's 48% of the
-   list's rows in seasons 1 to 30. They read "too few left", and in 7% of them the lead that's left
-   is no smaller. They could go under a heading of their own.
-4. **Should a real counter's raw lead be listed if it rests on one player?** Rule 5 leaves it out,
-   as with Gale over Brakka. Listing it would show one pairing as both real and gone.
-5. **Is one match enough to be one of a counter's 4 players, and should a call need 4 too?** Asking
-   for 3 matches each would lose 2% of the true counters and 12% of the false ones. In seasons 1 to
-   30, no strong or weak character had fewer than 4 players.
-
 ## Using it
 
 - **Click an update, a stage or a skill band** to redraw the page for just those matches.
@@ -57,7 +39,7 @@ The filters, the bench, the season and the chosen matchup are in the address, so
    overall record leaves them out.
 4. **A counter needs enough matches from several different players.** That's a clear lead over the
    ratings, which holds up without any one player and is clear without each key player, and 4
-   different players on each side.
+   different players on each side. One match makes someone one of the 4.
    - A lead is *clear* if it has 40 matches, and is at least +5 and at least 125 ÷ √matches, which
      luck seldom reaches. A lead in raw wins is measured from 50%, and one over the ratings is the
      edge. Rates are rounded to a tenth first.
@@ -72,7 +54,7 @@ The filters, the bench, the season and the chosen matchup are in the address, so
    a clear lead over the ratings is judged on that lead alone, and any other on its raw wins. So a
    real counter is never listed as gone, and nor is an unproven one. In season 1, Gale's 58.6%
    against Brakka falls to 53.1% without Zugzwang, but it isn't listed, since its lead over the
-   ratings holds up.
+   ratings holds up. A lead with under 20 matches left stays in the list, and reads "too few left".
 6. **One player is blamed for it.** Of those without whom it doesn't hold up, that's whoever has the
    most matches in the pairing, on either side. A tie goes to the first in rules/arena.stet.
 7. **The call on a character** goes by its matches against all the others. The first row that fits
@@ -91,17 +73,33 @@ The filters, the bench, the season and the chosen matchup are in the address, so
    | none of those | Neither |
 
    Unlike a counter, a call doesn't need 4 players. If a lead or a deficit doesn't hold up, the
-   player named beside the call is whoever rule 6 blames, and the call is the one on an opponent if
-   they faced the character in more of those matches than they played it. An unproven call names the
-   key player as in rule 4, and any other names whoever played the character most.
-8. **A circle** is three or more counters that lead back to the first.
+   player named beside the call is whoever rule 6 blames. The call is Weak opponent or Strong
+   opponent if they faced the character in more of those matches than they played it. An unproven
+   call names a key player, as in rule 4, and any other call names whoever played the character most.
+8. **A circle** is three or more counters that lead back to the first. It's made of the counters in
+   the chosen matches, whichever updates they came from.
 
 Each side of a pairing is judged by itself, so one can win more often while the other beats the
-ratings. Then the first can be listed as gone while the second is a counter, and the evidence opens
-from the counter's side, with a line for the lead that's gone.
+ratings. Then the first can be listed as gone while the second is a counter or unproven, and the
+evidence opens from the second's side, with a line for the lead that's gone.
 
-Ratings can't tell a player from the only character that they play, and among so many pairings and
-filters, luck will now and then pass for a counter. The page says both.
+## Its limits
+
+- **Luck will now and then pass for a counter,** or for a strong or weak character, among so many
+  pairings and filters. So can the lead of a player who was in under a third of the matches. In
+  seasons 1 to 100, under all 100 mixes of the filters and with nobody on the bench:
+
+  | Stamps | Real counter | Unproven |
+  |-|-|-|
+  | on a pairing with a planted counter | 25,694 | 1,161 |
+  | on a lead that was planted as one player's | 100 | 266 |
+  | where nothing was planted | 243 | 215 |
+
+- **Ratings can't tell a player from the only character that they play.**
+- **A circle's counters may never have held at the same time.** With all updates chosen, season 1
+  has a circle through Cinder over Brakka, which ended with 1.0, and Thorn over Gale, which began
+  with 2.0. Choose an update to see just its own.
+- **A lead that reads "too few left" may not have shrunk.** There's just too little left to tell.
 
 ## What's proved
 
@@ -115,10 +113,10 @@ have the rules' numbers written out, so changing a bar in the code breaks a proo
 | Filters | A view has exactly the matches of its update, stage and band, in order, with their predictions unchanged, and none of the benched player's. With the bench empty, benching someone leaves the matches that the figures "without" them are about. | With someone on the bench, those figures leave out both players, and benching the second brings the first back. That each button sets its filter, and that each panel gets the view's matches, is only tested. |
 | The grid | Each cell has exactly its pairing's wins, losses and predicted wins, with and without each player. Opposite cells have each other's wins and losses, their win rates add up to 100%, and their edges cancel. | |
 | Mirrors | A mirror's edge is zero, with or without skill. It's never a counter, and never listed as gone. | |
-| Counters | A pairing is a counter exactly when it meets rule 4, and each other verdict is given exactly when it's due. A counter won more than was predicted, and still did with any one player left out. No two characters counter each other, and a counter never opens from its victim's side. | Which side any other pairing opens from is only tested, as are the checklist beside it and the line for the other side's lead. Meeting rule 4 doesn't mean that a counter isn't luck. |
-| Vanishing advantages | The list has each that meets rule 5 exactly once, under the player whom rule 6 blames, with its figures with and without them. It has no others, and never a real counter. | The list's order, and the blamed player's own wins and losses, are only tested. |
-| The call | It's the one that rule 7 gives, on just the character's matches against the others. A strong character won more than was predicted, and still did with any one player left out. A weak one won less, in the same way. A call that rests on one player names the one whom rule 6 blames. | How often each player played the character, and so who is named beside any other call, is only tested. |
-| Circles | Every circle that's found is a real circle of the counters, and none is missed. | That none is listed twice, and that the shortest come first, is only tested. Its counters may come from different updates (question 2). |
+| Counters | A pairing is a counter exactly when it meets rule 4, and each other verdict is given exactly when it's due. A counter won more than was predicted, and still did with any one player left out. Its lead is clear without each player who was in a third or more of its matches. An unproven lead names the key player whom rule 4 does. No two characters counter each other, and a counter or an unproven lead opens from the side that leads. | Which side any other pairing opens from is only tested, as are the checklist beside it, the words on why it's unproven and the line for the other side's lead. Meeting rule 4 doesn't mean that a counter isn't luck. |
+| Vanishing advantages | The list has each that meets rule 5 exactly once, under the player whom rule 6 blames, with its figures with and without them. It has no others, and never a real counter or an unproven lead. | The list's order, and the blamed player's own wins and losses, are only tested. |
+| The call | It's the one that rule 7 gives, on just the character's matches against the others. A strong character won more than was predicted, and still did with any one player left out. A weak one won less, in the same way. Either is clear without each player who was in a third or more of those matches. Each call names the player whom rule 7 says, and how often they played the character and faced it is counted exactly. | Which of several equally keen players is named isn't claimed. The words beside the call, and whether the bench is offered, are only tested. |
+| Circles | Every circle that's found is a real circle of the counters, and none is missed. | That none is listed twice, and that the shortest come first, is only tested. Its counters may come from different updates. |
 | Popularity | Each player's picks of each character are counted exactly. The characters are in order of picks, and each one's keenest player picked it most. | Adding up a character's picks, and its share of them all, is only tested. |
 
 The claims say what they mean with a few one-line functions of the code, so a slip in one of those
@@ -132,6 +130,8 @@ Beside the last column above:
 - Everything that's drawn, since no claim is about a view. Page tests read back the figures,
   verdicts, ticks, calls, lists and drawings, and compare most of them with site/src/model.tests, a
   plain version that shares no code with the rules.
+- That the grid leaves the browser its shortcuts. No arrow with Alt, Ctrl or Meta moves a cell, but
+  Alt+Down is the only one that a test can see the browser act on.
 - The made-up season and its answer key, and that the analysis finds everything planted in each of
   the first ten seasons.
 
