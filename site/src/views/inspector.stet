@@ -53,7 +53,10 @@ pub view Inspector(grid: Grid, us: Character, them: Character, scope: Scope, on.
           "{mirage.us.label} wins {percent(mirage.total.win_rate())} of these. "
           {what_is_left(opposite, mirage.player, mirage.lens)}
         </p>
-        <BenchButton player={mirage.player} scope={scope} on.narrow={on.narrow(value)}/>
+        // An unproven lead's key player is already offered above.
+        if ruling.verdict != :unproven(mirage.player) {
+          <BenchButton player={mirage.player} scope={scope} on.narrow={on.narrow(value)}/>
+        }
       </div>
     }
   </section>

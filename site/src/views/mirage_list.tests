@@ -152,3 +152,10 @@ test "a row shows its lead, though the evidence opens from the other side" {
   tab.click(css(".inspector .bench"))
   expect tab.texts(css(".benched")) == ["Without Halcyon"]
 }
+
+test "the other side's lead has its own bench button, unless that's an unproven lead's player" {
+  tab = open_tab("/?season=524&update=finals&us=vex&them=sovereign")
+  expect tab.texts(css(".other-side .bench")) == ["Bench Halcyon"]
+  tab.visit("/?season=2&update=overhaul&us=gale&them=sovereign")
+  expect tab.count(css(".other-side")) == 1 and tab.count(css(".other-side .bench")) == 0
+}
