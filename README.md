@@ -79,9 +79,10 @@ The filters, the bench, the season and the chosen matchup are in the address, so
 8. **A circle** is three or more counters that lead back to the first. It's made of the counters in
    the chosen matches, whichever updates they came from.
 
-Each side of a pairing is judged by itself, so one can win more often while the other beats the
-ratings. Then the first can be listed as gone while the second is a counter or unproven, and the
-evidence opens from the second's side, with a line for the lead that's gone.
+A lead is never more than one of real, unproven and gone. But each side of a pairing is judged by
+itself, so one can win more often while the other beats the ratings. Then the first can be listed as
+gone while the second is a counter or unproven, and the evidence opens from the second's side, with
+a line for the lead that's gone.
 
 ## Its limits
 
