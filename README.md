@@ -17,8 +17,12 @@ It's written in Stet, whose pages are experimental and have mostly been tried in
 ## Using it
 
 - **Click an update, a stage or a skill band** to redraw the page for just those matches.
+- **Choose a run of updates,** such as 2.0 to 2.1, with the two handles beside the updates. The
+  ladder then has the ratings from the end of the run.
 - **Switch the grid** between raw wins and wins with skill removed. Click a cell, or move with the
   arrow keys, to see its evidence. An arrow with Alt, Ctrl or Meta is left to the browser.
+- **When and where** lists the counters that hold in only a part of the season. Choose one to set
+  the filters to just that part, or click a bar in the evidence to change just one filter.
 - **Pick a circle** of counters to light it up.
 - **Bench a player** to take their matches out of the figures, and watch what vanishes. The bench
   holds one player, and changes neither the ratings nor the answer key.
@@ -26,6 +30,7 @@ It's written in Stet, whose pages are experimental and have mostly been tried in
   the season to try other luck.
 
 The filters, the bench, the season and the chosen matchup are in the address, so a link shares them.
+A run is written `?update=overhaul&through=finals`. A `through` is ignored unless it's after `update`.
 
 ## The rules that it keeps
 
@@ -55,6 +60,7 @@ The filters, the bench, the season and the chosen matchup are in the address, so
    real counter is never listed as gone, and nor is an unproven one. In season 1, Gale's 58.6%
    against Brakka falls to 53.1% without Zugzwang, but it isn't listed, since its lead over the
    ratings holds up. A lead with under 20 matches left stays in the list, and reads "too few left".
+   The evidence says so too, and gives those matches no rate and no dot.
 6. **One player is blamed for it.** Of those without whom it doesn't hold up, that's whoever has the
    most matches in the pairing, on either side. A tie goes to the first in rules/arena.stet.
 7. **The call on a character** goes by its matches against all the others. The first row that fits
@@ -77,7 +83,28 @@ The filters, the bench, the season and the chosen matchup are in the address, so
    opponent if they faced the character in more of those matches than they played it. An unproven
    call names a key player, as in rule 4, and any other call names whoever played the character most.
 8. **A circle** is three or more counters that lead back to the first. It's made of the counters in
-   the chosen matches, whichever updates they came from.
+   the chosen matches, whichever updates they came from. If any of them has a home, the circle says
+   where their homes overlap. If two can't overlap, it reads "Never at once", names the first two
+   that clash in rule 10's order, and is listed after the others.
+9. **A counter's home** is a *part* of the season: one run of consecutive updates, one stage or one
+   skill band. A part can be one character's home against another if:
+   - in its m matches, that's a real counter by rule 4;
+   - the pairing's other n matches number 40 or more, with an edge under +5;
+   - the gap between those two rounded edges is at least 125 × √(1/m + 1/n).
+
+   Of several, the home is the one whose gap is the largest multiple of its bar. Ties go to runs
+   (earliest start, then shortest), then stages, then bands, in the filters' order. Homes are found
+   in the whole season, less the benched player's matches. Either side may have one, even with no
+   counter overall, and a counter without one isn't said to hold everywhere.
+   - **Choosing a home always shows a real counter,** with exactly the edge and matches given for it.
+   - **A home's matches and those outside it are all of the pairing's,** each once, and no filter
+     changes a home.
+10. **Homes are listed** in the order of those ties, and then in the grid's order. A run was *brought*
+    by its first update, unless that's 1.0, and *ended* by the update after its last. The grid marks
+    a home unless the filters choose another stage, another band or only other updates.
+11. **A bar in the evidence** has the edge and matches that choosing it would give, with the other
+    filters and the bench kept. It's from the side shown, which a click keeps unless the other side
+    leads there. It's marked if it has under 40 matches, or is a real counter for either side.
 
 A lead is never more than one of real, unproven and gone. But each side of a pairing is judged by
 itself, so one can win more often while the other beats the ratings. Then the first can be listed as
