@@ -5,7 +5,7 @@ import ./rules/careers { snapshots }
 import ./rules/grid { Grid }
 import ./rules/popularity { Picks }
 import ./rules/ratings { rate }
-import ./rules/scope { Band, Scope }
+import ./rules/scope { Band, Run, Scope }
 import ./rules/tally { Lens }
 import ./season/answers { Answer }
 import ./season/season { Season, next_season, play_season }
@@ -24,6 +24,7 @@ import ./views/popularity_chart { PopularityChart }
 view Dashboard(
   edit season: Season = 1,
   edit update: Update? = none,
+  edit through: Update? = none,
   edit stage: Stage? = none,
   edit band: Band? = none,
   edit benched: Player? = none,
@@ -35,13 +36,15 @@ view Dashboard(
   live bouts = play_season(@season)
   live history = rate(@bouts)
   live trail = snapshots(@bouts)
-  live scope = Scope { update: @update, stage: @stage, band: @band, benched: @benched }
+  live scope = Scope { run: read_run(@update, @through), stage: @stage, band: @band, benched: @benched }
   live chosen = @scope.select(@history)
   live picks = Picks(@chosen)
   live grid = Grid(@chosen)
 
   fn narrow(next: Scope) {
-    (@update, @stage, @band, @benched) = (next.update, next.stage, next.band, next.benched)
+    @update = next.run?.first
+    @through = if next.run?.last == @update { none } else { next.run?.last }
+    (@stage, @band, @benched) = (next.stage, next.band, next.benched)
   }
 
   fn inspect(pair: (Character, Character)) {
@@ -107,6 +110,13 @@ view Dashboard(
     <Method/>
     <tooltips.Tooltips/>
   </main>
+}
+
+// An address has a run's first update, and has its last only if that's a later one.
+fn read_run(update: Update?, through: Update?) -> Run? {
+  first = try update
+  if through is some(last) and Int(first) < Int(last) { return Run { first, last } }
+  Run.only(first)
 }
 
 view NotFound() at else {

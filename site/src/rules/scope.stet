@@ -18,9 +18,16 @@ pub fn band_of(rated: Rated) -> Band {
   if average < 1400 { :rookie } else if average < 1600 { :regular } else { :elite }
 }
 
-// A part that's none doesn't narrow anything.
+// One or more consecutive updates.
+pub data Run { first: Update, last: Update } where Int(first) <= Int(last)
+
+pub fn Run.only(update: Update) -> Run { Run { first: update, last: update } }
+
+pub fn Run.has(self, update: Update) -> Bool { Int(@first) <= Int(update) <= Int(@last) }
+
+// A filter that's none doesn't narrow anything.
 pub data Scope {
-  update: Update? = none,
+  run: Run? = none,
   stage: Stage? = none,
   band: Band? = none,
   benched: Player? = none,
@@ -29,7 +36,7 @@ pub data Scope {
 pub fn Scope.includes(self, rated: Rated) -> Bool {
   claim result == is_in_view(rated, self)
 
-  if @update is some(update) and rated.bout.update != update { return false }
+  if @run is some(run) and not run.has(rated.bout.update) { return false }
   if @stage is some(stage) and rated.bout.stage != stage { return false }
   if @band is some(band) and band_of(rated) != band { return false }
   if @benched is some(player) and rated.bout.has(player) { return false }
@@ -59,7 +66,7 @@ spec fn is_in_band(rated: Rated, band: Band) -> Bool {
 }
 
 spec fn is_in_view(rated: Rated, scope: Scope) -> Bool {
-  (scope.update is none or scope.update == rated.bout.update)
+  (if scope.run is some(run) { Int(run.first) <= Int(rated.bout.update) <= Int(run.last) })
     and (scope.stage is none or scope.stage == rated.bout.stage)
     and (if scope.band is some(band) { is_in_band(rated, band) })
     and scope.benched != rated.bout.winner.player

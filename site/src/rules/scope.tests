@@ -9,11 +9,17 @@ test "the filters combine" {
     even(Bout { ..beat(2, :vex, 3, :gale), stage: :spire }),
   ]
   expect Scope {}.select(history).size == 3
-  expect Scope { update: :hotfix }.select(history) == history[..2]
-  expect Scope { update: :hotfix, stage: :spire }.select(history) == history[..1]
+  expect Scope { run: Run.only(:hotfix) }.select(history) == history[..2]
+  expect Scope { run: Run.only(:hotfix), stage: :spire }.select(history) == history[..1]
   expect Scope { benched: 1 }.select(history) == history[2..]
   expect Scope { band: :regular }.select(history).size == 3
   expect Scope { band: :elite }.select(history).is_empty()
+}
+
+test "a run takes in both of its ends, and nothing beyond them" {
+  history = Update.all.map(update => even(Bout { ..beat(0, :vex, 1, :gale), update }))
+  expect Scope { run: Run { first: :hotfix, last: :overhaul } }.select(history) == history[1..3]
+  expect Scope { run: Run { first: :launch, last: :finals } }.select(history) == history
 }
 
 test "a match's band is set by both players' ratings" {

@@ -1,7 +1,7 @@
 // What was planted in the season, in words, and where the analysis should find each thing.
 import ../rules/arena { Character, handle }
 import ../rules/ratings { Rated }
-import ../rules/scope { Scope }
+import ../rules/scope { Run, Scope }
 import ../rules/verdict { Ruling, Verdict }
 import ./secrets { champion, specialist, victim }
 
@@ -41,13 +41,13 @@ pub const answers: List<Answer> = [
   Answer {
     title: "The launch bug",
     story: "Cinder had an endless combo on Brakka, until update 1.1 took it away.",
-    scope: Scope { update: :launch },
+    scope: Scope { run: Run.only(:launch) },
     pairs: [(:cinder, :brakka)],
   },
   Answer {
     title: "The overhaul",
     story: "Gale always beat Marina, and Marina beat Cinder. Update 2.0 closed the circle through Thorn.",
-    scope: Scope { update: :overhaul },
+    scope: Scope { run: Run.only(:overhaul) },
     pairs: [(:cinder, :thorn), (:thorn, :gale), (:gale, :marina), (:marina, :cinder)],
   },
   Answer {

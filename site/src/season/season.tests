@@ -2,7 +2,7 @@
 import ../rules/circles { find_circles }
 import ../rules/grid { Grid }
 import ../rules/ratings { rate }
-import ../rules/scope { Scope }
+import ../rules/scope { Run, Scope }
 
 test "a season's number decides its matches" {
   expect play_season(1) == play_season(1) and play_season(1) != play_season(2)
@@ -22,7 +22,7 @@ test "the planted circles are found, and the planted mirages aren't believed" {
 
     second_circle: List<Character> = [:thorn, :gale, :marina, :cinder]
     for update in Update.all {
-      circles = find_circles(Grid(Scope { update }.select(history)).counters())
+      circles = find_circles(Grid(Scope { run: Run.only(update) }.select(history)).counters())
       expect circles.has(second_circle) == (update is :overhaul | :finals)
     }
   }

@@ -1,7 +1,7 @@
 // The bar that chooses which matches the whole page is about.
 import icons { Icon }
 import ../rules/arena { Player, Stage, Update, handle }
-import ../rules/scope { Band, Scope }
+import ../rules/scope { Band, Run, Scope }
 import ./figures { matches }
 
 pub view Filters(scope: Scope, count: Int, on.change: Scope) {
@@ -11,8 +11,8 @@ pub view Filters(scope: Scope, count: Int, on.change: Scope) {
         title="Update"
         all_label="All updates"
         items={Update.all}
-        chosen={scope.update}
-        on.choose={on.change(Scope { ..scope, update: value })}
+        chosen={Update.all.filter(update => scope.run?.has(update) == true)}
+        on.choose={on.change(Scope { ..scope, run: value.map(update => Run.only(update)) })}
       >
         view label(update) { {update.label} }
       </Choices>
@@ -20,7 +20,7 @@ pub view Filters(scope: Scope, count: Int, on.change: Scope) {
         title="Stage"
         all_label="All stages"
         items={Stage.all}
-        chosen={scope.stage}
+        chosen={Stage.all.filter(stage => scope.stage == stage)}
         on.choose={on.change(Scope { ..scope, stage: value })}
       >
         view label(stage) { {stage.label} }
@@ -30,7 +30,7 @@ pub view Filters(scope: Scope, count: Int, on.change: Scope) {
         all_label="All skill bands"
         items={Band.all}
         tips={Band.all.map(band => "The two players' ratings average {band.ratings}")}
-        chosen={scope.band}
+        chosen={Band.all.filter(band => scope.band == band)}
         on.choose={on.change(Scope { ..scope, band: value })}
       >
         view label(band) { {band.label} }
@@ -59,22 +59,18 @@ view Choices<T: Equal + Owned + Copy>(
   all_label: Str,
   items: [T],
   tips: List<Text> = [],
-  chosen: T?,
+  chosen: List<T>,
   on.choose: T?,
   label: view(T),
 ) {
   <div class="group" role="group" aria-label={title}>
     <span class="eyebrow">{title}</span>
     <div class="choices">
-      <button aria-label={all_label} aria-pressed={chosen is none} on.click={on.choose(none)}>
+      <button aria-label={all_label} aria-pressed={chosen.is_empty()} on.click={on.choose(none)}>
         "All"
       </button>
       for i, item in items key i {
-        <button
-          aria-pressed={chosen == some(item)}
-          data-tip={tips.get(i)}
-          on.click={on.choose(item)}
-        >
+        <button aria-pressed={chosen.has(item)} data-tip={tips.get(i)} on.click={on.choose(item)}>
           label(item)
         </button>
       }

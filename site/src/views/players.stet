@@ -45,7 +45,7 @@ pub view Players(
 ) {
   var wanted: Player? = none
   var query = Query { page_size: 8 }
-  live ranking = careers(ladder_at_end(snapshots, scope.update), chosen, picks)
+  live ranking = careers(ladder_at_end(snapshots, scope.run?.last), chosen, picks)
   live rows = List.filled_by(@ranking.size, i => row_for(i + 1, @ranking[i]))
   live followed = @wanted else @ranking[0].player
   live columns = [
@@ -74,13 +74,13 @@ pub view Players(
           "The bright line is "
           <strong class="lone">{handle(@followed)}</strong>
           ". Pick a name to follow someone else. "
-          "The table's ratings are from the end of {if scope.update is some(update) { "update {update.label}" } else { "the season" }}."
+          "The table's ratings are from the end of {if scope.run is some(run) { "update {run.last.label}" } else { "the season" }}."
         </p>
       </hgroup>
       <data_table.Search table={@table} label="Find a player"/>
     </header>
     <div class="pair level">
-      <RatingChart snapshots={snapshots} followed={@followed} update={scope.update}/>
+      <RatingChart snapshots={snapshots} followed={@followed} run={scope.run}/>
       <div class="ladder">
         <data_table.Table table={@table} label="Players" cards={false}>
           view cell(row, field) {

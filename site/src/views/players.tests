@@ -21,6 +21,15 @@ test "the champion tops the ladder, with the rating and record of the chosen upd
   expect tab.texts(css(".era.chosen")) == ["Update 1.1"]
 }
 
+test "a run's ladder has the ratings from its end, and the records from all of it" {
+  rows = seats().filter(it => it.player == champion and it.update is :hotfix | :overhaul)
+  tab = open_tab("/?update=hotfix&through=overhaul")
+  expect tab.texts(css("#players tbody tr:first-child td"))[..6]
+    == ["1", "Halcyon", "{last_rating(rows)}", "Sovereign", rows.size.with_commas(), win_rate(rows)]
+  expect tab.has_text(css("#players header"), "from the end of update 2.0.")
+  expect tab.texts(css(".era.chosen")) == ["Update 1.1", "Update 2.0"]
+}
+
 test "a player can be found, followed, benched and brought back" {
   rating = last_rating(seats().filter(it => it.player == specialist))
   tab = open_tab("/")

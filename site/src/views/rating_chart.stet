@@ -2,6 +2,7 @@
 import ../rules/arena { Player, Update, everyone, handle }
 import ../rules/careers { Snapshot, points_of }
 import ../rules/ratings { starting_rating }
+import ../rules/scope { Run }
 import ./scale { Scale }
 
 const tick_step = 100
@@ -11,7 +12,7 @@ fn gain(snapshot: Snapshot, player: Player) -> Int {
   points_of(snapshot.ladder.rating(player)) - points_of(starting_rating)
 }
 
-pub view RatingChart(snapshots: List<Snapshot>, followed: Player, update: Update?) {
+pub view RatingChart(snapshots: List<Snapshot>, followed: Player, run: Run?) {
   live across = Scale.around(snapshots.map(it => it.played), 1, 0.0, 100.0)
   live up = Scale.around(
     snapshots.flat_map(it => everyone().map(player => gain(it, player))),
@@ -34,7 +35,7 @@ pub view RatingChart(snapshots: List<Snapshot>, followed: Player, update: Update
         else panic("every update has matches")
       <div
         class="era"
-        class.chosen={update == era}
+        class.chosen={run?.has(era) == true}
         style.left="{@across.at(start)}%"
         style.right="{100.0 - @across.at(end)}%"
       >
