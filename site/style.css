@@ -133,7 +133,7 @@ h3 { font-size: 1.25rem; line-height: 1.2 }
 .choices button[aria-pressed="true"] { color: var(--night); background: var(--ink) }
 
 /* At these widths the filter bar wraps, and whatever is scrolled to has to clear it. */
-@media (40rem < width <= 75rem) {
+@media (40rem < width <= 79rem) {
   :root { scroll-padding-top: 11.5rem }
 }
 

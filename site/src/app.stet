@@ -36,7 +36,13 @@ view Dashboard(
   live bouts = play_season(@season)
   live history = rate(@bouts)
   live trail = snapshots(@bouts)
-  live scope = Scope { run: read_run(@update, @through), stage: @stage, band: @band, benched: @benched }
+  live scope = Scope {
+    run: read_run(@update, @through),
+    stage: @stage,
+    band: @band,
+    benched: @benched,
+  }
+
   live chosen = @scope.select(@history)
   live picks = Picks(@chosen)
   live grid = Grid(@chosen)

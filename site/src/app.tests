@@ -256,9 +256,12 @@ test "nothing spills sideways, from the narrowest phone to a laptop" {
   // These take in both sides of each width at which the layout changes.
   for width in [320, 360, 480, 640, 641, 800, 1056, 1057, 1280] {
     tab.resize(width, 740)
+
+    // On a phone, the filter bar is two boxes.
+    choices = if width <= 640 { ".groups" } else { ".filters" }
     for part in [
-      "html", ".filters", ".booth", "#popularity", "#matchups", "#inspector", "#circles",
-      "#mirages", "#players", "#answers",
+      "html", choices, ".summary", ".booth", "#popularity", "#matchups", "#inspector",
+      "#circles", "#mirages", "#players", "#answers",
     ] {
       expect not tab.overflows_horizontally(css(part))
     }
@@ -267,7 +270,9 @@ test "nothing spills sideways, from the narrowest phone to a laptop" {
 
 // Whether an element is in the window, and clear of the filters that stick to its top.
 fn is_in_sight(tab: BrowserTab, selector: Str, window_height: Int) -> Bool {
-  (bar, box) = (tab.bounding_box(css(".filters")), tab.bounding_box(css(selector)))
+  // On a phone, only their summary sticks.
+  stuck = if tab.is_visible(css(".summary .chosen")) { css(".summary") } else { css(".filters") }
+  (bar, box) = (tab.bounding_box(stuck), tab.bounding_box(css(selector)))
   bar.y + bar.height <= box.y and box.y + box.height <= F64(window_height)
 }
 
@@ -288,7 +293,8 @@ test "however a matchup is opened, its verdict is in sight in a window of any sh
     css(".arrow.lit[data-tip^='Vex'] text"),
   ]
   for (width, height) in [
-    (320, 568), (360, 640), (641, 900), (768, 1024), (844, 390), (1024, 768), (1280, 600),
+    (320, 568), (360, 640), (641, 900), (768, 1024), (844, 390), (1024, 768), (1201, 600),
+    (1265, 600), (1280, 600),
   ] {
     tab.resize(width, height)
     for opener in openers {

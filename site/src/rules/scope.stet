@@ -23,6 +23,10 @@ pub data Run { first: Update, last: Update } where Int(first) <= Int(last)
 
 pub fn Run.only(update: Update) -> Run { Run { first: update, last: update } }
 
+pub fn Run.label(self) -> Text {
+  if @first == @last { @first.label } else { "{@first.label} to {@last.label}" }
+}
+
 pub fn Run.has(self, update: Update) -> Bool { Int(@first) <= Int(update) <= Int(@last) }
 
 // A filter that's none doesn't narrow anything.

@@ -16,7 +16,26 @@
 .groups { display: contents }
 .group, .summary { display: flex; gap: 0.5rem; align-items: center }
 .summary { margin-left: auto }
+.chosen { display: none }
 .count { font-weight: 600; white-space: nowrap }
+
+.updates { position: relative; --button-width: 2.75rem; padding-top: 1.5rem }
+.updates .choices button { width: var(--button-width); padding: 0 }
+.updates .choices button:first-child { width: 3.6rem }
+
+/* A handle is half as wide as a button, so the two of them span just the updates in the run. */
+.run {
+  --thumb-width: calc(var(--button-width) / 2);
+  --ring: #8f9aff;
+  --input: var(--rule);
+  position: absolute;
+  top: 0;
+  right: 3px;
+  width: calc(4 * var(--button-width) + 6px);
+}
+
+.run :global(input::-webkit-slider-thumb) { width: var(--thumb-width); border-radius: 5px }
+.run :global(input::-moz-range-thumb) { width: var(--thumb-width); border-radius: 5px }
 
 .bench { flex: none; border: 1px solid #ffc24b77; background: none; color: var(--lone) }
 .bench:hover { background: #ffc24b22 }
@@ -26,22 +45,39 @@
 @media (width > 40rem) {
   .filters { gap: 0.4rem 0.9rem; align-items: end; padding-block: 0.4rem }
   .group { flex-direction: column; gap: 0.1rem; align-items: start }
+  .updates { padding-top: 0.3rem }
   .summary { min-height: 2.4rem }
 }
 
-/* On a phone the choices scroll sideways, so that the bar is short enough to stay on screen. */
+/* On a phone the choices take a row each, and scroll away with the page. Only the summary stays on
+   screen, so it says what's chosen, and leads back to them. */
 @media (max-width: 40rem) {
-  .filters { gap: 0.25rem 0.8rem; padding: 0.4rem 0.6rem }
+  .filters { display: contents }
 
-  .groups {
-    display: flex;
-    gap: 0.8rem;
-    padding-right: 1.5rem;
-    overflow-x: auto;
-    mask-image: linear-gradient(to left, transparent, black 1.5rem);
+  .groups, .summary { padding: 0.4rem 0.6rem; border: 1px solid var(--rule); border-radius: 12px; background: #0e1120 }
+  .groups { display: grid; gap: 0.3rem; outline: none }
+  .group { gap: 0; justify-content: space-between }
+  .eyebrow { font-size: 0.66rem; letter-spacing: 0.05em }
+  .choices { width: calc(100% - 3.4rem) }
+  .choices button { flex: auto; padding: 0; font-size: 0.8rem }
+
+  .updates { --button-width: calc((100vw - 6.8rem) / 5) }
+  .updates .choices button { flex: none }
+  .updates .choices button:first-child { flex: auto; width: auto }
+
+  .summary {
+    position: sticky;
+    z-index: 5;
+    top: 0;
+    flex-wrap: wrap;
+    gap: 0.1rem 0.5rem;
+    margin: -0.45rem 0 0;
+    padding-block: 0.2rem;
+    box-shadow: 0 8px 24px #0008;
+    font-size: 0.8rem;
   }
 
-  .choices button { padding: 0 0.5rem; font-size: 0.8rem }
-  .summary { flex: 1; flex-wrap: wrap; gap: 0.25rem 0.5rem; font-size: 0.8rem }
-  .count { margin-right: auto }
+  .summary button { padding-inline: 0.35rem }
+  .chosen { display: inline-flex }
+  .count { margin-left: auto }
 }

@@ -1,13 +1,15 @@
 // The bar that chooses which matches the whole page is about.
 import icons { Icon }
+import widgets/range_slider { Range }
 import ../rules/arena { Player, Stage, Update, handle }
 import ../rules/scope { Band, Run, Scope }
 import ./figures { matches }
 
 pub view Filters(scope: Scope, count: Int, on.change: Scope) {
   <section class="filters" aria-label="Filters">
-    <div class="groups">
+    <div class="groups" id="choices" tabindex="-1">
       <Choices
+        class="updates"
         title="Update"
         all_label="All updates"
         items={Update.all}
@@ -15,6 +17,9 @@ pub view Filters(scope: Scope, count: Int, on.change: Scope) {
         on.choose={on.change(Scope { ..scope, run: value.map(update => Run.only(update)) })}
       >
         view label(update) { {update.label} }
+        view more() {
+          <RunSlider run={scope.run} on.choose={on.change(Scope { ..scope, run: value })}/>
+        }
       </Choices>
       <Choices
         title="Stage"
@@ -37,6 +42,16 @@ pub view Filters(scope: Scope, count: Int, on.change: Scope) {
       </Choices>
     </div>
     <div class="summary">
+      <button
+        class="chosen ghost small"
+        aria-label="Go to the filters: {in_brief(scope)}"
+        on.click={
+          Window.scroll_to("choices")
+          Window.focus("choices")
+        }
+      >
+        <Icon name={icons.sliders_horizontal}/>{in_brief(scope)}
+      </button>
       if scope.benched is some(player) {
         <button
           class="benched small"
@@ -54,6 +69,14 @@ pub view Filters(scope: Scope, count: Int, on.change: Scope) {
   </section>
 }
 
+fn in_brief(scope: Scope) -> Text {
+  var chosen = List<Text>()
+  if scope.run is some(run) { chosen.push(run.label()) }
+  if scope.stage is some(stage) { chosen.push(stage.label) }
+  if scope.band is some(band) { chosen.push(band.label) }
+  if chosen.is_empty() { "Whole season" } else { chosen.join(" · ") }
+}
+
 view Choices<T: Equal + Owned + Copy>(
   title: Str,
   all_label: Str,
@@ -62,8 +85,10 @@ view Choices<T: Equal + Owned + Copy>(
   chosen: List<T>,
   on.choose: T?,
   label: view(T),
+  more: view() = view() {},
+  ...div,
 ) {
-  <div class="group" role="group" aria-label={title}>
+  <div class="group" role="group" aria-label={title} ...>
     <span class="eyebrow">{title}</span>
     <div class="choices">
       <button aria-label={all_label} aria-pressed={chosen.is_empty()} on.click={on.choose(none)}>
@@ -75,7 +100,37 @@ view Choices<T: Equal + Owned + Copy>(
         </button>
       }
     </div>
+    more()
   </div>
+}
+
+const all_updates = Range { low: 0, high: Update.all.size - 1 }
+
+// A handle for each end of the run. With both at the ends of the season, it's all the updates.
+view RunSlider(run: Run?, on.choose: Run?) {
+  var ends = ends_of(run)
+  live held = Run { first: Update.all[@ends.low], last: Update.all[@ends.high] }
+
+  // The buttons, the address and the other panels can choose a run too.
+  task follow {
+    restart on run
+
+    @ends = ends_of(run)
+  }
+
+  <range_slider.Slider
+    class="run"
+    aria-label="Run of updates"
+    low_label="From update {@held.first.label}"
+    high_label="To update {@held.last.label}"
+    max={all_updates.high}
+    value={edit @ends}
+    on.input={on.choose(if @ends == all_updates { none } else { @held })}
+  />
+}
+
+fn ends_of(run: Run?) -> Range {
+  run.map(it => Range { low: Int(it.first), high: Int(it.last) }) else all_updates
 }
 
 // Takes one player's matches out of the whole page. The bench only has room for one.

@@ -33,3 +33,71 @@ test "an end that doesn't make a run is ignored" {
   )
   expect open_tab("/?{query}").texts(css(".count")) == [count]
 }
+
+test "the keyboard chooses a run, which the address keeps" {
+  tab = open_tab("/?stage=spire")
+  tab.press_in("From update 1.0", "right")
+  tab.press("right")
+  expect pressed(tab) == ["2.0", "2.1", "Spire", "All"]
+  expect tab.address() == "/?stage=spire&update=overhaul&through=finals"
+  expect tab.texts(css(".count")) == ["4,092 matches"]
+
+  tab.press_in("To update 2.1", "left")
+  expect tab.address() == "/?stage=spire&update=overhaul"
+}
+
+test "the handles follow the buttons, and mean all the updates at the season's ends" {
+  tab = open_tab("/")
+  tab.click("1.1")
+  tab.press_in("To update 1.1", "end")
+  expect pressed(tab) == ["1.1", "2.0", "2.1", "All", "All"]
+  tab.press_in("From update 1.1", "left")
+  expect pressed(tab) == ["All", "All", "All"] and tab.is_disabled("Reset")
+}
+
+test "a mouse or a finger drags a handle to the update that it's lined up with" {
+  (is_touch, width) = each((false, 1280), (true, 390))
+  tab = open_tab("/")
+  tab.resize(width, 800)
+  (handle, target) = (css(".run input:first-child"), tab.bounding_box("2.0"))
+  start = tab.bounding_box(handle)
+  (x, y) = (target.x + target.width / 4.0 - start.x, start.height / 2.0)
+  if is_touch {
+    tab.finger_down(handle, 10.0, y)
+    tab.finger_move(handle, x, y)
+    tab.finger_up()
+  } else {
+    tab.point_at(handle, 10.0, y)
+    tab.pointer_down()
+    tab.point_at(handle, x, y)
+    tab.pointer_up()
+  }
+
+  expect tab.address() == "/?update=overhaul&through=finals"
+  expect tab.texts(css(".count")) == ["16,000 matches"]
+}
+
+test "on a phone, every update, stage and band can be chosen with no sideways scrolling" {
+  width = each(320, 390)
+  tab = open_tab("/")
+  tab.resize(width, 800)
+  boxes = tab.bounding_boxes(css(".groups button"))
+  expect boxes.size == 14
+  expect boxes.all(box => box.x >= 0.0 and box.x + box.width <= F64(width) and box.width >= 24.0)
+  expect not tab.overflows_horizontally(css("html, .groups, .groups .choices, .groups button"))
+
+  for choice in ["2.1", "Spire", "Elite"] { tab.tap(choice) }
+  expect pressed(tab) == ["2.1", "Spire", "Elite"]
+}
+
+test "on a phone, only a line that says what's chosen stays on screen, and it leads back" {
+  tab = open_tab("/?update=overhaul&through=finals&stage=spire")
+  tab.resize(390, 800)
+  tab.focus("Replay with new luck")
+  (groups, summary) = (tab.bounding_box(css(".groups")), tab.bounding_box(css(".summary")))
+  expect groups.y + groups.height < 0.0 and summary.y == 0.0 and summary.height < 48.0
+  expect tab.texts(css(".summary .chosen")) == ["2.0 to 2.1 · Spire"]
+
+  tab.click(css(".summary .chosen"))
+  expect 0.0 <= tab.bounding_box(css(".groups")).y < 400.0 and tab.is_focused(css(".groups"))
+}
