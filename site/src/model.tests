@@ -85,7 +85,7 @@ pub fn cells(rows: [Seat], figure: fn([Seat]) -> Text) -> List<Text> {
   }))
 }
 
-// The rest of this file is README.md's rules 4 to 7.
+// The rest of this file is README.md's rules 4 to 7, and 9.
 
 pub fn is_clear(rows: [Seat], is_raw: Bool) -> Bool {
   rows.size >= 40 and lead(rows, is_raw) >= max(50.0, 1250.0 / F64(rows.size).sqrt())
@@ -184,3 +184,55 @@ pub fn call(rows: [Seat], character: Character) -> Str {
   if is_just_skill(ours) { return "Strong player" }
   if is_just_skill(theirs) { "Weak player" } else { "Neither" }
 }
+
+// A part of the season, under the name that the page gives it.
+pub data Split { name: Text, inside: List<Seat>, outside: List<Seat> }
+
+fn split(rows: [Seat], name: Str, is_inside: fn(Seat) -> Bool) -> Split {
+  Split { name, inside: rows.filter(is_inside), outside: rows.filter(it => not is_inside(it)) }
+}
+
+// Every part, in the order that settles ties.
+pub fn splits(rows: [Seat]) -> List<Split> {
+  var found = List<Split>()
+  for first in 0..4 {
+    for last in first..4 {
+      (from, to) = (Update.all[first].label, Update.all[last].label)
+      name = if first == last { "{from}" } else { "{from} to {to}" }
+      found.push(split(rows, name, it => first <= Int(it.update) <= last))
+    }
+  }
+
+  for stage in Stage.all { found.push(split(rows, stage.label, it => it.stage == stage)) }
+  found.push(split(rows, "Rookie", it => it.average_rating < 1400))
+  found.push(split(rows, "Regular", it => 1400 <= it.average_rating < 1600))
+  found.push(split(rows, "Elite", it => it.average_rating >= 1600))
+  found
+}
+
+// How many times its bar the gap is.
+fn multiple(part: Split) -> F64 {
+  bar = 1250.0 * (1.0 / F64(part.inside.size) + 1.0 / F64(part.outside.size)).sqrt()
+  (lead(part.inside, false) - lead(part.outside, false)) / bar
+}
+
+pub fn can_be_home(part: Split) -> Bool {
+  part.outside.size >= 40
+    and lead(part.outside, false) < 50.0
+    and verdict(part.inside) == "Real counter"
+    and multiple(part) >= 1.0
+}
+
+// The home of one side of a pairing.
+pub fn home(rows: [Seat]) -> Split? { splits(rows).filter(can_be_home).max_by(multiple) }
+
+// Every home, in the order of their parts and then of the grid.
+pub fn homes(rows: [Seat]) -> List<Split> {
+  names = splits([]).map(it => it.name)
+  Character.all
+    .flat_map(us => Character.all.filter(it => it != us).map(them => (us, them)))
+    .filter_map(((us, them)) => home(pairing(rows, us, them)))
+    .sorted_by(it => names.find(it.name) else panic("every part has a name"))
+}
+
+pub fn edge_in(rows: [Seat]) -> Text { "{edge(rows)} in {rows.size.with_commas()}" }

@@ -60,7 +60,7 @@ pub fn Scope.select(self, history: [Rated]) -> List<Rated> {
   history.filter(rated => @includes(rated))
 }
 
-spec fn is_in_band(rated: Rated, band: Band) -> Bool {
+pub spec fn is_in_band(rated: Rated, band: Band) -> Bool {
   both = rated.winner_rating + rated.loser_rating
   match band {
     :rookie => both < 2 * 1_400_000
@@ -69,7 +69,7 @@ spec fn is_in_band(rated: Rated, band: Band) -> Bool {
   }
 }
 
-spec fn is_in_view(rated: Rated, scope: Scope) -> Bool {
+pub spec fn is_in_view(rated: Rated, scope: Scope) -> Bool {
   (if scope.run is some(run) { Int(run.first) <= Int(rated.bout.update) <= Int(run.last) })
     and (scope.stage is none or scope.stage == rated.bout.stage)
     and (if scope.band is some(band) { is_in_band(rated, band) })

@@ -1,0 +1,64 @@
+// The parts of a season in which a counter can have its home.
+import ./arena { Stage, Update }
+import ./ratings { Rated }
+import ./scope { Band, Run, Scope, is_in_band }
+
+pub type Part = run(Run) | stage(Stage) | band(Band)
+
+pub const all_parts: List<Part> = runs().map(run => Part.run(run))
+  + Stage.all.map(stage => Part.stage(stage))
+  + Band.all.map(band => Part.band(band))
+
+fn runs() -> List<Run> {
+  Update.all.flat_map(first => Update.all[Int(first)..].map(last => Run { first, last }))
+}
+
+pub fn Part.label(self) -> Text {
+  match self {
+    :run(run) => run.label()
+    :stage(stage) => stage.label
+    :band(band) => band.label
+  }
+}
+
+// Parts are listed, and ties between them are settled, in this order.
+pub fn Part.place(self) -> (Int, Int, Int) {
+  match self {
+    :run(run) => (0, Int(run.first), Int(run.last))
+    :stage(stage) => (1, Int(stage), 0)
+    :band(band) => (2, Int(band), 0)
+  }
+}
+
+// What choosing this part gives. It replaces one filter, and keeps the others and the bench.
+pub fn Part.chosen_in(self, scope: Scope) -> Scope {
+  match self {
+    :run(run) => Scope { ..scope, run }
+    :stage(stage) => Scope { ..scope, stage }
+    :band(band) => Scope { ..scope, band }
+  }
+}
+
+pub fn Part.select(self, history: [Rated]) -> List<Rated> {
+  claim result == inside(history, self)
+
+  @chosen_in(Scope {}).select(history)
+}
+
+pub spec fn is_in_part(rated: Rated, part: Part) -> Bool {
+  match part {
+    :run(run) => Int(run.first) <= Int(rated.bout.update) <= Int(run.last)
+    :stage(stage) => rated.bout.stage == stage
+    :band(band) => is_in_band(rated, band)
+  }
+}
+
+pub spec fn inside(history: [Rated], part: Part) -> [Rated] {
+  history.filter(rated => is_in_part(rated, part))
+}
+
+pub spec fn outside(history: [Rated], part: Part) -> [Rated] {
+  history.filter(rated => not is_in_part(rated, part))
+}
+
+expect all_parts.size == 10 + 4 + 3 and all_parts == all_parts.sorted_by(part => part.place())
