@@ -75,6 +75,12 @@ h3 { font-size: 1.25rem; line-height: 1.2 }
 .pair { display: grid; grid-template-columns: minmax(0, 7fr) minmax(0, 5fr); gap: 1.25rem }
 .pair.level { grid-template-columns: repeat(2, minmax(0, 1fr)) }
 
+/* The second of three panels runs down the side of the other two. */
+@media (width > 66rem) {
+  .pair.trio { grid-template-rows: auto 1fr }
+  .pair.trio > :nth-child(2) { grid-row: span 2 }
+}
+
 .panel {
   display: flex;
   flex-direction: column;

@@ -3,6 +3,7 @@ import widgets/tooltips
 import ./rules/arena { Character, Player, Stage, Update, player_count }
 import ./rules/careers { snapshots }
 import ./rules/grid { Grid }
+import ./rules/homes { Home, find_homes }
 import ./rules/popularity { Picks }
 import ./rules/ratings { rate }
 import ./rules/scope { Band, Run, Scope }
@@ -14,6 +15,7 @@ import ./views/booth { Booth }
 import ./views/circle_chart { CircleChart }
 import ./views/figures { matches }
 import ./views/filters { Filters }
+import ./views/home_list { HomeList }
 import ./views/inspector { Inspector }
 import ./views/matchup_grid { MatchupGrid }
 import ./views/method { Method }
@@ -46,6 +48,7 @@ view Dashboard(
   live chosen = @scope.select(@history)
   live picks = Picks(@chosen)
   live grid = Grid(@chosen)
+  live homes = find_homes(@history, @benched)
 
   fn narrow(next: Scope) {
     @update = next.run?.first
@@ -57,6 +60,11 @@ view Dashboard(
     (@us, @them) = pair
     Window.scroll_to("inspector")
     Window.focus("inspector")
+  }
+
+  fn visit(home: Home) {
+    narrow(home.scope(@benched))
+    inspect((home.us, home.them))
   }
 
   fn show(answer: Answer) {
@@ -81,7 +89,7 @@ view Dashboard(
       <Booth grid={@grid} scope={@scope} subject={edit @subject} on.narrow={narrow(value)}/>
       <PopularityChart picks={@picks}/>
     </div>
-    <div class="pair">
+    <div class="pair trio">
       <MatchupGrid
         grid={@grid}
         lens={edit @lens}
@@ -90,6 +98,7 @@ view Dashboard(
         on.pick={(@us, @them) = value}
       />
       <Inspector grid={@grid} us={@us} them={@them} scope={@scope} on.narrow={narrow(value)}/>
+      <HomeList homes={@homes} benched={@benched} on.choose={visit(value)}/>
     </div>
     <div class="pair level">
       <CircleChart grid={@grid} on.inspect={inspect(value)}/>

@@ -130,6 +130,7 @@ test "the page gives the bands and the bars as they are" {
     css(".method"),
     "It takes 40 matches, 4 players on each side, and an edge of +5,",
   )
+  expect tab.has_text(css(".method"), "its other matches, 40 or more, have an edge under +5.")
   expect tab.has_text(css(".method"), "half of the edge has to be left in 20 matches or more")
   expect tab.has_text(
     css(".method"),
@@ -193,6 +194,7 @@ test "the browser gets its shortcuts from every panel, and the grid keeps just t
     ".booth .bench",
     "#cell-brakka-vex",
     "#inspector summary",
+    "#homes [aria-label='Skill bands'] .home",
     ".circle-list button:first-child",
     ".culprit:nth-of-type(1) .bench",
     "#players tbody tr:first-child td:last-child button",
@@ -261,7 +263,7 @@ test "nothing spills sideways, from the narrowest phone to a laptop" {
     choices = if width <= 640 { ".groups" } else { ".filters" }
     for part in [
       "html", choices, ".summary", ".booth", "#popularity", "#matchups", "#inspector",
-      "#circles", "#mirages", "#players", "#answers",
+      "#homes", "#circles", "#mirages", "#players", "#answers",
     ] {
       expect not tab.overflows_horizontally(css(part))
     }
@@ -314,7 +316,7 @@ test "no mix of filters breaks the page" {
       tab.click(update)
       for stage in ["Dojo", "Spire"] {
         tab.click(stage)
-        expect tab.count(css(".panel")) == 8 and tab.count(css(".cell")) == 64
+        expect tab.count(css(".panel")) == 9 and tab.count(css(".cell")) == 64
       }
     }
   }

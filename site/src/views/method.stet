@@ -22,11 +22,20 @@ pub view Method() {
       </p>
     </div>
     <div>
+      <h3>"What's a home?"</h3>
+      <p>
+        "It's one run of updates, stage or skill band in which a pairing is a real counter, while its other "
+        "matches, {min_bouts} or more, have an edge under +{min_edge / 10}. The gap between the two edges has to be "
+        "more than luck would usually give, and of several such parts, the home is the one that stands out most. "
+        "A counter with no home may still not hold everywhere. Drag the handles over the updates to choose a run."
+      </p>
+    </div>
+    <div>
       <h3>"What can't it see?"</h3>
       <p>
         "If someone only ever plays one character, their rating soaks up that character's strength, so "
         "the best check is how it does in other hands. And with this many pairings and filters, luck will "
-        "now and then pass for a counter."
+        "now and then pass for a counter, and make or hide a home."
       </p>
     </div>
   </footer>
