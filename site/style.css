@@ -15,10 +15,11 @@
   --ink: #eef0fb;
   --dim: #a0a7c8;
 
-  /* These three mean the same in every chart. */
+  /* These four mean the same in every chart. */
   --ahead: #35e0c2;
   --behind: #ff5c7a;
   --lone: #ffc24b;
+  --home: #c9bcff;
 
   scroll-padding-top: 7rem;
 }

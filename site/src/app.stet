@@ -97,7 +97,7 @@ view Dashboard(
         them={@them}
         on.pick={(@us, @them) = value}
       />
-      <Inspector grid={@grid} us={@us} them={@them} scope={@scope} on.narrow={narrow(value)}/>
+      <Inspector grid={@grid} homes={@homes} us={@us} them={@them} scope={@scope} on.narrow={narrow(value)}/>
       <HomeList homes={@homes} benched={@benched} on.choose={visit(value)}/>
     </div>
     <div class="pair level">

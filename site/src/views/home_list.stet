@@ -1,10 +1,11 @@
 // Every counter that holds in only a part of the season.
-import ../rules/arena { Player, Update, handle }
+import ../rules/arena { Player, Update }
 import ../rules/homes { Home }
 import ../rules/parts { Part }
 import ../rules/tally { Tally }
 import ./cast { Emblem }
 import ./figures { score }
+import ./home_words { goes_by }
 
 pub view HomeList(homes: List<Home>, benched: Player?, on.choose: Home) {
   <section class="panel" id="homes">
@@ -58,9 +59,4 @@ fn patch_note(part: Part) -> Text {
   if run.first != :launch { events.push("brought by {run.first.label}") }
   if Update.all.get(Int(run.last) + 1) is some(next) { events.push("ended by {next.label}") }
   ", {events.join(" and ")}"
-}
-
-fn goes_by(benched: Player?) -> Text {
-  less = if benched is some(player) { " without {handle(player)}" } else { "" }
-  "This goes by the whole season{less}, whatever the filters."
 }

@@ -7,6 +7,9 @@ h3 { display: flex; flex-wrap: wrap; gap: 0.5rem; align-items: center; font-size
 
 .finding { font-size: 1rem }
 
+.homes { display: grid; gap: 0.25rem; padding: 0.55rem 0.75rem; border-left: 3px solid var(--home); border-radius: 0 6px 6px 0; background: var(--well) }
+.homes strong { color: var(--home) }
+
 .rates { display: grid; grid-template-columns: 1fr; gap: 0.35rem; margin: 0 }
 .rates > div { display: grid; grid-template-columns: 8.5rem 1fr; align-items: center }
 dt { color: var(--dim) }

@@ -2,6 +2,7 @@
 import icons { Icon }
 import ../rules/arena { Character, Player, handle }
 import ../rules/grid { Grid }
+import ../rules/homes { Home, home_of }
 import ../rules/matchup { Matchup }
 import ../rules/mirages { mirage_in }
 import ../rules/scope { Scope }
@@ -12,10 +13,18 @@ import ../rules/verdict {
 }
 import ./absences { Absences, what_is_left }
 import ./cast { Name }
-import ./figures { matches, percent, signed }
+import ./figures { matches, percent, score, signed }
 import ./filters { BenchButton }
+import ./home_words { goes_by, only_at }
 
-pub view Inspector(grid: Grid, us: Character, them: Character, scope: Scope, on.narrow: Scope) {
+pub view Inspector(
+  grid: Grid,
+  homes: List<Home>,
+  us: Character,
+  them: Character,
+  scope: Scope,
+  on.narrow: Scope,
+) {
   ruling = grid.leading_side(us, them)
   matchup = ruling.matchup
   opposite = grid.at(matchup.them, matchup.us).matchup
@@ -30,6 +39,12 @@ pub view Inspector(grid: Grid, us: Character, them: Character, scope: Scope, on.
       <span class="stamp {ruling.verdict.name}">{stamp(ruling.verdict)}</span>
     </header>
     <p class="finding">{finding(ruling)}</p>
+    <Homes
+      homes={[(matchup.us, matchup.them), (matchup.them, matchup.us)].filter_map(
+        side => home_of(homes, side.0, side.1)
+      )}
+      benched={scope.benched}
+    />
     if ruling.verdict != :mirror and matchup.total.played() > 0 {
       <Rates total={matchup.total}/>
       <Checklist matchup={matchup}/>
@@ -93,6 +108,22 @@ fn finding(ruling: Ruling) -> Text {
     :counter => "{us} counters {them}. Skill doesn't explain it, and neither does any one player."
   }
 }
+
+view Homes(homes: List<Home>, benched: Player?) {
+  if homes.is_empty() { return }
+
+  <div class="homes">
+    for home in homes key home.us {
+      <p>
+        <strong>"{home.us.label} counters {home.them.label} {only_at(home)}"</strong>
+        ": {edge_in(home.inside)}, against {edge_in(home.outside)} outside it."
+      </p>
+    }
+    <p class="note">{goes_by(benched)}</p>
+  </div>
+}
+
+fn edge_in(total: Tally) -> Text { "{score(total, :adjusted)} in {matches(total.played())}" }
 
 view Rates(total: Tally) {
   <dl class="rates">

@@ -245,3 +245,33 @@ test "a lead that's clear without its key player is a counter" {
   tab = open_tab("/?band=elite&us=gale&them=marina")
   expect tab.texts(css(".inspector .stamp")) == ["Real counter"]
 }
+
+test "the evidence gives a home from either side, even where the filters shut it out" {
+  tab = open_tab(
+    each("/?update=finals&us=cinder&them=brakka", "/?update=finals&us=brakka&them=cinder")
+  )
+  expect tab.texts(css(".inspector .stamp")) == ["No clear edge"]
+  expect tab.texts(css(".inspector .homes p")) == [
+    "Cinder counters Brakka only in 1.0: +18.6 in 381 matches, against +1.0 in 713 matches outside it.",
+    "This goes by the whole season, whatever the filters.",
+  ]
+}
+
+test "each side can have a home" {
+  tab = open_tab("/?season=9&us=cinder&them=brakka")
+  [ours, theirs, _] = tab.texts(css(".inspector .homes p")) else panic("there are two, and a note")
+  expect ours.starts_with("Cinder counters Brakka only in 1.0: +17.9 in 388 matches,")
+  expect theirs.starts_with("Brakka counters Cinder only in 1.1 to 2.1: +5.4 in 733 matches,")
+}
+
+test "a home is named as a stage or a band, and a counter without one says nothing of where" {
+  tab = open_tab("/?benched=7&us=gale&them=brakka")
+  expect tab.texts(css(".inspector .homes p")) == [
+    "Gale counters Brakka only on the Spire: +15.2 in 310 matches, against −1.2 in 648 matches outside it.",
+    "This goes by the whole season without Zugzwang, whatever the filters.",
+  ]
+  tab.visit("/?us=mochi&them=cinder")
+  expect tab.texts(css(".homes strong")) == ["Mochi counters Cinder only in Rookie matches"]
+  tab.click(css("#cell-brakka-vex"))
+  expect tab.texts(css(".inspector .stamp")) == ["Real counter"] and tab.count(css(".homes")) == 0
+}
