@@ -92,12 +92,21 @@ view Dashboard(
     <div class="pair trio">
       <MatchupGrid
         grid={@grid}
+        homes={@homes}
+        scope={@scope}
         lens={edit @lens}
         us={@us}
         them={@them}
         on.pick={(@us, @them) = value}
       />
-      <Inspector grid={@grid} homes={@homes} us={@us} them={@them} scope={@scope} on.narrow={narrow(value)}/>
+      <Inspector
+        grid={@grid}
+        homes={@homes}
+        us={@us}
+        them={@them}
+        scope={@scope}
+        on.narrow={narrow(value)}
+      />
       <HomeList homes={@homes} benched={@benched} on.choose={visit(value)}/>
     </div>
     <div class="pair level">

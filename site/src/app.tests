@@ -66,6 +66,10 @@ test "just the real counters, the unproven leads and those that rest on one play
 
   stage = each(Stage.harbor, Stage.dojo)
   rows = seats().filter(it => it.update == :overhaul and it.stage == stage)
+  var homes = Map<Text, Text>()
+  for cell in ["#cell-thorn-gale", "#cell-cinder-thorn"] { homes[cell] = "in 2.0 to 2.1" }
+  homes["#cell-mochi-cinder"] = "in Rookie matches"
+  if stage == :harbor { homes["#cell-marina-vex"] = "at the Harbor" }
   tab = open_tab("/?update=overhaul&stage={stage.name}&lens=raw")
   for us in Character.all {
     for them in Character.all.filter(it => it != us) {
@@ -73,12 +77,14 @@ test "just the real counters, the unproven leads and those that rest on one play
       (is_counter, is_carried) =
         (verdict(found) == "Real counter", vanishes_without(found) is not none)
       is_unproven = verdict(found) == "Unproven"
+      home = if homes.get(cell) is some(place) { "; counters only {place}" } else { "" }
       expect tab.attribute(css(cell), "data-tip")
-        == "{us.label} against {them.label}: {remark(found)}"
+        == "{us.label} against {them.label}: {remark(found)}{home}"
+      expect tab.count(css("{cell} .home-mark")) == Int(homes.has(cell))
       expect tab.count(css("{cell}.counter")) == Int(is_counter)
       expect tab.count(css("{cell}.carried")) == Int(is_carried)
       expect tab.count(css("{cell}.unproven")) == Int(is_unproven)
-      expect tab.count(css("{cell} svg")) == Int(is_counter or is_unproven or is_carried)
+      expect tab.count(css("{cell} > svg")) == Int(is_counter or is_unproven or is_carried)
 
       // A lead is never more than one of real, unproven and gone.
       expect Int(is_counter) + Int(is_unproven) + Int(is_carried) <= 1
@@ -98,6 +104,31 @@ test "an unproven lead's mark is spoken, and is in the grid's key" {
     == "Mochi against Marina: +22.0, unproven without Quasar"
   expect tab.count(css(".cell.unproven svg")) == 1
   expect tab.texts(css("#matchups .key li:has(.unproven)")) == ["Unproven without a key player"]
+}
+
+fn is_marked(tab: BrowserTab, cell: Str) -> Bool { tab.count(css("#cell-{cell} .home-mark")) == 1 }
+
+test "a home's mark is on its own side's cell, is spoken, and is in the grid's key" {
+  tab = open_tab("/")
+  expect tab.count(css(".cell .home-mark")) == 6
+  expect is_marked(tab, "cinder-brakka") and not is_marked(tab, "brakka-cinder")
+  expect tab.name_of(css("#cell-cinder-brakka"))
+    == "Cinder against Brakka: +7.1, a real counter over 1,094 matches; counters only in 1.0"
+  expect tab.has_text(css("#matchups .key li:has(.home-mark)"), "Has a home")
+}
+
+test "a home is marked unless the filters shut out all of it" {
+  tab = open_tab("/?update=finals&us=cinder&them=brakka")
+  expect not is_marked(tab, "cinder-brakka") and is_marked(tab, "marina-vex")
+  tab.click("Dojo")
+  expect not is_marked(tab, "marina-vex") and is_marked(tab, "mochi-cinder")
+  tab.click("Elite")
+  expect not is_marked(tab, "mochi-cinder")
+
+  tab.visit("/?update=hotfix&through=overhaul")
+  expect is_marked(tab, "thorn-gale") and not is_marked(tab, "cinder-brakka")
+  tab.visit("/?update=launch&through=hotfix")
+  expect is_marked(tab, "cinder-brakka") and not is_marked(tab, "thorn-gale")
 }
 
 test "each filter, and each way to bench a player, leaves the other choices alone" {

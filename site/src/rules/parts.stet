@@ -39,6 +39,15 @@ pub fn Part.chosen_in(self, scope: Scope) -> Scope {
   }
 }
 
+// What the filters let through of this part, or none if they shut out all of it.
+pub fn Part.within(self, scope: Scope) -> Scope? {
+  match self {
+    :run(run) => Scope { ..scope, run: try run.overlap(scope.run else run) }
+    :stage(stage) => if (scope.stage else stage) == stage { @chosen_in(scope) } else { none }
+    :band(band) => if (scope.band else band) == band { @chosen_in(scope) } else { none }
+  }
+}
+
 pub fn Part.select(self, history: [Rated]) -> List<Rated> {
   claim result == inside(history, self)
 

@@ -29,6 +29,13 @@ pub fn Run.label(self) -> Text {
 
 pub fn Run.has(self, update: Update) -> Bool { Int(@first) <= Int(update) <= Int(@last) }
 
+// The updates that are in both runs.
+pub fn Run.overlap(self, other: Run) -> Run? {
+  first = if Int(@first) < Int(other.first) { other.first } else { @first }
+  last = if Int(@last) > Int(other.last) { other.last } else { @last }
+  if Int(first) <= Int(last) { Run { first, last } } else { none }
+}
+
 // A filter that's none doesn't narrow anything.
 pub data Scope {
   run: Run? = none,

@@ -29,7 +29,7 @@
 
 .cell.negative { --tone: var(--behind) }
 .cell:hover { filter: brightness(1.25) }
-.cell :global(svg) { position: absolute; top: 2px; right: 2px; width: 0.8rem; height: 0.8rem }
+.cell > :global(svg) { position: absolute; top: 2px; right: 2px; width: 0.8rem; height: 0.8rem }
 [aria-selected="true"] .cell { outline: 2px solid white; outline-offset: 1px }
 [role="gridcell"] .cell:focus-visible { z-index: 1; outline: 4px solid var(--ring); outline-offset: 1px; scale: 1.1 }
 
@@ -37,7 +37,11 @@
 .cell.counter, .swatch.counter { border-color: var(--ahead); font-weight: 700 }
 .cell.unproven, .swatch.unproven { border: 2px dotted var(--ink) }
 .cell.carried, .swatch.carried { border: 2px dashed var(--lone) }
-.carried :global(svg) { color: var(--lone) }
+.carried > :global(svg) { color: var(--lone) }
+
+.home-mark { display: grid; place-items: center; width: 0.95rem; height: 0.95rem; border-radius: 3px; background: var(--home); color: var(--night) }
+.home-mark :global(svg) { width: 78%; height: 78%; stroke-width: 2.6 }
+.cell .home-mark { position: absolute; top: 1px; left: 1px }
 
 .cell.too_few_matches, .swatch.too_few_matches {
   background: repeating-linear-gradient(135deg, #222743 0 2px, transparent 2px 7px);
@@ -49,6 +53,7 @@
 
 .swatch {
   display: grid;
+  flex: none;
   place-items: center;
   width: 1.4rem;
   height: 1.4rem;
@@ -57,7 +62,7 @@
   color: var(--ink);
 }
 
-.swatch :global(svg) { width: 0.75rem; height: 0.75rem }
+.swatch > :global(svg) { width: 0.75rem; height: 0.75rem }
 
 .ramp {
   width: 3.5rem;
@@ -71,5 +76,6 @@
   .label { position: absolute; width: 1px; height: 1px; overflow: hidden; clip-path: inset(50%) }
   [role="rowheader"] { padding-right: 0.1rem }
   .cell { font-size: 0.64rem; letter-spacing: -0.03em }
-  .cell :global(svg) { top: 0; right: 0; width: 0.55rem; height: 0.55rem }
+  .cell > :global(svg) { top: 0; right: 0; width: 0.55rem; height: 0.55rem }
+  .cell .home-mark { top: 0; left: 0; width: 0.7rem; height: 0.7rem }
 }

@@ -2,19 +2,26 @@
 import icons { Icon }
 import ../rules/arena { Character, Player, cast_size, handle }
 import ../rules/grid { Grid }
+import ../rules/homes { Home, home_of }
 import ../rules/mirages { mirage_in }
+import ../rules/scope { Scope }
 import ../rules/tally { Lens }
 import ../rules/verdict { Ruling, min_bouts }
 import ./cast { Emblem }
 import ./figures { matches, score }
+import ./home_words { only_at }
 
 pub view MatchupGrid(
   grid: Grid,
+  homes: List<Home>,
+  scope: Scope,
   edit lens: Lens,
   us: Character,
   them: Character,
   on.pick: (Character, Character),
 ) {
+  live marked = homes.filter(home => home.part.within(scope) is not none)
+
   fn step(press: KeyEvent, down: Int, right: Int) {
     // With one of these held, an arrow is a shortcut of the browser's, such as Back.
     if press.alt or press.ctrl or press.meta { return }
@@ -66,6 +73,7 @@ pub view MatchupGrid(
           for column in Character.all {
             <Cell
               ruling={grid.at(row, column)}
+              home={home_of(@marked, row, column)}
               lens={@lens}
               is_picked={row == us and column == them}
               on.pick={on.pick((row, column))}
@@ -81,6 +89,10 @@ pub view MatchupGrid(
         "Unproven without a key player"
       </li>
       <li><span class="swatch carried"><Icon name={icons.user}/></span>"Rests on one player"</li>
+      <li>
+        <span class="swatch"><HomeMark/></span>
+        "Has a home: a counter only in some updates, or one stage or band"
+      </li>
       <li><span class="swatch too_few_matches"></span>"Under {min_bouts} matches"</li>
       <li><span class="ramp"></span>"Behind to ahead"</li>
     </ul>
@@ -92,15 +104,20 @@ view Heading(character: Character) {
   <span class="label">{character.label}</span>
 }
 
+view HomeMark() {
+  <span class="home-mark"><Icon name={icons.house}/></span>
+}
+
 // An edge of this many tenths gets the strongest color.
 const full_color_edge = 250
 
-view Cell(ruling: Ruling, lens: Lens, is_picked: Bool, on.pick) {
+view Cell(ruling: Ruling, home: Home?, lens: Lens, is_picked: Bool, on.pick) {
   live total = ruling.matchup.total
   live is_judged = ruling.verdict is not :mirror | :too_few_matches
   live edge = if @is_judged { @total.edge(lens) } else { 0 }
   live figure = if @total.played() == 0 { "–" } else { score(@total, lens) }
   live lone = rests_on(ruling, lens)
+  live remarks = remark(ruling, @lone) + if home is some(found) { "; counters {only_at(found)}" } else { "" }
 
   (us, them) = (ruling.matchup.us, ruling.matchup.them)
 
@@ -112,14 +129,15 @@ view Cell(ruling: Ruling, lens: Lens, is_picked: Bool, on.pick) {
       class.negative={@edge < 0}
       style.--heat="{min(@edge.abs(), full_color_edge) * 55 / full_color_edge}%"
       tabindex={if is_picked { 0 } else { -1 }}
-      aria-label="{us.label} against {them.label}: {@figure}, {remark(ruling, @lone)}"
-      data-tip="{us.label} against {them.label}: {remark(ruling, @lone)}"
+      aria-label="{us.label} against {them.label}: {@figure}, {@remarks}"
+      data-tip="{us.label} against {them.label}: {@remarks}"
       on.click={on.pick()}
     >
       {@figure}
       if ruling.verdict == :counter { <Icon name={icons.swords}/> }
       if ruling.verdict is :unproven(_) { <Icon name={icons.circle_question_mark}/> }
       if @lone is not none { <Icon name={icons.user}/> }
+      if home is not none { <HomeMark/> }
     </button>
   </div>
 }
