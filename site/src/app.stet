@@ -100,12 +100,14 @@ view Dashboard(
         on.pick={(@us, @them) = value}
       />
       <Inspector
+        history={@history}
         grid={@grid}
         homes={@homes}
         us={@us}
         them={@them}
         scope={@scope}
         on.narrow={narrow(value)}
+        on.pick={(@us, @them) = value}
       />
       <HomeList homes={@homes} benched={@benched} on.choose={visit(value)}/>
     </div>

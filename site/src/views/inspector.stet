@@ -5,6 +5,7 @@ import ../rules/grid { Grid }
 import ../rules/homes { Home, home_of }
 import ../rules/matchup { Matchup }
 import ../rules/mirages { mirage_in }
+import ../rules/ratings { Rated }
 import ../rules/scope { Scope }
 import ../rules/tally { Tally }
 import ../rules/verdict {
@@ -12,18 +13,21 @@ import ../rules/verdict {
   needed_edge,
 }
 import ./absences { Absences, what_is_left }
+import ./breakdown_chart { BreakdownChart }
 import ./cast { Name }
 import ./figures { matches, percent, score, signed }
 import ./filters { BenchButton }
 import ./home_words { goes_by, only_at }
 
 pub view Inspector(
+  history: List<Rated>,
   grid: Grid,
   homes: List<Home>,
   us: Character,
   them: Character,
   scope: Scope,
   on.narrow: Scope,
+  on.pick: (Character, Character),
 ) {
   ruling = grid.leading_side(us, them)
   matchup = ruling.matchup
@@ -73,6 +77,19 @@ pub view Inspector(
           <BenchButton player={mirage.player} scope={scope} on.narrow={on.narrow(value)}/>
         }
       </div>
+    }
+    if ruling.verdict != :mirror {
+      <BreakdownChart
+        history={history}
+        scope={scope}
+        us={matchup.us}
+        them={matchup.them}
+        on.narrow={
+          // Where neither side leads, the evidence would otherwise turn round, and the bar with it.
+          on.pick((matchup.us, matchup.them))
+          on.narrow(value)
+        }
+      />
     }
   </section>
 }
