@@ -112,7 +112,7 @@ view Dashboard(
       <HomeList homes={@homes} benched={@benched} on.choose={visit(value)}/>
     </div>
     <div class="pair level">
-      <CircleChart grid={@grid} on.inspect={inspect(value)}/>
+      <CircleChart grid={@grid} homes={@homes} on.inspect={inspect(value)}/>
       <MirageList
         grid={@grid}
         scope={@scope}

@@ -16,18 +16,32 @@
 
 @keyframes flow { to { stroke-dashoffset: -15 } }
 
-.circle-list { display: flex; flex-wrap: wrap; gap: 0.4rem; justify-content: center; --emblem-size: 1.35rem }
+.circle-list { display: grid; gap: 0.4rem; --emblem-size: 1.2rem }
 
 .circle-list button {
-  gap: 1px;
-  padding: 0.3rem 0.5rem;
+  flex-wrap: wrap;
+  gap: 0.15rem 0.6rem;
+  justify-content: space-between;
+  height: auto;
+  padding: 0.35rem 0.5rem;
   border: 1px solid var(--rule);
   background: var(--well);
   box-shadow: none;
   color: var(--dim);
+  font-size: 0.8rem;
+  text-align: left;
+  white-space: normal;
 }
 
 .circle-list button:hover { border-color: var(--dim) }
 .circle-list button[aria-pressed="true"] { border-color: var(--ahead); color: var(--ahead) }
+
+.circle-list .more { justify-content: center }
+
+.members, .member { display: flex; gap: 0.2rem 0.1rem; align-items: center }
+.members { flex-wrap: wrap }
+.member :global(.name) { gap: 0.3em; color: var(--ink) }
+.overlap { color: var(--home); font-weight: 400 }
+.overlap.clash { color: var(--behind) }
 
 .spelled-out { text-align: center }

@@ -3,18 +3,21 @@ import icons { Icon }
 import ../rules/arena { Character, cast_size }
 import ../rules/circles { arrows, find_circles }
 import ../rules/grid { Grid }
-import ./cast { Emblem, color, symbol }
+import ../rules/homes { Home }
+import ../rules/overlaps { Overlap, overlap_of, possible_first }
+import ./cast { Name, color, symbol }
 import ./figures { signed }
+import ./home_words { only_at, whereabouts }
 
 const listed_at_first = 6
 
-pub view CircleChart(grid: Grid, on.inspect: (Character, Character)) {
+pub view CircleChart(grid: Grid, homes: List<Home>, on.inspect: (Character, Character)) {
   var wanted = List<Character>()
   var is_listing_all = false
   live counters = grid.counters()
-  live circles = find_circles(@counters)
+  live circles = possible_first(find_circles(@counters), homes)
 
-  // A filter can break the circle that was picked, and then the shortest takes its place.
+  // A filter can break the circle that was picked, and then the first takes its place.
   live shown = if @circles.has(@wanted) { @wanted } else { @circles.first() else [] }
   live listed = if @is_listing_all {
     @circles
@@ -50,16 +53,29 @@ pub view CircleChart(grid: Grid, on.inspect: (Character, Character)) {
       }
     </svg>
     <div class="circle-list">
-      for circle in @listed key circle {
+      for place, circle in @listed key circle {
+        overlap = overlap_of(circle, homes)
         <button
           aria-pressed={circle == @shown}
           aria-label={describe(circle)}
+          aria-describedby={if overlap != :no_homes { "overlap-{place}" }}
           on.click={@wanted = circle}
         >
-          for character in circle {
-            <Emblem character={character}/><Icon name={icons.chevron_right}/>
+          <span class="members">
+            for i, character in circle key character {
+              <span class="member">
+                <Name character={character}/>
+                <Icon
+                  name={if i + 1 < circle.size { icons.chevron_right } else { icons.rotate_ccw }}
+                />
+              </span>
+            }
+          </span>
+          if where_it_holds(overlap) is some(words) {
+            <span class="overlap" class.clash={overlap is :clash(_, _)} id="overlap-{place}">
+              {words}
+            </span>
           }
-          <Icon name={icons.rotate_ccw}/>
         </button>
       }
       if @circles.size > listed_at_first {
@@ -84,6 +100,16 @@ fn summary(counters: Int, circles: Int) -> Text {
 fn describe(circle: [Character]) -> Text {
   arrows(circle).map(((us, them)) => "{us.label} beats {them.label}").join(", ")
 }
+
+fn where_it_holds(overlap: Overlap) -> Text? {
+  match overlap {
+    :no_homes => none
+    :shared(scope) => "Only {whereabouts(scope)}"
+    :clash(one, other) => "Never at once: {with_home(one)}, and {with_home(other)}"
+  }
+}
+
+fn with_home(home: Home) -> Text { "{home.us.label} over {home.them.label} is {only_at(home)}" }
 
 data Point { x: F64, y: F64 }
 

@@ -1,4 +1,4 @@
-import test_tabs { css, open_tab }
+import test_tabs { BrowserTab, css, open_tab }
 import ../model { edge, pairing, seats, verdict }
 
 with test_tabs
@@ -85,4 +85,34 @@ test "a long list of circles can be shown in full" {
   expect tab.count(listed) == circles
   tab.click("Show fewer")
   expect tab.count(listed) == 6
+}
+
+// Each circle's characters, and then what it says of their homes.
+fn listed(tab: BrowserTab) -> List<Text> {
+  List.filled_by(tab.count(css(".circle-list [aria-pressed]")), i => {
+    button = ".circle-list button:nth-child({i + 1})"
+    tab.texts(css("{button} .name, {button} .overlap")).join(", ")
+  })
+}
+
+test "each circle names its characters, and says where their homes overlap" {
+  tab = open_tab("/")
+  expect listed(tab) == [
+    "Brakka, Vex, Thorn",
+    "Brakka, Vex, Thorn, Gale, Only in 2.0 to 2.1 on the Spire",
+    "Vex, Thorn, Gale, Marina, Only in 2.0 to 2.1 at the Harbor",
+    "Thorn, Gale, Marina, Cinder, Only in 2.0 to 2.1",
+    "Brakka, Vex, Thorn, Gale, Marina, Cinder, Never at once: Cinder over Brakka is only in 1.0, and Thorn over Gale is only in 2.0 to 2.1",
+  ]
+
+  described_by = tab.attribute(second_circle, "aria-describedby") else "none"
+  expect tab.texts(css("#{described_by}")) == ["Only in 2.0 to 2.1"]
+}
+
+test "a circle that never holds at once is listed after the others" {
+  // By length and then by its characters, this one would come sixth.
+  tab = open_tab("/?season=120")
+  expect tab.count(css(".clash")) == 0
+  tab.click("Show all 7")
+  expect listed(tab)[6].starts_with("Brakka, Vex, Thorn, Gale, Marina, Cinder, Never at once:")
 }
