@@ -2,7 +2,7 @@
 import ../rules/arena { Player, handle, player_count }
 import ../rules/matchup { Matchup }
 import ../rules/tally { Lens }
-import ../rules/verdict { Verdict, leads, linchpin }
+import ../rules/verdict { Verdict, leads, linchpin, min_bouts_left }
 import ./doubt { why_unproven }
 import ./figures { figure, matches, score }
 import ./scale { Scale }
@@ -10,8 +10,9 @@ import ./scale { Scale }
 const tick_step = 50
 
 pub view Absences(matchup: Matchup, verdict: Verdict, lens: Lens, action: view(Player)) {
-  // A player who was in every match leaves nothing to plot.
-  live players = matchup.players().filter(player => matchup.without(player).played() > 0)
+  // A handful of matches would give a wild figure, so a player who leaves so few has no dot.
+  live players =
+    matchup.players().filter(player => matchup.without(player).played() >= min_bouts_left)
   live edges = @players.map(player => matchup.without(player).edge(lens))
   live scale = Scale.around(@edges + [matchup.total.edge(lens)], tick_step, 5.0, 95.0)
   live lone = if verdict is :unproven(player) { player } else { outlier(matchup, lens) }
@@ -21,6 +22,9 @@ pub view Absences(matchup: Matchup, verdict: Verdict, lens: Lens, action: view(P
       <span class="eyebrow">"Leave one player out"</span>
       <span class="note">
         "Each dot is {matchup.us.label}'s {if lens == :raw { "win rate" } else { "edge" }} without one player."
+        if @players != matchup.players() {
+          " Anyone who leaves under {min_bouts_left} matches has none."
+        }
       </span>
     </figcaption>
     <div class="plot" aria-hidden="true">
@@ -67,10 +71,12 @@ pub view Absences(matchup: Matchup, verdict: Verdict, lens: Lens, action: view(P
   </figure>
 }
 
-// The player whom a lead rests on, or if there's no lead, anyone who was in every match.
+// The player whom a lead rests on, or if there's no lead, whoever leaves too few to plot.
 fn outlier(matchup: Matchup, lens: Lens) -> Player? {
   if leads(matchup.total, lens) { return linchpin(matchup, lens) }
-  matchup.players().first_where(player => matchup.without(player).played() == 0)
+  matchup.players()
+    .filter(player => matchup.without(player).played() < min_bouts_left)
+    .min_by(player => matchup.without(player).played())
 }
 
 fn tick_label(edge: Int, lens: Lens) -> Text { figure(edge, lens).replace(".0", "") }
@@ -84,6 +90,11 @@ pub fn what_is_left(matchup: Matchup, player: Player, lens: Lens) -> Text {
   rest = matchup.without(player)
   if rest.played() == 0 {
     return "{handle(player)} played in every one of these matches."
+  }
+
+  if rest.played() < min_bouts_left {
+    verb = if rest.played() == 1 { "is" } else { "are" }
+    return "Without {handle(player)}, the {matches(rest.played())} left {verb} too few to tell."
   }
 
   "Without {handle(player)}, it's {score(rest, lens)} in {matches(rest.played())}."

@@ -6,3 +6,15 @@ test "a player who was in every match is named, even where there's no lead" {
   expect outlier(matchup, :adjusted) == 0
   expect what_is_left(matchup, 0, :adjusted) == "Halcyon played in every one of these matches."
 }
+
+test "it takes 20 matches left to give a figure, with or without a lead" {
+  (left, words) = each(
+    (1, "the 1 match left is too few to tell."),
+    (19, "the 19 matches left are too few to tell."),
+    (20, "it's +50.0 in 20 matches."),
+  )
+  matchup =
+    Matchup(series(0, :vex, 1, :gale, 20, 40) + series(2, :vex, 3, :gale, left, 0), :vex, :gale)
+  expect what_is_left(matchup, 0, :adjusted) == "Without Halcyon, {words}"
+  expect (outlier(matchup, :adjusted) == 0) == (left < 20)
+}

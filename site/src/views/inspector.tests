@@ -275,3 +275,15 @@ test "a home is named as a stage or a band, and a counter without one says nothi
   tab.click(css("#cell-brakka-vex"))
   expect tab.texts(css(".inspector .stamp")) == ["Real counter"] and tab.count(css(".homes")) == 0
 }
+
+test "a few leftover matches get no rate, in the words, the dots or their list" {
+  tab = open_tab("/?update=finals&stage=spire&band=elite&us=sovereign&them=gale")
+  expect tab.texts(css(".outlier p"))
+    == ["Without Halcyon, the 4 matches left are too few to tell."]
+  expect tab.has_text(css(".absences figcaption"), "Anyone who leaves under 20 matches has none.")
+  tab.press_in("List the dots", "enter")
+  listed = tab.texts(css(".absences li"))
+  expect listed.size == tab.count(css(".dot")) and listed.size > 0
+  expect not listed.any(it => it.contains("Halcyon"))
+  expect tab.count(css(".dot[data-tip*='Halcyon']")) == 0
+}

@@ -102,10 +102,13 @@ fn expect_evidence(tab: BrowserTab, rows: [Seat], player: Int) {
   rest = without(rows, player)
   left = if is_clear(rows, false) { edge(rest) } else { win_rate(rest) }
   tab.click(css(".mirage .pairing", text: "{rows[0].us.label} over {rows[0].them.label}"))
-  expect tab.has_text(
-    css("#inspector"),
-    "Without {handle(player)}, it's {left} in {rest.size} match",
-  )
+  words = if rest.size < 20 {
+    "the {rest.size} matches left are too few to tell."
+  } else {
+    "it's {left} in {rest.size} match"
+  }
+
+  expect tab.has_text(css("#inspector"), "Without {handle(player)}, {words}")
 }
 
 fn change(rows: [Seat], player: Int) -> Text {
