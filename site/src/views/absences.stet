@@ -4,7 +4,7 @@ import ../rules/matchup { Matchup }
 import ../rules/tally { Lens }
 import ../rules/verdict { Verdict, leads, linchpin, min_bouts_left }
 import ./doubt { why_unproven }
-import ./figures { figure, matches, score }
+import ./figures { figure, matches, score, tick_label }
 import ./scale { Scale }
 
 const tick_step = 50
@@ -78,8 +78,6 @@ fn outlier(matchup: Matchup, lens: Lens) -> Player? {
     .filter(player => matchup.without(player).played() < min_bouts_left)
     .min_by(player => matchup.without(player).played())
 }
-
-fn tick_label(edge: Int, lens: Lens) -> Text { figure(edge, lens).replace(".0", "") }
 
 fn dot_label(matchup: Matchup, player: Player, lens: Lens) -> Text {
   rest = matchup.without(player)

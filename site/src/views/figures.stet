@@ -20,6 +20,8 @@ pub fn figure(edge: Int, lens: Lens) -> Text {
   if lens == :raw { percent(even_chance + edge) } else { signed(edge) }
 }
 
+pub fn tick_label(edge: Int, lens: Lens) -> Text { figure(edge, lens).replace(".0", "") }
+
 pub fn score(total: Tally, lens: Lens) -> Text { figure(total.edge(lens), lens) }
 
 pub fn matches(count: Int) -> Text {

@@ -3,9 +3,10 @@ import ../rules/arena { Character, handle }
 import ../rules/grid { Grid }
 import ../rules/mirages { Culprit, Mirage, find_culprits }
 import ../rules/scope { Scope }
+import ../rules/tally { Lens }
 import ../rules/verdict { min_bouts, min_bouts_left }
 import ./cast { Emblem }
-import ./figures { score }
+import ./figures { score, tick_label }
 import ./filters { BenchButton }
 import ./scale { Scale }
 
@@ -44,9 +45,28 @@ pub view MirageList(
         for mirage in culprit.mirages key (mirage.us, mirage.them) {
           <Row mirage={mirage} scale={@scale} on.click={on.inspect((mirage.us, mirage.them))}/>
         }
+        for lens in Lens.all if culprit.mirages.any(it => it.lens == lens) {
+          <Axis lens={lens} scale={@scale}/>
+        }
       </div>
     }
   </section>
+}
+
+fn ticks(scale: Scale) -> List<Int> { scale.ticks(50, 6) }
+
+// The rows share one scale, which is read as a win rate or as an edge.
+view Axis(lens: Lens, scale: Scale) {
+  <div class="axis" aria-hidden="true">
+    <span class="title">
+      if lens == :raw { "Share of wins" } else { "Edge over the ratings" }
+    </span>
+    <span class="track">
+      for tick in ticks(scale) {
+        <span class="tick" style.left="{scale.at(tick)}%">{tick_label(tick, lens)}</span>
+      }
+    </span>
+  </div>
 }
 
 fn own_record(culprit: Culprit) -> Text {
@@ -68,7 +88,12 @@ view Row(mirage: Mirage, scale: Scale, on.click) {
       <Emblem character={mirage.us}/>"{mirage.us.label} over {mirage.them.label}"
     </span>
     <span class="track" aria-hidden="true">
-      <span class="even" style.left="{scale.at(0)}%"></span>
+      for tick in ticks(scale) {
+        <span
+          class={if tick == 0 { "even" } else { "gridline" }}
+          style.left="{scale.at(tick)}%"
+        ></span>
+      }
       if edge_left(mirage) is some(edge) {
         after = scale.at(edge)
         <span class="fall" style.left="{after}%" style.right="{100.0 - before}%"></span>

@@ -1,4 +1,4 @@
-import test_tabs { BrowserTab, css, open_tab }
+import test_tabs { BrowserTab, css, open_tab, wait }
 import ../model {
   Seat, blamed, edge, is_clear, pairing, seats, vanishes_without, win_rate, without,
 }
@@ -161,4 +161,32 @@ test "the other side's lead has its own bench button, unless that's an unproven 
   expect tab.texts(css(".other-side .bench")) == ["Bench Halcyon"]
   tab.visit("/?season=2&update=overhaul&us=gale&them=sovereign")
   expect tab.count(css(".other-side")) == 1 and tab.count(css(".other-side .bench")) == 0
+}
+
+test "each player's rows have their scale under them, in wins or in edges" {
+  tab = open_tab("/")
+  expect tab.texts(css(".culprit:nth-of-type(1) .axis :is(.title, .tick)"))
+    == ["Share of wins", "40%", "50%", "60%", "70%", "80%"]
+  expect tab.texts(css(".culprit:nth-of-type(2) .axis :is(.title, .tick)"))
+    == ["Edge over the ratings", "−10", "0", "+10", "+20", "+30"]
+  tab.visit("/?season=524&update=finals")
+  expect tab.texts(css(".culprit:nth-of-type(1) .title"))
+    == ["Share of wins", "Edge over the ratings"]
+}
+
+test "the scale's labels are under the rows' lines, and clear of each other" {
+  set_time_limit(120s)
+
+  tab = open_tab("/")
+  for width in [320, 641, 1057, 1265] {
+    tab.resize(width, 800)
+    wait(1s)
+    lines =
+      tab.bounding_boxes(css(".culprit:nth-of-type(1) .mirage:first-of-type :is(.even, .gridline)"))
+    labels = tab.bounding_boxes(css(".culprit:nth-of-type(1) .tick"))
+    for i, label in labels {
+      expect (label.x + label.width / 2.0 - lines[i].x).abs() < 1.0
+      expect i == 0 or not label.overlaps(labels[i - 1])
+    }
+  }
 }
