@@ -53,7 +53,10 @@ view Dashboard(
   fn narrow(next: Scope) {
     @update = next.run?.first
     @through = if next.run?.last == @update { none } else { next.run?.last }
-    (@stage, @band, @benched) = (next.stage, next.band, next.benched)
+    (@stage, @band) = (next.stage, next.band)
+
+    // Any write to the bench has the homes found again, which would double the time of a click.
+    if @benched != next.benched { @benched = next.benched }
   }
 
   fn inspect(pair: (Character, Character)) {

@@ -35,11 +35,10 @@ fn find_home(season: [Rated], us: Character, them: Character) -> Home? {
 }
 
 fn try_part(met: [Rated], total: Tally, us: Character, them: Character, part: Part) -> Home? {
-  ruling = Ruling(part.select(met), us, them)
-  if ruling.verdict != :counter { return none }
-  inside = ruling.matchup.total
+  chosen = part.select(met)
+  inside = tally(chosen, us, them)
   home = Home { us, them, part, inside, outside: total.minus(inside) }
-  if home.stands_out() { home } else { none }
+  if home.stands_out() and Ruling(chosen, us, them).verdict == :counter { home } else { none }
 }
 
 // The bar for the gap is 125 × √(1/m + 1/n). Both are squared here, and multiplied by m × n, so
