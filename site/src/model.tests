@@ -203,7 +203,10 @@ pub fn splits(rows: [Seat]) -> List<Split> {
     }
   }
 
-  for stage in Stage.all { found.push(split(rows, stage.label, it => it.stage == stage)) }
+  for stage in Stage.all {
+    found.push(split(rows, stage.label, it => it.stage == stage))
+  }
+
   found.push(split(rows, "Rookie", it => it.average_rating < 1400))
   found.push(split(rows, "Regular", it => 1400 <= it.average_rating < 1600))
   found.push(split(rows, "Elite", it => it.average_rating >= 1600))

@@ -54,3 +54,10 @@ test "a circle that never holds at once goes after a longer one" {
   ]
   expect possible_first([triangle, square], homes) == [square, triangle]
 }
+
+test "a circle of any length has an overlap or a clash" (parts: List<Part>) {
+  pairs = arrows(Character.all)
+  homes = List.filled_by(min(parts.size, pairs.size), i => home(pairs[i], parts[i]))
+  common = mixes(Scope {}).filter(mix => homes.all(it => mixes(it.scope(none)).has(mix)))
+  expect (overlap_of(Character.all, homes) is :clash(_, _)) == common.is_empty()
+}

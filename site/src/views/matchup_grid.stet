@@ -117,7 +117,8 @@ view Cell(ruling: Ruling, home: Home?, lens: Lens, is_picked: Bool, on.pick) {
   live edge = if @is_judged { @total.edge(lens) } else { 0 }
   live figure = if @total.played() == 0 { "–" } else { score(@total, lens) }
   live lone = rests_on(ruling, lens)
-  live remarks = remark(ruling, @lone) + if home is some(found) { "; counters {only_at(found)}" } else { "" }
+  live remarks = remark(ruling, @lone)
+    + if home is some(found) { "; counters {only_at(found)}" } else { "" }
 
   (us, them) = (ruling.matchup.us, ruling.matchup.them)
 
