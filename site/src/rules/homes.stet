@@ -31,7 +31,6 @@ pub fn find_homes(history: [Rated], benched: Player?) -> List<Home> {
   pairs = pairings()
   var found = List<Home>()
   for at, (us, them) in pairs {
-    invariant every home in found { is_home(home, history, benched) }
     invariant every pair: (Character, Character) {
       found.count(home => home.us == pair.0 and home.them == pair.1)
         == if has_home(history, benched, pair.0, pair.1) {
@@ -217,14 +216,10 @@ pub proof fn choosing_shows_the_counter(history: [Rated], benched: Player?, home
   claim shown.matchup.us == home.us and shown.matchup.them == home.them
   claim shown.matchup.total == home.inside
 
-  prove is_home(home, history, benched)
   prove can_be_home(history, benched, home.us, home.them, home.part)
     and has_figures(home, history, benched)
   chooses_the_inside(history, benched, home.part)
-  spec chosen = home.scope(benched).select(history)
-  prove identical(chosen, inside_of(history, benched, home.part))
-  prove is_counter_in(chosen, home.us, home.them)
-  opens_as_counter(chosen, home.us, home.them)
+  opens_as_counter(home.scope(benched).select(history), home.us, home.them)
 }
 
 proof fn opens_as_counter(chosen: [Rated], us: Character, them: Character) {

@@ -52,7 +52,6 @@ proof fn same_verdict(history: [Rated], us: Character, them: Character) {
   claim results_of(met, us, them) == results_of(history, us, them)
   claim is_counter_in(met, us, them) == is_counter_in(history, us, them)
 
-  same_counts(history, us, them, 0)
   prove every player: Player {
     results_of(others(met, player), us, them) == results_of(others(history, player), us, them)
       and met.count(it => it.bout.fields(player, us, them))
