@@ -101,3 +101,20 @@ test "on a phone, only a line that says what's chosen stays on screen, and it le
   tab.click(css(".summary .chosen"))
   expect 0.0 <= tab.bounding_box(css(".groups")).y < 400.0 and tab.is_focused(css(".groups"))
 }
+
+test "one update is stretched into a run by dragging its second handle" {
+  tab = open_tab("/?update=launch")
+  handle = css(".run input:last-child")
+  start = tab.bounding_box(handle)
+  tab.point_at(handle, 10.0, start.height / 2.0)
+  tab.pointer_down()
+  for label in ["1.1", "2.0"] {
+    target = tab.bounding_box(label)
+    x = target.x + 0.75 * target.width - tab.bounding_box(handle).x
+    tab.point_at(handle, x, start.height / 2.0)
+    expect tab.texts(css(".filters .updates [aria-pressed=true]")).last() == label
+  }
+
+  tab.pointer_up()
+  expect tab.address() == "/?update=launch&through=overhaul"
+}
