@@ -17,8 +17,8 @@ It's written in Stet, whose pages are experimental and have mostly been tried in
 ## Using it
 
 - **Click an update, a stage or a skill band** to redraw the page for just those matches.
-- **Choose a run of updates,** such as 2.0 to 2.1, with the two handles beside the updates. The
-  ladder then has the ratings from the end of the run.
+- **Choose a run of updates,** such as 2.0 to 2.1, by moving the two handles above the updates with
+  a mouse, a finger or the arrow keys. The ladder then has the ratings from the end of the run.
 - **Switch the grid** between raw wins and wins with skill removed. Click a cell, or move with the
   arrow keys, to see its evidence. An arrow with Alt, Ctrl or Meta is left to the browser.
 - **When and where** lists the counters that hold in only a part of the season. Choose one to set
@@ -28,6 +28,8 @@ It's written in Stet, whose pages are experimental and have mostly been tried in
   holds one player, and changes neither the ratings nor the answer key.
 - **The answer key** lists what was planted in the season, and whether the page found it. Replay
   the season to try other luck.
+- **On a phone** the filters scroll away with the page. A line that says what's chosen stays on
+  screen, and leads back to them.
 
 The filters, the bench, the season and the chosen matchup are in the address, so a link shares them.
 A run is written `?update=overhaul&through=finals`. A `through` is ignored unless it's after `update`.
@@ -115,7 +117,7 @@ a line for the lead that's gone.
 
 - **Luck will now and then pass for a counter,** or for a strong or weak character, among so many
   pairings and filters. So can the lead of a player who was in under a third of the matches. In
-  seasons 1 to 100, under all 100 mixes of the filters and with nobody on the bench:
+  seasons 1 to 100, under all 100 mixes of single filters and with nobody on the bench:
 
   | Stamps | Real counter | Unproven |
   |-|-|-|
@@ -123,10 +125,16 @@ a line for the lead that's gone.
   | on a lead that was planted as one player's | 100 | 266 |
   | where nothing was planted | 243 | 215 |
 
+- **Luck can make a home, or hide one.** Six are planted in each season. In seasons 1 to 100, with
+  nobody on the bench, it hid 2 of those 600, and the other 598 were found in just the planted part.
+  It made 21 more, in 20 of the seasons, so about one season in five lists a false home, and one
+  home in 30 is false. None of those was on a counter that was planted for the whole season.
+- **A home is only one part.** A counter that needs both a stage and an update gets one of them at
+  best, and having no home doesn't show that a counter holds everywhere.
 - **Ratings can't tell a player from the only character that they play.**
 - **A circle's counters may never have held at the same time.** With all updates chosen, season 1
   has a circle through Cinder over Brakka, which ended with 1.0, and Thorn over Gale, which began
-  with 2.0. Choose an update to see just its own.
+  with 2.0. That one reads "Never at once", but the page can only tell where it has found the homes.
 - **A lead that reads "too few left" may not have shrunk.** There's just too little left to tell.
 
 ## What's proved
@@ -138,13 +146,16 @@ have the rules' numbers written out, so changing a bar in the code breaks a proo
 |-|-|-|
 | Predictions | Each comes from the ladder as the earlier matches left it. Reversing a match's result, or changing anything after it, leaves both players' chances in it as they were. The two chances add up to 100%. A larger lead never gives a smaller chance, one point makes a favorite, and 400 give 90.9%. | The rest of Elo's curve is tested, on every lead that there can be. |
 | Ratings | They start at 1500. The winner gains, and the loser drops, their own step times the chance that the loser was given. A step is 48 for a player's first 30 matches, and then 12. Nobody else's rating moves. | Ratings stop at 0 and 4000. The ladder's table and chart are only tested. |
-| Filters | A view has exactly the matches of its update, stage and band, in order, with their predictions unchanged, and none of the benched player's. With the bench empty, benching someone leaves the matches that the figures "without" them are about. | With someone on the bench, those figures leave out both players, and benching the second brings the first back. That each button sets its filter, and that each panel gets the view's matches, is only tested. |
+| Filters | A view has exactly the matches of its run of updates, stage and band, in order, with their predictions unchanged, and none of the benched player's. With the bench empty, benching someone leaves the matches that the figures "without" them are about. | With someone on the bench, those figures leave out both players, and benching the second brings the first back. That each button and handle sets its filter, that the address keeps it, and that each panel gets the view's matches, is only tested. |
 | The grid | Each cell has exactly its pairing's wins, losses and predicted wins, with and without each player. Opposite cells have each other's wins and losses, their win rates add up to 100%, and their edges cancel. | |
 | Mirrors | A mirror's edge is zero, with or without skill. It's never a counter, and never listed as gone. | |
 | Counters | A pairing is a counter exactly when it meets rule 4, and each other verdict is given exactly when it's due. A counter won more than was predicted, and still did with any one player left out. Its lead is clear without each player who was in a third or more of its matches. An unproven lead names the key player whom rule 4 does. No two characters counter each other, and a counter or an unproven lead opens from the side that leads. | Which side any other pairing opens from is only tested, as are the checklist beside it, the words on why it's unproven and the line for the other side's lead. Meeting rule 4 doesn't mean that a counter isn't luck. |
 | Vanishing advantages | The list has each that meets rule 5 exactly once, under the player whom rule 6 blames, with its figures with and without them. It has no others, and never a real counter or an unproven lead. | The list's order, and the blamed player's own wins and losses, are only tested. |
 | The call | It's the one that rule 7 gives, on just the character's matches against the others. A strong character won more than was predicted, and still did with any one player left out. A weak one won less, in the same way. Either is clear without each player who was in a third or more of those matches. Each call names the player whom rule 7 says, and how often they played the character and faced it is counted exactly. | Which of several equally keen players is named isn't claimed. The words beside the call, and whether the bench is offered, are only tested. |
 | Circles | Every circle that's found is a real circle of the counters, and none is missed. | That none is listed twice, and that the shortest come first, is only tested. Its counters may come from different updates. |
+| Homes | A side has a home exactly when some part meets rule 9, and never has two. It's the part that rule 9 picks, ties included, with exactly the results inside and outside it. Under the filters for a home, the evidence opens from its side, as a real counter with the same results. Inside and outside add up to the pairing's whole season, less the bench. Homes are in the order of their parts. | The gap and its bar are compared as squares, with the m + n that all parts share left out of the ranking. The slow model uses the square roots. No filter is passed to the search. That the page passes it the whole season, that a row sets the filters, the patch notes and the order within a part are only tested. |
+| Marks and bars | The filters count as shutting out a home exactly when rule 10 says, and then none of its matches is in view. Each bar has the results that choosing it would give, and names a counter exactly when there'd be one, for the right side. | Which eleven bars there are, the mark for under 40 matches and the side shown are only tested. |
+| Circles' homes | An overlap has exactly the matches that are in all of a circle's homes, and there's none only if it has no homes or two clash. Two that are named as clashing are the circle's own, and no match can be in both. Those circles go last, and none is lost. | That homes which overlap in pairs all overlap is checked on every call, and tested on every three parts. Which clash is named first is only tested. |
 | Popularity | Each player's picks of each character are counted exactly. The characters are in order of picks, and each one's keenest player picked it most. | Adding up a character's picks, and its share of them all, is only tested. |
 
 The claims say what they mean with a few one-line functions of the code, so a slip in one of those
@@ -163,11 +174,14 @@ Beside the last column above:
 - The made-up season and its answer key, and that the analysis finds everything planted in each of
   the first ten seasons.
 
+No season that's been tried is without a home, so the words for an empty "When and where" have only
+been looked at, with a shortened history.
+
 ## What's checked as it runs
 
 An index, a sum or a range that the compiler hasn't proved safe has a guard, which stops the call
 and never gives a wrong number. A value in the address that can't be read gets its default. None of
-the rules above depends on a check at run time.
+the rules above depends on a check at run time, except the one noted for circles' homes.
 
 ## The code
 
@@ -178,11 +192,13 @@ the rules above depends on a check at run time.
 | views/ | A file for each panel, with its styles and its page tests. |
 | app.stet | The page's state, and the order of the panels. |
 
-The ladder is Stet's extra/data_table, and the look, the tooltips and the icons are Stet's too. Three
-parts that might have fit were left:
+The ladder is Stet's extra/data_table, the run's handles are its widgets/range_slider, and the look,
+the tooltips and the icons are Stet's too. These parts might have fit, and were left:
 
 - extra/data_table for the matchup grid, which is a heat map whose rows and columns have to stay in
   the same order, and not a list of records to sort or search.
+- extra/data_table for "When and where", whose few rows are buttons, read as patch notes, and have
+  a fixed order.
 - widgets/tabs for the filters and the grid's switch, which redraw the same panels and don't choose
   between them.
 - widgets/combobox for finding a player, since the ladder's own search does that.
