@@ -14,8 +14,20 @@ It's written in Stet, whose pages are experimental and have mostly been tried in
     stet prove          # proves the claims
     stet release        # writes the site to site/dist, to be served at the top of a site
 
+## An open question
+
+**Should the counter-pick ever name a lead that isn't a real counter?** It was asked for as the
+character with the largest edge. But SPEC.md and rule 4 say that a counter needs enough matches from
+several different players, and the largest edge often isn't one. In season 1, it would read
+"Countered by Vex: +15.4" for Gale, which rests on Zugzwang, and "Countered by Mochi: +64.2 in 1
+match" for Sovereign in 1.0's Rookie matches. So rule 4 is kept, and the line chooses among real
+counters (rule 12). Gale gets Thorn, at +6.5, and Sovereign gets "No counter here". To name the
+others too, the line would need other words for them, such as "Best so far".
+
 ## Using it
 
+- **Check a character** in "The commentators say" to get its call and, under that, what to pick
+  against it. Choose that line to open its evidence.
 - **Click an update, a stage or a skill band** to redraw the page for just those matches.
 - **Choose a run of updates,** such as 2.0 to 2.1, by moving the two handles above the updates with
   a mouse, a finger or the arrow keys. The ladder then has the ratings from the end of the run.
@@ -107,6 +119,15 @@ A run is written `?update=overhaul&through=finals`. A `through` is ignored unles
 11. **A bar in the evidence** has the edge and matches that choosing it would give, with the other
     filters and the bench kept. It's from the side shown, which a click keeps unless the other side
     leads there. It's marked if it has under 40 matches, or is a real counter for either side.
+12. **The counter-pick** against a character is the real counter to it, by rule 4, with the largest
+    edge in the chosen matches. Edges have skill removed, whichever way the grid is switched, and
+    are compared to a tenth. A tie goes to the pairing with more matches, and then to the first in
+    the grid. The line ends with the cell's home if the grid marks it. Choosing the line opens the
+    pairing's evidence, and leaves the filters and the bench alone. If there's no real counter, it
+    reads "No counter here", and there's nothing to choose.
+    - **Its edge and matches are exactly those of the pairing's cell** with skill removed, in the
+      same view.
+    - **A character is never named against itself.**
 
 A lead is never more than one of real, unproven and gone. But each side of a pairing is judged by
 itself, so one can win more often while the other beats the ratings. Then the first can be listed as
