@@ -49,6 +49,7 @@ view Dashboard(
   live picks = Picks(@chosen)
   live grid = Grid(@chosen)
   live homes = find_homes(@history, @benched)
+  live marked_homes = @homes.filter(home => home.part.within(@scope) is not none)
 
   fn narrow(next: Scope) {
     @update = next.run?.first
@@ -89,14 +90,20 @@ view Dashboard(
     </header>
     <Filters scope={@scope} count={@chosen.size} on.change={narrow(value)}/>
     <div class="pair">
-      <Booth grid={@grid} scope={@scope} subject={edit @subject} on.narrow={narrow(value)}/>
+      <Booth
+        grid={@grid}
+        marked_homes={@marked_homes}
+        scope={@scope}
+        subject={edit @subject}
+        on.inspect={inspect(value)}
+        on.narrow={narrow(value)}
+      />
       <PopularityChart picks={@picks}/>
     </div>
     <div class="pair trio">
       <MatchupGrid
         grid={@grid}
-        homes={@homes}
-        scope={@scope}
+        marked_homes={@marked_homes}
         lens={edit @lens}
         us={@us}
         them={@them}

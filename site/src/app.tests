@@ -320,8 +320,9 @@ test "however a matchup is opened, its verdict is in sight in a window of any sh
   set_time_limit(120s)
 
   // A benched player makes the filter bar its tallest, and it wraps differently at each width.
-  tab = open_tab("/?benched=7")
+  tab = open_tab("/?benched=7&subject=thorn")
   openers = [
+    css("button.counter-pick"),
     css(".mirage .pairing", text: "Mochi over Marina"),
     css(".arrow.lit[data-tip^='Vex'] text"),
   ]

@@ -85,7 +85,7 @@ pub fn cells(rows: [Seat], figure: fn([Seat]) -> Text) -> List<Text> {
   }))
 }
 
-// The rest of this file is README.md's rules 4 to 7, and 9.
+// The rest of this file is README.md's rules 4 to 7, 9 and 12.
 
 pub fn is_clear(rows: [Seat], is_raw: Bool) -> Bool {
   rows.size >= 40 and lead(rows, is_raw) >= max(50.0, 1250.0 / F64(rows.size).sqrt())
@@ -236,6 +236,23 @@ pub fn homes(rows: [Seat]) -> List<Split> {
     .flat_map(us => Character.all.filter(it => it != us).map(them => (us, them)))
     .filter_map(((us, them)) => home(pairing(rows, us, them)))
     .sorted_by(it => names.find(it.name) else panic("every part has a name"))
+}
+
+// The matches of the character to pick against `subject`.
+pub fn best_counter(rows: [Seat], subject: Character) -> List<Seat>? {
+  var best: List<Seat>? = none
+  for us in Character.all.filter(it => it != subject) {
+    found = pairing(rows, us, subject)
+    if verdict(found) != "Real counter" { continue }
+    if best is some(held) {
+      gap = lead(found, false) - lead(held, false)
+      if gap < 0.0 or (gap == 0.0 and found.size <= held.size) { continue }
+    }
+
+    best = found
+  }
+
+  best
 }
 
 pub fn edge_in(rows: [Seat]) -> Text { "{edge(rows)} in {rows.size.with_commas()}" }

@@ -1,7 +1,9 @@
 // Checks what the commentators say about a character.
 import icons { Icon }
 import ../rules/arena { Character, Player, handle }
+import ../rules/counter_pick { counter_pick }
 import ../rules/grid { Grid }
+import ../rules/homes { Home, home_of }
 import ../rules/reputation { Call, Reputation }
 import ../rules/scope { Scope }
 import ../rules/tally { Tally }
@@ -10,8 +12,16 @@ import ./cast { Emblem, color }
 import ./doubt { why_unproven }
 import ./figures { matches, percent, share, signed }
 import ./filters { BenchButton }
+import ./home_words { only_at }
 
-pub view Booth(grid: Grid, scope: Scope, edit subject: Character, on.narrow: Scope) {
+pub view Booth(
+  grid: Grid,
+  marked_homes: List<Home>,
+  scope: Scope,
+  edit subject: Character,
+  on.inspect: (Character, Character),
+  on.narrow: Scope,
+) {
   live reputation = Reputation(grid, @subject)
   live total = @reputation.total
   live call = @reputation.call()
@@ -59,7 +69,30 @@ pub view Booth(grid: Grid, scope: Scope, edit subject: Character, on.narrow: Sco
         <BenchButton player={player} scope={scope} on.narrow={on.narrow(value)}/>
       }
     </footer>
+    <CounterLine
+      grid={grid}
+      marked_homes={marked_homes}
+      subject={@subject}
+      on.choose={on.inspect((value, @subject))}
+    />
   </section>
+}
+
+view CounterLine(grid: Grid, marked_homes: List<Home>, subject: Character, on.choose: Character) {
+  if counter_pick(grid, subject) is some(pick) {
+    <button class="counter-pick plain" on.click={on.choose(pick.character)}>
+      <Emblem character={pick.character}/>
+      <span>
+        "Countered by " <strong>{pick.character.label}</strong>
+        ": " <strong class="ahead">{signed(pick.edge)}</strong>
+        " in {matches(pick.played)}"
+        if home_of(marked_homes, pick.character, subject) is some(home) { ", {only_at(home)}" }
+      </span>
+      <Icon name={icons.chevron_right}/>
+    </button>
+  } else {
+    <p class="counter-pick">"No counter here"</p>
+  }
 }
 
 // That's someone whom the call rests on, or who played a good part of the matches.

@@ -1,7 +1,7 @@
 import test_tabs { BrowserTab, css, open_tab }
 import ../model {
-  Seat, blamed, call, doubt_about, doubted, edge, is_clear, predicted_rate, seats, win_rate,
-  without,
+  Seat, best_counter, blamed, call, doubt_about, doubted, edge, edge_in, is_clear, predicted_rate,
+  seats, win_rate, without,
 }
 import ../season/secrets { champion, victim }
 
@@ -178,4 +178,148 @@ test "a call that rests on someone who mostly played the character is that playe
   tab = open_tab("/?season=8&update=hotfix&stage=harbor&band=elite&subject=gale")
   expect tab.texts(css(".call")) == ["Weak player Those losses come from who was playing."]
   expect tab.texts(css(".facts dt"))[2] == "Without Zugzwang"
+}
+
+fn counter_line(tab: BrowserTab) -> Text { tab.texts(css(".counter-pick")).join(" | ") }
+
+test "the counter-pick follows the character being checked, and always has skill removed" {
+  tab = open_tab("/?subject=thorn")
+  expect counter_line(tab) == "Countered by Vex: +18.4 in 1,021 matches"
+  expect tab.attribute(css(".counter-pick .emblem"), "style")
+    == tab.attribute(css("[aria-label='Check Vex'] .emblem"), "style")
+
+  tab.click("Raw wins")
+  expect counter_line(tab) == "Countered by Vex: +18.4 in 1,021 matches"
+  tab.click("Check Cinder")
+  expect counter_line(tab) == "Countered by Marina: +14.7 in 1,198 matches"
+}
+
+test "the counter-pick follows the filters, and ends with its home" {
+  tab = open_tab("/?subject=brakka")
+  expect counter_line(tab) == "Countered by Thorn: +14.5 in 1,269 matches"
+  tab.click("1.0")
+  expect counter_line(tab) == "Countered by Cinder: +18.6 in 381 matches, only in 1.0"
+  expect tab.texts(css("#cell-thorn-brakka")) == ["+17.7"]
+}
+
+test "the counter-pick leaves out a home that the filters shut out, as the grid does" {
+  tab = open_tab("/?season=3&subject=gale&update=launch&stage=spire&us=thorn&them=gale")
+  expect tab.has_text(css(".inspector .homes"), "Thorn counters Gale only in 2.0 to 2.1")
+  expect tab.count(css("#cell-thorn-gale .home-mark")) == 0
+  expect counter_line(tab) == "Countered by Thorn: +15.7 in 83 matches"
+}
+
+test "a tenth of a point decides the counter-pick, ahead of more matches" {
+  tab = open_tab("/?subject=thorn&update=overhaul&through=finals")
+  expect counter_line(tab) == "Countered by Vex: +17.4 in 582 matches"
+  expect tab.name_of(css("#cell-cinder-thorn")).contains("+17.3, a real counter over 705 matches")
+  tab.click("2.1")
+  expect counter_line(tab) == "Countered by Cinder: +17.9 in 355 matches, only in 2.0 to 2.1"
+}
+
+test "a tie for the counter-pick goes to the pairing with more matches" {
+  tab = open_tab("/?season=6&subject=thorn&update=finals")
+  expect counter_line(tab) == "Countered by Cinder: +12.8 in 345 matches, only in 2.0 to 2.1"
+  expect tab.name_of(css("#cell-vex-thorn")).contains("+12.8, a real counter over 323 matches")
+}
+
+test "a mouse, a finger or the keyboard opens the counter-pick's evidence, and keeps the filters" {
+  tab = open_tab("/?subject=vex&stage=harbor")
+  line = "Countered by Marina: +15.2 in 296 matches, only at the Harbor"
+  match each("click", "tap", "enter", "space") {
+    "click" => tab.click(line)
+    "tap" => tab.tap(line)
+    key => tab.press_in(line, key)
+  }
+
+  expect tab.is_focused(css("#inspector"))
+  expect tab.texts(css(".inspector .name")) == ["Marina", "Vex"]
+  expect tab.texts(css(".inspector .stamp")) == ["Real counter"]
+  found = tab.texts(css(".checklist strong"))
+  expect (found[2], found[0]) == ("+15.2", "296")
+  expect tab.address() == "/?subject=vex&stage=harbor&us=marina"
+}
+
+test "choosing a counter-pick doesn't narrow the filters to its home, or switch the grid" {
+  tab = open_tab("/?subject=vex&lens=raw")
+  tab.click("Countered by Brakka: +14.2 in 841 matches")
+  tab.click("Check Gale")
+  tab.click("Countered by Thorn: +6.5 in 1,506 matches, only in 2.0 to 2.1")
+  expect tab.address() == "/?subject=gale&lens=raw&us=thorn&them=gale"
+}
+
+test "the counter-pick follows the bench, and choosing it leaves the bench alone" {
+  tab = open_tab("/?subject=marina&benched=10")
+  tab.click("Countered by Gale: +15.7 in 1,361 matches")
+  expect tab.texts(css(".inspector .name")) == ["Gale", "Marina"]
+  expect tab.texts(css(".benched")) == ["Without Quasar"]
+}
+
+test "with nobody ahead of a character, there's no counter-pick to choose" {
+  tab = open_tab("/?subject=sovereign&update=overhaul&stage=dojo")
+  expect counter_line(tab) == "No counter here"
+  expect tab.count(css("button.counter-pick, .counter-pick *")) == 0
+}
+
+test "a lead that isn't a real counter is never the counter-pick, however large" {
+  (query, cell, lead, line) = each(
+    (
+      "subject=gale",
+      "vex-gale",
+      "+15.4, rests on Zugzwang",
+      "Countered by Thorn: +6.5 in 1,506 matches, only in 2.0 to 2.1",
+    ),
+    ("update=launch&band=rookie", "mochi-sovereign", "+64.2, only 1 match", "No counter here"),
+    (
+      "subject=marina&update=launch&stage=dojo",
+      "mochi-marina",
+      "+22.0, unproven",
+      "No counter here",
+    ),
+    ("subject=sovereign", "gale-sovereign", "+1.1, 666 matches", "No counter here"),
+  )
+  tab = open_tab("/?{query}")
+  expect tab.name_of(css("#cell-{cell}")).contains(lead)
+  expect counter_line(tab) == line
+}
+
+test "every character's counter-pick is the model's, with a home just where the grid marks one" {
+  set_time_limit(120s)
+
+  all = seats()
+  for (address, rows) in [
+    ("/", all),
+    ("/?benched=7", without(all, victim)),
+    ("/?band=elite", all.filter(it => it.average_rating >= 1600)),
+    (
+      "/?update=hotfix&through=overhaul&stage=harbor",
+      all.filter(it => it.update is :hotfix | :overhaul and it.stage == :harbor),
+    ),
+  ] {
+    tab = open_tab(address)
+    for subject in Character.all {
+      tab.click("Check {subject.label}")
+      best = best_counter(rows, subject) else {
+        expect counter_line(tab) == "No counter here"
+        continue
+      }
+
+      (_, home) = tab.name_of(css("#cell-{best[0].us.name}-{subject.name}")).cut_text("; counters")
+      ending = if home is some(words) { ",{words}" } else { "" }
+      expect counter_line(tab) == "Countered by {best[0].us.label}: {edge_in(best)} matches{ending}"
+    }
+  }
+}
+
+test "on a phone, all of a long counter-pick shows under the call" {
+  width = each(320, 390)
+  tab = open_tab("/?subject=cinder&band=rookie")
+  tab.resize(width, 800)
+  expect counter_line(tab) == "Countered by Mochi: +18.2 in 172 matches, only in Rookie matches"
+  expect not tab.overflows_horizontally(css("html, .booth, .counter-pick, .counter-pick > span"))
+
+  (above, line) = (tab.bounding_box(css(".call")), tab.bounding_box(css(".counter-pick")))
+  words = tab.bounding_box(css(".counter-pick > span:not(.emblem)"))
+  expect above.y + above.height <= line.y and line.x + line.width <= F64(width)
+  expect line.y <= words.y and words.y + words.height <= line.y + line.height
 }

@@ -4,7 +4,6 @@ import ../rules/arena { Character, Player, cast_size, handle }
 import ../rules/grid { Grid }
 import ../rules/homes { Home, home_of }
 import ../rules/mirages { mirage_in }
-import ../rules/scope { Scope }
 import ../rules/tally { Lens }
 import ../rules/verdict { Ruling, min_bouts }
 import ./cast { Emblem }
@@ -13,15 +12,12 @@ import ./home_words { only_at }
 
 pub view MatchupGrid(
   grid: Grid,
-  homes: List<Home>,
-  scope: Scope,
+  marked_homes: List<Home>,
   edit lens: Lens,
   us: Character,
   them: Character,
   on.pick: (Character, Character),
 ) {
-  live marked = homes.filter(home => home.part.within(scope) is not none)
-
   fn step(press: KeyEvent, down: Int, right: Int) {
     // With one of these held, an arrow is a shortcut of the browser's, such as Back.
     if press.alt or press.ctrl or press.meta { return }
@@ -73,7 +69,7 @@ pub view MatchupGrid(
           for column in Character.all {
             <Cell
               ruling={grid.at(row, column)}
-              home={home_of(@marked, row, column)}
+              home={home_of(marked_homes, row, column)}
               lens={@lens}
               is_picked={row == us and column == them}
               on.pick={on.pick((row, column))}
