@@ -141,7 +141,7 @@ h3 { font-size: 1.25rem; line-height: 1.2 }
 
 /* At these widths the filter bar wraps, and whatever is scrolled to has to clear it. */
 @media (40rem < width <= 79rem) {
-  :root { scroll-padding-top: 11.5rem }
+  :root { scroll-padding-top: 12.35rem }
 }
 
 @media (max-width: 66rem) {

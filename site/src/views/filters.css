@@ -19,19 +19,19 @@
 .chosen { display: none }
 .count { font-weight: 600; white-space: nowrap }
 
-.updates { position: relative; --button-width: 2.75rem; padding-top: 1.5rem }
+.updates { position: relative; --button-width: 2.75rem; --hint-height: 0.85rem; padding-top: calc(var(--hint-height) + 1.5rem) }
 .updates .choices button { width: var(--button-width); padding: 0 }
 .updates .choices button:first-child { width: 3.6rem }
+
+.run, .run-hint { position: absolute; right: 3px; width: calc(4 * var(--button-width) + 6px) }
+.run-hint { top: 0; color: var(--dim); font-size: 0.72rem; line-height: var(--hint-height); text-align: center; white-space: nowrap }
 
 /* A handle is half as wide as a button, so the two of them span just the updates in the run. */
 .run {
   --thumb-width: calc(var(--button-width) / 2);
   --ring: #8f9aff;
   --input: var(--rule);
-  position: absolute;
-  top: 0;
-  right: 3px;
-  width: calc(4 * var(--button-width) + 6px);
+  top: var(--hint-height);
 }
 
 .run :global(input::-webkit-slider-thumb) { width: var(--thumb-width); border-radius: 5px }
@@ -45,7 +45,7 @@
 @media (width > 40rem) {
   .filters { gap: 0.4rem 0.9rem; align-items: end; padding-block: 0.4rem }
   .group { flex-direction: column; gap: 0.1rem; align-items: start }
-  .updates { padding-top: 0.3rem }
+  .updates { padding-top: calc(var(--hint-height) + 0.3rem) }
   .summary { min-height: 2.4rem }
 }
 

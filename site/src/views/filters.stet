@@ -118,9 +118,11 @@ view RunSlider(run: Run?, on.choose: Run?) {
     @ends = ends_of(run)
   }
 
+  <span class="run-hint" id="run-hint">"Drag to choose a run of updates"</span>
   <range_slider.Slider
     class="run"
     aria-label="Run of updates"
+    aria-describedby="run-hint"
     low_label="From update {@held.first.label}"
     high_label="To update {@held.last.label}"
     max={all_updates.high}

@@ -55,6 +55,16 @@ test "the handles follow the buttons, and mean all the updates at the season's e
   expect pressed(tab) == ["All", "All", "All"] and tab.is_disabled("Reset")
 }
 
+test "a few words just above the handles say what they're for, at any width" {
+  tab = open_tab("/")
+  tab.resize(each(320, 390, 641, 1280), 800)
+  expect tab.is_visible("Drag to choose a run of updates")
+  expect not tab.overflows_horizontally(css(".run-hint"))
+
+  (hint, handles) = (tab.bounding_box(css(".run-hint")), tab.bounding_box(css(".run")))
+  expect hint.x == handles.x and (handles.y - hint.y - hint.height).abs() < 1.0
+}
+
 test "a mouse or a finger drags a handle to the update that it's lined up with" {
   (is_touch, width) = each((false, 1280), (true, 390))
   tab = open_tab("/")
