@@ -30,19 +30,17 @@ footer { display: flex; flex-wrap: wrap; gap: 0.6rem; align-items: center; justi
 .stamp.weak_character { background: var(--behind); color: var(--night) }
 .stamp:is(.strong_player, .weak_player, .strong_opponent, .weak_opponent) { background: var(--lone); color: var(--night) }
 
-.counter-pick {
-  display: flex;
-  gap: 0.6rem;
-  align-items: center;
-  min-height: 2.75rem;
+.counter-pick { display: flex; gap: 0.6rem; align-items: center; min-height: 2.75rem }
+p.counter-pick { color: var(--dim) }
+
+button.counter-pick {
   padding: 0.4rem 0.7rem;
   border: 1px solid var(--rule);
   border-radius: 8px;
+  background: var(--well);
   text-align: left;
 }
 
-p.counter-pick { color: var(--dim) }
-button.counter-pick { background: var(--well) }
 button.counter-pick:hover { background: var(--rule) }
 .counter-pick > :global(svg) { flex: none; margin-left: auto; color: var(--dim) }
 
