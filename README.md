@@ -156,6 +156,8 @@ a line for the lead that's gone.
 - **A circle's counters may never have held at the same time.** With all updates chosen, season 1
   has a circle through Cinder over Brakka, which ended with 1.0, and Thorn over Gale, which began
   with 2.0. That one reads "Never at once", but the page can only tell where it has found the homes.
+- **"No counter here" doesn't mean that nobody is ahead.** Under narrow filters, few pairings have
+  enough matches to be a counter. The grid still shows every edge.
 - **A lead that reads "too few left" may not have shrunk.** There's just too little left to tell.
 
 ## What's proved
@@ -173,6 +175,7 @@ have the rules' numbers written out, so changing a bar in the code breaks a proo
 | Counters | A pairing is a counter exactly when it meets rule 4, and each other verdict is given exactly when it's due. A counter won more than was predicted, and still did with any one player left out. Its lead is clear without each player who was in a third or more of its matches. An unproven lead names the key player whom rule 4 does. No two characters counter each other, and a counter or an unproven lead opens from the side that leads. | Which side any other pairing opens from is only tested, as are the checklist beside it, the words on why it's unproven and the line for the other side's lead. Meeting rule 4 doesn't mean that a counter isn't luck. |
 | Vanishing advantages | The list has each that meets rule 5 exactly once, under the player whom rule 6 blames, with its figures with and without them. It has no others, and never a real counter or an unproven lead. | The list's order, and the blamed player's own wins and losses, are only tested. |
 | The call | It's the one that rule 7 gives, on just the character's matches against the others. A strong character won more than was predicted, and still did with any one player left out. A weak one won less, in the same way. Either is clear without each player who was in a third or more of those matches. Each call names the player whom rule 7 says, and how often they played the character and faced it is counted exactly. | Which of several equally keen players is named isn't claimed. The words beside the call, and whether the bench is offered, are only tested. |
+| The counter-pick | Someone is named exactly when the character has a real counter, and it's the one that rule 12 picks, ties included. It's never the character itself. Its edge and matches are exactly its cell's, with skill removed. It has 40 matches and 4 players on each side, and won more than was predicted with any one player left out. The pairing's evidence opens from its side, as a real counter with the same results. | That the line is given the view's grid, its words, its emblem and its home are only tested. So is that choosing it opens that pairing, and leaves the filters and the bench alone. |
 | Circles | Every circle that's found is a real circle of the counters, and none is missed. | That none is listed twice, and that the shortest come first, is only tested. Its counters may come from different updates. |
 | Homes | A side has a home exactly when some part meets rule 9, and never has two. It's the part that rule 9 picks, ties included, with exactly the results inside and outside it. Under the filters for a home, the evidence opens from its side, as a real counter with the same results. Inside and outside add up to the pairing's whole season, less the bench. Homes are in the order of their parts. | The gap and its bar are compared as squares, with the m + n that all parts share left out of the ranking. The slow model uses the square roots. No filter is passed to the search. That the page passes it the whole season, that a row sets the filters, the patch notes and the order within a part are only tested. |
 | Marks and bars | The filters count as shutting out a home exactly when rule 10 says, and then none of its matches is in view. Each bar has the results that choosing it would give, and names a counter exactly when there'd be one, for the right side. | Which eleven bars there are, the mark for under 40 matches and the side shown are only tested. |
