@@ -162,37 +162,45 @@ a line for the lead that's gone.
 
 ## What's proved
 
-These hold for any history of matches, for calls that return. The claims are in site/src/rules, and
-have the rules' numbers written out, so changing a bar in the code breaks a proof.
+The proofs are about the calculations in site/src/rules, and hold for any history of matches. Their
+claims have the rules' numbers written out, so changing a threshold in the code breaks a proof.
+Three gaps apply to every row below:
+
+- **Nothing on the screen is proved.** It's only tested that each button, handle and link makes the
+  right choice, that each panel is given the right matches, and that it shows the answer with the
+  right words and marks.
+- **Meeting a rule doesn't make a finding true.** A counter, a call, a counter-pick or a home can
+  still be luck, or the work of a player who was in under a third of the matches. See "Its limits".
+- **It isn't proved that a calculation finishes,** only that it's right when it does.
 
 | About | What's proved | Where the proof stops |
 |-|-|-|
-| Predictions | Each comes from the ladder as the earlier matches left it. Reversing a match's result, or changing anything after it, leaves both players' chances in it as they were. The two chances add up to 100%. A larger lead never gives a smaller chance, one point makes a favorite, and 400 give 90.9%. | The rest of Elo's curve is tested, on every lead that there can be. |
-| Ratings | They start at 1500. The winner gains, and the loser drops, their own step times the chance that the loser was given. A step is 48 for a player's first 30 matches, and then 12. Nobody else's rating moves. | Ratings stop at 0 and 4000. The ladder's table and chart are only tested. |
-| Filters | A view has exactly the matches of its run of updates, stage and band, in order, with their predictions unchanged, and none of the benched player's. With the bench empty, benching someone leaves the matches that the figures "without" them are about. | With someone on the bench, those figures leave out both players, and benching the second brings the first back. That each button and handle sets its filter, that the address keeps it, and that each panel gets the view's matches, is only tested. |
+| Predictions | Each comes from the ratings that the earlier matches left. Reversing a match's result, or changing anything after it, leaves both players' chances in it as they were. The two chances add up to 100%. A larger lead in rating never gives a smaller chance. A lead of one point makes a player the favorite, and a lead of 400 gives 90.9%. | The chances for other leads are only tested, on every lead that there can be. |
+| Ratings | They start at 1500. After a match, the winner's goes up and the loser's goes down, by the chance that the loser was given times 48, or times 12 once that player has had 30 matches. Ratings stop at 0 and 4000. Nobody else's moves. | The ratings, ranks and records in the ladder's table and chart are only tested. |
+| Filters | They choose exactly the matches in their updates, stage and band, less the benched player's, and change no prediction. With the bench empty, benching a player leaves just the matches that the figures "without" them were about. | That last part doesn't hold if someone is on the bench already. The figures then leave out both players, but benching the second brings the first back. |
 | The grid | Each cell has exactly its pairing's wins, losses and predicted wins, with and without each player. Opposite cells have each other's wins and losses, their win rates add up to 100%, and their edges cancel. | |
 | Mirrors | A mirror's edge is zero, with or without skill. It's never a counter, and never listed as gone. | |
-| Counters | A pairing is a counter exactly when it meets rule 4, and each other verdict is given exactly when it's due. A counter won more than was predicted, and still did with any one player left out. Its lead is clear without each player who was in a third or more of its matches. An unproven lead names the key player whom rule 4 does. No two characters counter each other, and a counter or an unproven lead opens from the side that leads. | Which side any other pairing opens from is only tested, as are the checklist beside it, the words on why it's unproven and the line for the other side's lead. Meeting rule 4 doesn't mean that a counter isn't luck. |
-| Vanishing advantages | The list has each that meets rule 5 exactly once, under the player whom rule 6 blames, with its figures with and without them. It has no others, and never a real counter or an unproven lead. | The list's order, and the blamed player's own wins and losses, are only tested. |
-| The call | It's the one that rule 7 gives, on just the character's matches against the others. A strong character won more than was predicted, and still did with any one player left out. A weak one won less, in the same way. Either is clear without each player who was in a third or more of those matches. Each call names the player whom rule 7 says, and how often they played the character and faced it is counted exactly. | Which of several equally keen players is named isn't claimed. The words beside the call, and whether the bench is offered, are only tested. |
-| The counter-pick | Someone is named exactly when the character has a real counter, and it's the one that rule 12 picks, ties included. It's never the character itself. Its edge and matches are exactly its cell's, with skill removed. It has 40 matches and 4 players on each side, and won more than was predicted with any one player left out. The pairing's evidence opens from its side, as a real counter with the same results. | That the line is given the view's grid, its words, its emblem and its home are only tested. So is that choosing it opens that pairing, and leaves the filters and the bench alone. |
-| Circles | Every circle that's found is a real circle of the counters, and none is missed. | That none is listed twice, and that the shortest come first, is only tested. Its counters may come from different updates. |
-| Homes | A side has a home exactly when some part meets rule 9, and never has two. It's the part that rule 9 picks, ties included, with exactly the results inside and outside it. Under the filters for a home, the evidence opens from its side, as a real counter with the same results. Inside and outside add up to the pairing's whole season, less the bench. Homes are in the order of their parts. | The gap and its bar are compared as squares, with the m + n that all parts share left out of the ranking. The slow model uses the square roots. No filter is passed to the search. That the page passes it the whole season, that a row sets the filters, the patch notes and the order within a part are only tested. |
-| Marks and bars | The filters count as shutting out a home exactly when rule 10 says, and then none of its matches is in view. Each bar has the results that choosing it would give, and names a counter exactly when there'd be one, for the right side. | Which eleven bars there are, the mark for under 40 matches and the side shown are only tested. |
-| Circles' homes | An overlap has exactly the matches that are in all of a circle's homes, and there's none only if it has no homes or two clash. Two that are named as clashing are the circle's own, and no match can be in both. Those circles go last, and none is lost. | That homes which overlap in pairs all overlap is checked on every call, and tested on every three parts. Which clash is named first is only tested. |
+| Counters | A pairing is a counter exactly when it meets rule 4, and gets each other verdict exactly when it's due. A counter won more than was predicted, and still did with any one player left out. Its lead is clear without each key player. An unproven lead names the player whom rule 4 says. No two characters counter each other. The evidence for a counter or an unproven lead opens from the side that leads. | Which side any other pairing opens from is only tested, as is the checklist in the evidence. |
+| Vanishing advantages | Each that meets rule 5 is listed exactly once, under the player whom rule 6 blames, with its figures with and without them. Nothing else is listed, and never a real counter or an unproven lead. | The list's order, and the blamed player's own wins and losses, are only tested. |
+| The call | It's the one that rule 7 gives, from just the character's matches against the others. A strong character won more than was predicted, and a weak one less, even with any one player left out. Either is clear without each key player. Each call names the player whom rule 7 says, and counts exactly how often they played the character and faced it. | If several players tie for playing the character most, any of them may be named. The commentators' headline, and whether the bench is offered, are only tested. |
+| The counter-pick | A character is named exactly when there's a real counter, and it's the one that rule 12 picks, ties included. No character is named against itself. The edge and matches are exactly its cell's, with skill removed. That pairing's evidence shows the same real counter, with the same results. | The home at the end of the line is only tested. The figures before it are for all the chosen matches, and not just the home's. |
+| Circles | Every circle that's found is a real circle of the counters, and none is missed. | That none is listed twice, and that the shortest come first, is only tested. A circle's counters may come from different updates. |
+| Homes | One character has a home against another exactly when some part of the season meets rule 9, and never has two. It's the part that rule 9 picks, ties included. The results inside and outside it are exact, and add up to the pairing's whole season, less the bench. With the filters set to a home, the evidence shows a real counter with the same results. Homes are listed in the order of their parts. | "Only in 1.0" means that the other matches, taken together, have an edge under +5. Some of them can still show a real counter under other filters. That no filter changes a home is only tested, as are the patch notes and the order within a part. |
+| Marks and bars | The filters count as shutting out a home exactly when rule 10 says, and then none of its matches is chosen. Each bar in the evidence has the results that choosing it would give, and names a counter exactly when there'd be one, for the right side. | That the grid marks just the homes that aren't shut out is only tested. So are which bars there are, the mark for under 40 matches and the side shown. |
+| Circles' homes | Where a circle's homes overlap, the overlap has exactly the matches that are in all of them. "Never at once" names two of the circle's own homes, and no match can be in both. A circle gets neither only if it has no homes. Those that are "Never at once" go last, and none is lost. | This is about the homes, and a counter can turn up outside its home. If no two homes clash, they all overlap: that's checked on every call, and tested on every three parts. Which clash is named first is only tested. |
 | Popularity | Each player's picks of each character are counted exactly. The characters are in order of picks, and each one's keenest player picked it most. | Adding up a character's picks, and its share of them all, is only tested. |
 
-The claims say what they mean with a few one-line functions of the code, so a slip in one of those
-could change both: `Bout.is_win`, `Bout.has`, `Bout.fields`, `Ladder.rating`, `Grid.at`,
-`Grid.total`, `Grid.is_counter`, `Picks.by` and `Picks.of`. The tests cover them.
+The claims rely on a few one-line functions that the code uses too, so a slip in one of those could
+change both: `Bout.is_win`, `Bout.has`, `Bout.fields`, `Ladder.rating`, `Grid.at`, `Grid.total`,
+`Grid.is_counter`, `Picks.by` and `Picks.of`. The tests cover them.
 
 ## What's only tested
 
 Beside the last column above:
 
-- Everything that's drawn, since no claim is about a view. Page tests read back the figures,
-  verdicts, ticks, calls, lists and drawings, and compare most of them with site/src/model.tests, a
-  plain version that shares no code with the rules.
+- Everything on the screen. Page tests read back the figures, verdicts, ticks, calls, lists and
+  drawings, and compare most of them with site/src/model.tests, a plain version that shares no code
+  with the rules.
 - That the grid leaves the browser its shortcuts. No arrow with Alt, Ctrl or Meta moves a cell, but
   Alt+Down is the only one that a test can see the browser act on.
 - The made-up season and its answer key, and that the analysis finds everything planted in each of
