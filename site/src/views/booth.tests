@@ -180,6 +180,53 @@ test "a call that rests on someone who mostly played the character is that playe
   expect tab.texts(css(".facts dt"))[2] == "Without Zugzwang"
 }
 
+// The third figure's heading and rate, and then the offer of the bench, if there is one.
+fn named_in(tab: BrowserTab) -> List<Text> {
+  [tab.texts(css(".facts dt"))[2], tab.texts(css(".facts .rate"))[2]]
+    + tab.texts(css(".booth .bench"))
+}
+
+test "losses that are just skill are put down to the opponent behind them, and not to a helper" {
+  tab = open_tab("/?update=launch&band=elite&subject=mochi")
+  expect tab.texts(css(".call")) == [
+    "Strong opponent Those losses come from one opponent beating it. Halcyon faced Mochi in 89 matches and played it in 0.",
+  ]
+  expect named_in(tab) == ["Without Halcyon", "49.3%", "Bench Halcyon"]
+  expect tab.texts(css(".facts .note"))[2]
+    == "Halcyon was on one side or the other in 16.3% of those matches."
+
+  tab.click(css(".booth .bench"))
+  expect tab.texts(css(".call .stamp")) == ["Neither"]
+  expect tab.texts(css(".facts .rate"))[0] == "49.3%"
+  expect tab.texts(css(".facts .note"))[0] == "of its 458 matches against other characters."
+
+  tab.visit("/?band=elite&subject=thorn")
+  expect tab.texts(css(".call .stamp")) == ["Strong opponent"]
+  expect tab.has_text(css(".call"), "Halcyon faced Thorn in 498 matches")
+  expect tab.texts(css(".facts .rate"))[0] == "40.0%"
+  expect named_in(tab) == ["Without Halcyon", "46.7%", "Bench Halcyon"]
+}
+
+test "wins that are just one player's skill are that player's" {
+  (address, name, rate) =
+    each(("/", "Halcyon", "49.6%"), ("/?band=regular&subject=gale", "Zugzwang", "47.5%"))
+  tab = open_tab(address)
+  expect tab.texts(css(".call")) == ["Strong player Those wins come from who was playing."]
+  expect named_in(tab) == ["Without {name}", rate, "Bench {name}"]
+}
+
+test "losses that hold up without every player are blamed on nobody, and nobody is benched" {
+  (query, rate, name, rate_without) = each(
+    ("subject=brakka", "41.6%", "Fennec", "41.4%"),
+    ("update=finals&stage=foundry&subject=gale", "44.3%", "Zugzwang", "41.1%"),
+  )
+  tab = open_tab("/?{query}")
+  expect tab.texts(css(".call"))
+    == ["Weak player Those losses come from who was playing. No one player explains them."]
+  expect tab.texts(css(".facts .rate"))[0] == rate
+  expect named_in(tab) == ["Without {name}", rate_without]
+}
+
 fn counter_line(tab: BrowserTab) -> Text { tab.texts(css(".counter-pick")).join(" | ") }
 
 test "the counter-pick follows the character being checked, and always has skill removed" {
