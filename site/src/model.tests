@@ -134,7 +134,7 @@ pub fn doubt_about(rows: [Seat], player: Int) -> Text {
 // The player without whom a pairing's advantage vanishes.
 pub fn vanishes_without(rows: [Seat]) -> Int? { blamed(rows, not is_clear(rows, false)) }
 
-fn is_just_skill(rows: [Seat]) -> Bool {
+pub fn is_just_skill(rows: [Seat]) -> Bool {
   is_clear(rows, true) and lead(rows, false) < lead(rows, true) / 2.0
 }
 
@@ -181,8 +181,17 @@ pub fn call(rows: [Seat], character: Character) -> Str {
     return if doubted(theirs) is none { "Weak character" } else { "Unproven" }
   }
 
-  if is_just_skill(ours) { return "Strong player" }
-  if is_just_skill(theirs) { "Weak player" } else { "Neither" }
+  if is_just_skill(ours) {
+    is_faced = blamed(ours, true) is some(player) and is_opponent(ours, player)
+    return if is_faced { "Weak opponent" } else { "Strong player" }
+  }
+
+  if is_just_skill(theirs) {
+    is_faced = blamed(theirs, true) is some(player) and is_opponent(ours, player)
+    return if is_faced { "Strong opponent" } else { "Weak player" }
+  }
+
+  "Neither"
 }
 
 // A part of the season, under the name that the page gives it.

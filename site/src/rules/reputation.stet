@@ -3,7 +3,7 @@ import ./arena { Character, Player, cast_size, everyone, player_count }
 import ./grid { Grid }
 import ./matchup { others }
 import ./ratings { Rated }
-import ./tally { Results, Tally, edges_cancel, results_of }
+import ./tally { Lens, Results, Tally, edges_cancel, results_of }
 import ./verdict {
   is_ahead, is_clear, is_confirmed, is_in_doubt, is_kept, is_mostly_skill, leads, leads_by_skill,
   min_bouts, survives,
@@ -157,6 +157,22 @@ pub fn Reputation.named(self) -> Player? {
   if @doubted_player() is some(player) { player } else { @star() }
 }
 
+// The player whom the booth offers to bench. That's someone whom the call rests on, or who played a
+// good part of the matches.
+pub fn Reputation.to_bench(self) -> Player? {
+  claim if result is not none { result == @named() }
+
+  // A call that's put down to the players offers just the one whom rule 6 blames.
+  claim if @call() is :strong_player | :weak_player | :weak_opponent | :strong_opponent {
+    result == @linchpin()
+  }
+
+  player = try @named()
+  is_worth_it =
+    @linchpin() == player or @doubted_player() == player or 4 * @played_by[player] > @total.played()
+  if is_worth_it { player } else { none }
+}
+
 pub type Call =
   | too_few_matches
   | strong_character
@@ -214,15 +230,25 @@ pub fn Reputation.call(self) -> Call {
 
 spec fn is_behind(total: Tally) -> Bool { 1000 * total.wins < total.expected }
 
-// Whether there's a clear lead or deficit against the ratings, which doesn't hold up without
-// `player`.
+// Whether the call is about a lead or a deficit in raw wins, with none against the ratings.
+spec fn Reputation.is_about_skill(self) -> Bool {
+  (ours, theirs) = (@total.results(), @total.results().flipped())
+  not is_clear(ours, :adjusted)
+    and not is_clear(theirs, :adjusted)
+    and (is_mostly_skill(ours) or is_mostly_skill(theirs))
+}
+
+// Whether the call is about a clear lead or deficit, which doesn't hold up without `player`.
 spec fn Reputation.rests_on(self, player: Player) -> Bool {
   opaque
 
   (ours, rest) = (@total.results(), @without[player].results())
-  (is_clear(ours, :adjusted) and not is_kept(ours, rest, :adjusted))
-    or (is_clear(ours.flipped(), :adjusted)
-      and not is_kept(ours.flipped(), rest.flipped(), :adjusted))
+  lens = if @is_about_skill() { Lens.raw } else { Lens.adjusted }
+  is_lost(ours, rest, lens) or is_lost(ours.flipped(), rest.flipped(), lens)
+}
+
+spec fn is_lost(total: Results, rest: Results, lens: Lens) -> Bool {
+  is_clear(total, lens) and not is_kept(total, rest, lens)
 }
 
 // Whether there's a clear lead or deficit against the ratings, and `player` is a key player without
@@ -259,19 +285,38 @@ spec fn Reputation.deserves(self, call: Call) -> Bool {
   stays_under = every rest in @without { is_kept(theirs, rest.results().flipped(), :adjusted) }
   is_proven = every player: Player { not @hangs_on(player) }
   is_as_predicted = ours.played() >= 40 and not is_over and not is_under
+  players_won = (is_over and not stays_over) or (is_as_predicted and is_mostly_skill(ours))
+  players_lost = (is_under and not stays_under) or (is_as_predicted and is_mostly_skill(theirs))
   match call {
     :too_few_matches => ours.played() < 40
     :strong_character => is_over and stays_over and is_proven
-    :strong_player => (is_over and not stays_over and not @blames_an_opponent())
-      or (is_as_predicted and is_mostly_skill(ours))
+    :strong_player => players_won and not @blames_an_opponent()
     :weak_character => is_under and stays_under and is_proven
-    :weak_player => (is_under and not stays_under and not @blames_an_opponent())
-      or (is_as_predicted and is_mostly_skill(theirs))
-    :weak_opponent => is_over and @blames_an_opponent()
-    :strong_opponent => is_under and @blames_an_opponent()
+    :weak_player => players_lost and not @blames_an_opponent()
+    :weak_opponent => players_won and @blames_an_opponent()
+    :strong_opponent => players_lost and @blames_an_opponent()
     :unproven => ((is_over and stays_over) or (is_under and stays_under)) and not is_proven
     :ordinary => is_as_predicted and not is_mostly_skill(ours) and not is_mostly_skill(theirs)
   }
+}
+
+// Nobody is blamed for a lead or a deficit that holds up without them, or that they're working
+// against. Wins and losses are the players' only in these four calls.
+pub proof fn blame_is_earned(reputation: Reputation, player: Player) {
+  require reputation.to_bench() == player
+
+  spec ours = reputation.total.results()
+  spec rest = reputation.without[player].results()
+  claim if reputation.call() is :strong_player | :weak_opponent { is_made_by_one(ours, rest) }
+  claim if reputation.call() is :weak_player | :strong_opponent {
+    is_made_by_one(ours.flipped(), rest.flipped())
+  }
+}
+
+// A lead over the ratings is the one that counts, if there is one.
+spec fn is_made_by_one(total: Results, rest: Results) -> Bool {
+  lens = if is_clear(total, :adjusted) { Lens.adjusted } else { Lens.raw }
+  is_lost(total, rest, lens) and (rest.played() < 20 or rest.edge(lens) < total.edge(lens))
 }
 
 // The grid's cells for `us` against the other characters among the first `count`, added up.

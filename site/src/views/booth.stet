@@ -65,7 +65,7 @@ pub view Booth(
           " and played it in {@reputation.played_by[player].with_commas()}."
         }
       </p>
-      if @named is some(player) and is_worth_benching(@reputation, player) {
+      if @reputation.to_bench() is some(player) {
         <BenchButton player={player} scope={scope} on.narrow={on.narrow(value)}/>
       }
     </footer>
@@ -93,13 +93,6 @@ view CounterLine(grid: Grid, marked_homes: List<Home>, subject: Character, on.ch
   } else {
     <p class="counter-pick">"No counter here"</p>
   }
-}
-
-// That's someone whom the call rests on, or who played a good part of the matches.
-fn is_worth_benching(reputation: Reputation, player: Player) -> Bool {
-  reputation.linchpin() == player
-    or reputation.doubted_player() == player
-    or 4 * reputation.played_by[player] > reputation.total.played()
 }
 
 view Without(reputation: Reputation, player: Player) {

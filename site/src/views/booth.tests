@@ -1,7 +1,7 @@
 import test_tabs { BrowserTab, css, open_tab }
 import ../model {
-  Seat, best_counter, blamed, call, doubt_about, doubted, edge, edge_in, is_clear, predicted_rate,
-  seats, win_rate, without,
+  Seat, best_counter, blamed, call, doubt_about, doubted, edge, edge_in, is_clear, is_just_skill,
+  predicted_rate, seats, win_rate, without,
 }
 import ../season/secrets { champion, victim }
 
@@ -63,8 +63,13 @@ fn expect_booth(tab: BrowserTab, rows: [Seat], character: Character) {
 
   counts = List.filled_by(48, player => ours.count(it => it.player == player))
   most = counts.max() else 0
-  leading = if is_clear(ours, false) { ours } else { theirs }
-  lone = blamed(leading, false)
+  is_raw = [ours, theirs].any(it => is_just_skill(it))
+    and not [ours, theirs].any(it => is_clear(it, false))
+  leading = if is_clear(ours, is_raw) { ours } else { theirs }
+  lone = blamed(leading, is_raw)
+  is_nobodys = is_raw and lone is none
+  expect tab.has_text(css(".call"), "No one player explains them.") == is_nobodys
+
   key_player = if call(rows, character) == "Unproven" { doubted(leading) } else { none }
   named = lone else key_player else counts.find(most) else 0
   rest = without(ours, named)
@@ -78,14 +83,15 @@ fn expect_booth(tab: BrowserTab, rows: [Seat], character: Character) {
     return
   }
 
-  had = if lone is none { most } else { ours.size - rest.size }
+  is_either_side = (lone is not none and not is_raw) or call(rows, character).ends_with("opponent")
+  had = if is_either_side { ours.size - rest.size } else { counts[named] }
   part = (1000.0 * F64(had) / F64(ours.size)).round() / 10.0
-  did = if lone is none { "played" } else { "was on one side or the other in" }
+  did = if is_either_side { "was on one side or the other in" } else { "played" }
   expect tab.has_text(css(".facts"), "{handle(named)} {did} {part.to_fixed(1)}% of those matches.")
   expect tab.has_text(css(".facts"), "The edge becomes {edge(rest)}.")
-    == (lone is not none and rest.size >= 20)
+    == (lone is not none and not is_raw and rest.size >= 20)
   expect tab.texts(css(".booth .bench")).map(it => it.contains(handle(named)))
-    == List.filled(Int(lone is not none or part > 25.0), true)
+    == List.filled(Int(lone is not none or (part > 25.0 and not is_nobodys)), true)
 }
 
 test "every character gets the right call, and the right facts behind it" {
