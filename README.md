@@ -88,14 +88,19 @@ A run is written `?update=overhaul&through=finals`. A `through` is ignored unles
    | a clear lead or deficit against the ratings, which isn't clear without a key player | Unproven |
    | a clear lead over the ratings | Strong character |
    | a clear deficit against the ratings | Weak character |
-   | a lead in raw wins that's just skill | Strong player |
-   | a deficit in raw wins that's just skill | Weak player |
+   | a lead in raw wins that's just skill | Strong player, or Weak opponent |
+   | a deficit in raw wins that's just skill | Weak player, or Strong opponent |
    | none of those | Neither |
 
-   Unlike a counter, a call doesn't need 4 players. If a lead or a deficit doesn't hold up, the
-   player named beside the call is whoever rule 6 blames. The call is Weak opponent or Strong
+   Unlike a counter, a call doesn't need 4 players. If the row's lead or deficit doesn't hold up,
+   the player named beside the call is whoever rule 6 blames. The call is Weak opponent or Strong
    opponent if they faced the character in more of those matches than they played it. An unproven
-   call names a key player, as in rule 4, and any other call names whoever played the character most.
+   call names a key player, as in rule 4, and any other call gives its figure without whoever played
+   the character most. The bench is offered for a blamed player or a key player, and for that
+   keenest one if they played over a quarter of the matches, except as below.
+   - **Nobody is blamed for a lead or deficit that holds up without them.** If one that's just skill
+     holds up without every player, the call adds "No one player explains them.", and no bench is
+     offered.
 8. **A circle** is three or more counters that lead back to the first. It's made of the counters in
    the chosen matches, whichever updates they came from. If any of them has a home, the circle says
    where their homes overlap. If two can't overlap, it reads "Never at once", names the first two
@@ -182,7 +187,7 @@ Three gaps apply to every row below:
 | Mirrors | A mirror's edge is zero, with or without skill. It's never a counter, and never listed as gone. | |
 | Counters | A pairing is a counter exactly when it meets rule 4, and gets each other verdict exactly when it's due. A counter won more than was predicted, and still did with any one player left out. Its lead is clear without each key player. An unproven lead names the player whom rule 4 says. No two characters counter each other. The evidence for a counter or an unproven lead opens from the side that leads. | Which side any other pairing opens from is only tested, as is the checklist in the evidence. |
 | Vanishing advantages | Each that meets rule 5 is listed exactly once, under the player whom rule 6 blames, with its figures with and without them. Nothing else is listed, and never a real counter or an unproven lead. | The list's order, and the blamed player's own wins and losses, are only tested. |
-| The call | It's the one that rule 7 gives, from just the character's matches against the others. A strong character won more than was predicted, and a weak one less, even with any one player left out. Either is clear without each key player. Each call names the player whom rule 7 says, and counts exactly how often they played the character and faced it. | If several players tie for playing the character most, any of them may be named. The commentators' headline, and whether the bench is offered, are only tested. |
+| The call | It's the one that rule 7 gives, from just the character's matches against the others. A strong character won more than was predicted, and a weak one less, even with any one player left out. Either is clear without each key player. Each call names the player whom rule 7 says, and counts exactly how often they played the character and faced it. A call of a strong or weak player or opponent offers to bench just the player whom rule 6 blames, if there is one. The lead or deficit doesn't hold up without them, and is smaller without them unless under 20 matches are left. Wins or losses that are just skill count as no one player's exactly when they hold up without every player. | If several players tie for playing the character most, any of them may be named. The commentators' headline, and whether any other call offers the bench, are only tested. |
 | The counter-pick | A character is named exactly when there's a real counter, and it's the one that rule 12 picks, ties included. No character is named against itself. The edge and matches are exactly its cell's, with skill removed. That pairing's evidence shows the same real counter, with the same results. | The home at the end of the line is only tested. The figures before it are for all the chosen matches, and not just the home's. |
 | Circles | Every circle that's found is a real circle of the counters, and none is missed. | That none is listed twice, and that the shortest come first, is only tested. A circle's counters may come from different updates. |
 | Homes | One character has a home against another exactly when some part of the season meets rule 9, and never has two. It's the part that rule 9 picks, ties included. The results inside and outside it are exact, and add up to the pairing's whole season, less the bench. With the filters set to a home, the evidence shows a real counter with the same results. Homes are listed in the order of their parts. | "Only in 1.0" means that the other matches, taken together, have an edge under +5. Some of them can still show a real counter under other filters. That no filter changes a home is only tested, as are the patch notes and the order within a part. |

@@ -5,8 +5,8 @@ import ./matchup { others }
 import ./ratings { Rated }
 import ./tally { Lens, Results, Tally, edges_cancel, results_of }
 import ./verdict {
-  is_ahead, is_clear, is_confirmed, is_in_doubt, is_kept, is_mostly_skill, leads, leads_by_skill,
-  min_bouts, survives,
+  edge_is_ahead, is_ahead, is_clear, is_confirmed, is_in_doubt, is_kept, is_mostly_skill, leads,
+  leads_by_skill, min_bouts, survives,
 }
 
 // `played_by` and `without` have an item for each player. Mirror matches are left out.
@@ -61,8 +61,6 @@ pub fn Reputation.faced_by(self, player: Player) -> Int {
   @total.played() - @without[player].played() - @played_by[player]
 }
 
-fn Reputation.is_opponent(self, player: Player) -> Bool { @faced_by(player) > @played_by[player] }
-
 // Whoever played the character most.
 pub fn Reputation.star(self) -> Player? {
   claim (result is none) == every player: Player { @played_by[player] <= 0 }
@@ -73,8 +71,18 @@ pub fn Reputation.star(self) -> Player? {
   everyone().filter(player => @played_by[player] > 0).min_by(player => -@played_by[player])
 }
 
-// The player without whom a clear lead or deficit against the ratings doesn't hold up. They may be
-// an opponent. If there are several, it's the one with the most matches, and then the first.
+// The lens of the lead or deficit that the call is about. That's the raw one only if it's just
+// skill, and there's none against the ratings.
+pub fn Reputation.lens(self) -> Lens {
+  claim (result == :raw) == @is_about_skill()
+
+  against = @total.flipped()
+  if leads(@total, :adjusted) or leads(against, :adjusted) { return :adjusted }
+  if leads_by_skill(@total) or leads_by_skill(against) { :raw } else { :adjusted }
+}
+
+// The player without whom that lead or deficit doesn't hold up. They may be an opponent. If there
+// are several, it's the one with the most matches, and then the first.
 pub fn Reputation.linchpin(self) -> Player? {
   claim (result is none) == every player: Player { not @rests_on(player) }
   claim if result is some(blamed) {
@@ -101,9 +109,22 @@ pub fn Reputation.linchpin(self) -> Player? {
 fn Reputation.vanishes_without(self, player: Player) -> Bool {
   claim result == @rests_on(player)
 
-  (rest, against) = (@without[player], @total.flipped())
-  (leads(@total, :adjusted) and not survives(@total, rest, :adjusted))
-    or (leads(against, :adjusted) and not survives(against, rest.flipped(), :adjusted))
+  (rest, against, lens) = (@without[player], @total.flipped(), @lens())
+  (leads(@total, lens) and not survives(@total, rest, lens))
+    or (leads(against, lens) and not survives(against, rest.flipped(), lens))
+}
+
+// Whether the wins or losses are just skill, and no one player explains them.
+pub fn Reputation.is_shared_skill(self) -> Bool {
+  claim result == (@is_about_skill() and every player: Player { not @rests_on(player) })
+
+  @lens() == :raw and @linchpin() is none
+}
+
+fn Reputation.rests_on_opponent(self) -> Bool {
+  claim result == @blames_an_opponent()
+
+  @linchpin() is some(player) and @faced_by(player) > @played_by[player]
 }
 
 // The key player without whom a clear lead or deficit against the ratings isn't clear. Of several,
@@ -167,6 +188,7 @@ pub fn Reputation.to_bench(self) -> Player? {
     result == @linchpin()
   }
 
+  if @is_shared_skill() { return none }
   player = try @named()
   is_worth_it =
     @linchpin() == player or @doubted_player() == player or 4 * @played_by[player] > @total.played()
@@ -206,24 +228,26 @@ pub fn Reputation.call(self) -> Call {
 
   against = @total.flipped()
   if @total.played() < min_bouts { return :too_few_matches }
-  if leads(@total, :adjusted) {
-    if @linchpin() is some(player) {
-      return if @is_opponent(player) { :weak_opponent } else { :strong_player }
+  lens = @lens()
+  is_its_own = lens == :adjusted and @linchpin() is none
+  proof if is_its_own { stays_on_its_side(self) }
+  if leads(@total, lens) {
+    if is_its_own {
+      return if @doubted_player() is none { :strong_character } else { :unproven }
     }
 
-    return if @doubted_player() is none { :strong_character } else { :unproven }
+    return if @rests_on_opponent() { :weak_opponent } else { :strong_player }
   }
 
-  if leads(against, :adjusted) {
-    if @linchpin() is some(player) {
-      return if @is_opponent(player) { :strong_opponent } else { :weak_player }
+  if leads(against, lens) {
+    if is_its_own {
+      return if @doubted_player() is none { :weak_character } else { :unproven }
     }
 
-    return if @doubted_player() is none { :weak_character } else { :unproven }
+    return if @rests_on_opponent() { :strong_opponent } else { :weak_player }
   }
 
-  if leads_by_skill(@total) { return :strong_player }
-  if leads_by_skill(against) { :weak_player } else { :ordinary }
+  :ordinary
 }
 
 // The rest of this file is README.md's rule for the call, and what it means in the history itself.
@@ -297,6 +321,38 @@ spec fn Reputation.deserves(self, call: Call) -> Bool {
     :strong_opponent => players_lost and @blames_an_opponent()
     :unproven => ((is_over and stays_over) or (is_under and stays_under)) and not is_proven
     :ordinary => is_as_predicted and not is_mostly_skill(ours) and not is_mostly_skill(theirs)
+  }
+}
+
+// A lead or a deficit against the ratings that rests on nobody holds up without each player.
+proof fn stays_on_its_side(reputation: Reputation) {
+  require not reputation.is_about_skill(), every player: Player { not reputation.rests_on(player) }
+
+  spec ours = reputation.total.results()
+  claim if is_clear(ours, :adjusted) {
+    every rest in reputation.without { is_kept(ours, rest.results(), :adjusted) and is_ahead(rest) }
+  }
+
+  claim if is_clear(ours.flipped(), :adjusted) {
+    every rest in reputation.without {
+      is_kept(ours.flipped(), rest.results().flipped(), :adjusted) and is_behind(rest)
+    }
+  }
+
+  prove every player: Player {
+    rest = reputation.without[player]
+    not is_lost(ours, rest.results(), :adjusted)
+      and not is_lost(ours.flipped(), rest.results().flipped(), :adjusted)
+  } by {
+    prove not reputation.rests_on(player)
+  }
+
+  prove every rest in reputation.without {
+    (if rest.results().edge(:adjusted) > 0 { is_ahead(rest) })
+      and (if rest.results().flipped().edge(:adjusted) > 0 { is_behind(rest) })
+  } by {
+    edge_is_ahead(rest.results())
+    edge_is_ahead(rest.results().flipped())
   }
 }
 

@@ -41,6 +41,38 @@ test "wins and losses that the ratings predicted are the players'" {
   expect calls(favored_crowd(8, :vex, :gale, 8, 2)) == (:strong_player, :weak_player)
 }
 
+// The call on Vex or Gale, whom it offers to bench, and whether no one player explains it.
+fn blame(history: [Rated], us: Character) -> (Call, Player?, Bool) {
+  reputation = Reputation(Grid(history), us)
+  (reputation.call(), reputation.to_bench(), reputation.is_shared_skill())
+}
+
+test "predicted wins that go without one player are that player's, on whichever side" {
+  // Player 0 was the favorite in 60 matches against 24, and comes first in the list.
+  history = crowd(8, :vex, :gale, 5, 5) + favored_crowd(1, :vex, :gale, 50, 10)
+  expect blame(history, :vex) == (:strong_player, 0, false)
+  expect blame(history, :gale) == (:strong_opponent, 0, false)
+
+  // One more match gives 24 the most.
+  longer = history + series(1, :vex, 24, :gale, 1, 0)
+  expect blame(longer, :vex) == (:weak_opponent, 24, false)
+  expect blame(longer, :gale) == (:weak_player, 24, false)
+}
+
+test "predicted wins that hold up without everyone are nobody's, however much one player played" {
+  history = favored_crowd(3, :vex, :gale, 32, 8)
+  expect blame(history, :vex) == (:strong_player, none, true)
+  expect blame(history, :gale) == (:weak_player, none, true)
+  expect Reputation(Grid(history), :gale).named() == 24
+}
+
+test "raw wins don't change a call that's about the ratings" {
+  // The raw lead is all player 0's, but Vex falls short of the ratings whoever is left out.
+  history = favored_crowd(8, :vex, :gale, 10, 10) + favored_crowd(1, :vex, :gale, 50, 0)
+  expect blame(history, :vex) == (:weak_character, 0, false)
+  expect Reputation(Grid(history), :vex).linchpin() is none
+}
+
 test "a character that wins most of its matches is weak if it should have won far more" {
   expect calls(favored_crowd(8, :vex, :gale, 13, 7)) == (:weak_character, :strong_character)
 }

@@ -312,7 +312,7 @@ proof fn counts_meetings(history: [Rated], us: Character, them: Character, playe
   }
 }
 
-proof fn edge_is_ahead(total: Results) {
+pub proof fn edge_is_ahead(total: Results) {
   claim if total.edge(:adjusted) > 0 { 1000 * total.wins > total.expected }
 }
 

@@ -60,6 +60,7 @@ pub view Booth(
       <p class="call">
         <span class="stamp {@call.name}">{stamp(@call)}</span>
         " {reason(@call)}"
+        if @reputation.is_shared_skill() { " No one player explains them." }
         if @call is :weak_opponent | :strong_opponent and @named is some(player) {
           " {handle(player)} faced {@subject.label} in {matches(@reputation.faced_by(player))}"
           " and played it in {@reputation.played_by[player].with_commas()}."
@@ -98,11 +99,12 @@ view CounterLine(grid: Grid, marked_homes: List<Home>, subject: Character, on.ch
 view Without(reputation: Reputation, player: Player) {
   (rest, played) = (reputation.without[player], reputation.total.played())
   is_enough = rest.played() >= min_bouts_left
+  carries_edge = reputation.linchpin() == player and reputation.lens() == :adjusted
 
   <Fact label="Without {handle(player)}" rate={if is_enough { rest.win_rate() } else { none }}>
     if not is_enough { "Too few are left. " }
-    if reputation.linchpin() == player {
-      if is_enough { "The edge becomes {signed(rest.edge(:adjusted))}. " }
+    if carries_edge and is_enough { "The edge becomes {signed(rest.edge(:adjusted))}. " }
+    if carries_edge or reputation.call() is :weak_opponent | :strong_opponent {
       "{handle(player)} was on one side or the other in {share(played - rest.played(), played)} of those matches."
     } else if reputation.call() == :unproven {
       {why_unproven(player, reputation.total, rest)}
