@@ -235,6 +235,9 @@ test "losses that hold up without every player are blamed on nobody, and nobody 
 
 fn counter_line(tab: BrowserTab) -> Text { tab.texts(css(".counter-pick")).join(" | ") }
 
+const gale_line =
+  "Countered by Thorn: +6.5 in 1,506 matches. It holds only in 2.0 to 2.1, where it's +13.3 in 866."
+
 test "the counter-pick follows the character being checked, and always has skill removed" {
   tab = open_tab("/?subject=thorn")
   expect counter_line(tab) == "Countered by Vex: +18.4 in 1,021 matches"
@@ -255,6 +258,22 @@ test "the counter-pick follows the filters, and ends with its home" {
   expect tab.texts(css("#cell-thorn-brakka")) == ["+17.7"]
 }
 
+test "a home has its own figures in the line, unless it's all that the filters choose" {
+  (query, line) = each(
+    ("subject=gale", gale_line),
+    (
+      "subject=gale&benched=10",
+      "Countered by Thorn: +6.4 in 1,479 matches. It holds only in 2.0 to 2.1, where it's +13.1 in 852.",
+    ),
+    (
+      "subject=gale&benched=10&update=overhaul&through=finals",
+      "Countered by Thorn: +13.1 in 852 matches, only in 2.0 to 2.1",
+    ),
+    ("subject=vex&stage=harbor", "Countered by Marina: +15.2 in 296 matches, only at the Harbor"),
+  )
+  expect counter_line(open_tab("/?{query}")) == line
+}
+
 test "the counter-pick leaves out a home that the filters shut out, as the grid does" {
   tab = open_tab("/?season=3&subject=gale&update=launch&stage=spire&us=thorn&them=gale")
   expect tab.has_text(css(".inspector .homes"), "Thorn counters Gale only in 2.0 to 2.1")
@@ -267,12 +286,14 @@ test "a tenth of a point decides the counter-pick, ahead of more matches" {
   expect counter_line(tab) == "Countered by Vex: +17.4 in 582 matches"
   expect tab.name_of(css("#cell-cinder-thorn")).contains("+17.3, a real counter over 705 matches")
   tab.click("2.1")
-  expect counter_line(tab) == "Countered by Cinder: +17.9 in 355 matches, only in 2.0 to 2.1"
+  expect counter_line(tab)
+    == "Countered by Cinder: +17.9 in 355 matches. It holds only in 2.0 to 2.1, where it's +17.3 in 705."
 }
 
 test "a tie for the counter-pick goes to the pairing with more matches" {
   tab = open_tab("/?season=6&subject=thorn&update=finals")
-  expect counter_line(tab) == "Countered by Cinder: +12.8 in 345 matches, only in 2.0 to 2.1"
+  expect counter_line(tab)
+    == "Countered by Cinder: +12.8 in 345 matches. It holds only in 2.0 to 2.1, where it's +15.1 in 695."
   expect tab.name_of(css("#cell-vex-thorn")).contains("+12.8, a real counter over 323 matches")
 }
 
@@ -297,8 +318,16 @@ test "choosing a counter-pick doesn't narrow the filters to its home, or switch 
   tab = open_tab("/?subject=vex&lens=raw")
   tab.click("Countered by Brakka: +14.2 in 841 matches")
   tab.click("Check Gale")
-  tab.click("Countered by Thorn: +6.5 in 1,506 matches, only in 2.0 to 2.1")
+  tab.click(gale_line)
   expect tab.address() == "/?subject=gale&lens=raw&us=thorn&them=gale"
+}
+
+test "a line with a home's figures still opens the evidence for the chosen matches" {
+  tab = open_tab("/?subject=vex&stage=harbor&update=launch&through=overhaul")
+  tab.click(css("button.counter-pick"))
+  expect tab.texts(css(".inspector .name")) == ["Marina", "Vex"]
+  found = tab.texts(css(".checklist strong"))
+  expect (found[2], found[0]) == ("+13.7", "226")
 }
 
 test "the counter-pick follows the bench, and choosing it leaves the bench alone" {
@@ -316,12 +345,7 @@ test "with nobody ahead of a character, there's no counter-pick to choose" {
 
 test "a lead that isn't a real counter is never the counter-pick, however large" {
   (query, cell, lead, line) = each(
-    (
-      "subject=gale",
-      "vex-gale",
-      "+15.4, rests on Zugzwang",
-      "Countered by Thorn: +6.5 in 1,506 matches, only in 2.0 to 2.1",
-    ),
+    ("subject=gale", "vex-gale", "+15.4, rests on Zugzwang", gale_line),
     ("update=launch&band=rookie", "mochi-sovereign", "+64.2, only 1 match", "No counter here"),
     (
       "subject=marina&update=launch&stage=dojo",
@@ -365,10 +389,22 @@ test "every character's counter-pick is the model's, with a home just where the 
 }
 
 test "on a phone, all of a long counter-pick shows under the call" {
+  set_time_limit(120s)
+
   width = each(320, 390)
-  tab = open_tab("/?subject=cinder&band=rookie")
+  (query, whole_line) = each(
+    (
+      "subject=cinder&band=rookie",
+      "Countered by Mochi: +18.2 in 172 matches, only in Rookie matches",
+    ),
+    (
+      "subject=vex&stage=harbor&update=launch&through=overhaul",
+      "Countered by Marina: +13.7 in 226 matches. It holds only at the Harbor, where it's +15.2 in 296.",
+    ),
+  )
+  tab = open_tab("/?{query}")
   tab.resize(width, 800)
-  expect counter_line(tab) == "Countered by Mochi: +18.2 in 172 matches, only in Rookie matches"
+  expect counter_line(tab) == whole_line
   expect not tab.overflows_horizontally(css("html, .booth, .counter-pick, .counter-pick > span"))
 
   (above, line) = (tab.bounding_box(css(".call")), tab.bounding_box(css(".counter-pick")))
