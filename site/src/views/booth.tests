@@ -1,7 +1,7 @@
 import test_tabs { BrowserTab, css, open_tab }
 import ../model {
-  Seat, best_counter, blamed, call, doubt_about, doubted, edge, edge_in, is_clear, is_just_skill,
-  predicted_rate, seats, win_rate, without,
+  Seat, best_counter, blamed, call, doubt_about, doubted, edge, edge_in, home, is_clear,
+  is_just_skill, pairing, predicted_rate, seats, win_rate, without,
 }
 import ../season/secrets { champion, victim }
 
@@ -360,30 +360,59 @@ test "a lead that isn't a real counter is never the counter-pick, however large"
   expect counter_line(tab) == line
 }
 
+// `rows` are the chosen matches, and `season` has all but the benched player's.
+fn expect_counter_line(tab: BrowserTab, season: [Seat], rows: [Seat], subject: Character) {
+  best = best_counter(rows, subject) else {
+    expect counter_line(tab) == "No counter here"
+    return
+  }
+
+  pick = best[0].us
+  start = "Countered by {pick.label}: {edge_in(best)} matches"
+  (_, some(place)) = tab.name_of(css("#cell-{pick.name}-{subject.name}"))
+      .cut_text("; counters ") else {
+    expect counter_line(tab) == start
+    return
+  }
+
+  // Figures may run on into a home's name only if they're from just that home's matches.
+  found = home(pairing(season, pick, subject)) else panic("the grid marks a home")
+  expect place.contains(found.name)
+  expect counter_line(tab)
+    == if best == found.inside {
+      "{start}, {place}"
+    } else {
+      "{start}. It holds {place}, where it's {edge_in(found.inside)}."
+    }
+}
+
 test "every character's counter-pick is the model's, with a home just where the grid marks one" {
   set_time_limit(120s)
 
+  // The filters are wider than a home, just a home, inside one, and across one.
   all = seats()
-  for (address, rows) in [
-    ("/", all),
-    ("/?benched=7", without(all, victim)),
-    ("/?band=elite", all.filter(it => it.average_rating >= 1600)),
+  rest = without(all, victim)
+  for (address, season, rows) in [
+    ("/", all, all),
+    ("/?benched=7", rest, rest),
+    ("/?band=elite", all, all.filter(it => it.average_rating >= 1600)),
+    ("/?benched=7&stage=harbor", rest, rest.filter(it => it.stage == :harbor)),
+    ("/?update=finals", all, all.filter(it => it.update == :finals)),
+    (
+      "/?update=launch&band=rookie",
+      all,
+      all.filter(it => it.update == :launch and it.average_rating < 1400),
+    ),
     (
       "/?update=hotfix&through=overhaul&stage=harbor",
+      all,
       all.filter(it => it.update is :hotfix | :overhaul and it.stage == :harbor),
     ),
   ] {
     tab = open_tab(address)
     for subject in Character.all {
       tab.click("Check {subject.label}")
-      best = best_counter(rows, subject) else {
-        expect counter_line(tab) == "No counter here"
-        continue
-      }
-
-      (_, home) = tab.name_of(css("#cell-{best[0].us.name}-{subject.name}")).cut_text("; counters")
-      ending = if home is some(words) { ",{words}" } else { "" }
-      expect counter_line(tab) == "Countered by {best[0].us.label}: {edge_in(best)} matches{ending}"
+      expect_counter_line(tab, season, rows, subject)
     }
   }
 }
