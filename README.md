@@ -127,11 +127,14 @@ A run is written `?update=overhaul&through=finals`. A `through` is ignored unles
 12. **The counter-pick** against a character is the real counter to it, by rule 4, with the largest
     edge in the chosen matches. Edges have skill removed, whichever way the grid is switched, and
     are compared to a tenth. A tie goes to the pairing with more matches, and then to the first in
-    the grid. The line ends with the cell's home if the grid marks it. Choosing the line opens the
-    pairing's evidence, and leaves the filters and the bench alone. If there's no real counter, it
-    reads "No counter here", and there's nothing to choose.
-    - **Its edge and matches are exactly those of the pairing's cell** with skill removed, in the
-      same view.
+    the grid. If the grid marks the cell's home, the line goes on to it, as in "It holds only in 2.0
+    to 2.1, where it's +13.3 in 866." If the filters choose just that home and nothing else, whoever
+    is on the bench, it simply ends "only in 2.0 to 2.1". Choosing the line opens the pairing's
+    evidence, and leaves the filters and the bench alone. If there's no real counter, it reads "No
+    counter here", and there's nothing to choose.
+    - **Each figure is exactly that of the matches it's said of.** The first edge and matches are
+      the pairing's cell's with skill removed, in the same view. A home's are those in "When and
+      where".
     - **A character is never named against itself.**
 
 A lead is never more than one of real, unproven and gone. But each side of a pairing is judged by
@@ -188,7 +191,7 @@ Three gaps apply to every row below:
 | Counters | A pairing is a counter exactly when it meets rule 4, and gets each other verdict exactly when it's due. A counter won more than was predicted, and still did with any one player left out. Its lead is clear without each key player. An unproven lead names the player whom rule 4 says. No two characters counter each other. The evidence for a counter or an unproven lead opens from the side that leads. | Which side any other pairing opens from is only tested, as is the checklist in the evidence. |
 | Vanishing advantages | Each that meets rule 5 is listed exactly once, under the player whom rule 6 blames, with its figures with and without them. Nothing else is listed, and never a real counter or an unproven lead. | The list's order, and the blamed player's own wins and losses, are only tested. |
 | The call | It's the one that rule 7 gives, from just the character's matches against the others. A strong character won more than was predicted, and a weak one less, even with any one player left out. Either is clear without each key player. Each call names the player whom rule 7 says, and counts exactly how often they played the character and faced it. A call of a strong or weak player or opponent offers to bench just the player whom rule 6 blames, if there is one. The lead or deficit doesn't hold up without them, and is smaller without them unless under 20 matches are left. Wins or losses that are just skill count as no one player's exactly when they hold up without every player. | If several players tie for playing the character most, any of them may be named. The commentators' headline, and whether any other call offers the bench, are only tested. |
-| The counter-pick | A character is named exactly when there's a real counter, and it's the one that rule 12 picks, ties included. No character is named against itself. The edge and matches are exactly its cell's, with skill removed. That pairing's evidence shows the same real counter, with the same results. | The home at the end of the line is only tested. The figures before it are for all the chosen matches, and not just the home's. |
+| The counter-pick | A character is named exactly when there's a real counter, and it's the one that rule 12 picks, ties included. No character is named against itself. The edge and matches are exactly its cell's, with skill removed. That pairing's evidence shows the same real counter, with the same results. When the filters count as choosing just a home, its results are the cell's. | That the line gives the right home, with that home's figures, and which of its two endings it has, are only tested. |
 | Circles | Every circle that's found is a real circle of the counters, and none is missed. | That none is listed twice, and that the shortest come first, is only tested. A circle's counters may come from different updates. |
 | Homes | One character has a home against another exactly when some part of the season meets rule 9, and never has two. It's the part that rule 9 picks, ties included. The results inside and outside it are exact, and add up to the pairing's whole season, less the bench. With the filters set to a home, the evidence shows a real counter with the same results. Homes are listed in the order of their parts. | "Only in 1.0" means that the other matches, taken together, have an edge under +5. Some of them can still show a real counter under other filters. That no filter changes a home is only tested, as are the patch notes and the order within a part. |
 | Marks and bars | The filters count as shutting out a home exactly when rule 10 says, and then none of its matches is chosen. Each bar in the evidence has the results that choosing it would give, and names a counter exactly when there'd be one, for the right side. | That the grid marks just the homes that aren't shut out is only tested. So are which bars there are, the mark for under 40 matches and the side shown. |

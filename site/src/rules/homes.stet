@@ -14,6 +14,9 @@ pub data Home { us: Character, them: Character, part: Part, inside: Tally, outsi
 // The filters for just this home.
 pub fn Home.scope(self, benched: Player?) -> Scope { @part.chosen_in(Scope { benched }) }
 
+// Whether the filters choose just this home and nothing else, whoever is on the bench.
+pub fn Home.is_chosen(self, scope: Scope) -> Bool { scope == @scope(scope.benched) }
+
 // No filter is passed in, so none can change a home.
 pub fn find_homes(history: [Rated], benched: Player?) -> List<Home> {
   claim every home in result { is_home(home, history, benched) }
@@ -220,6 +223,16 @@ pub proof fn choosing_shows_the_counter(history: [Rated], benched: Player?, home
     and has_figures(home, history, benched)
   chooses_the_inside(history, benched, home.part)
   opens_as_counter(home.scope(benched).select(history), home.us, home.them)
+}
+
+// The chosen matches' figures are only given as a home's when they are its own.
+pub proof fn chosen_home_has_the_cells_figures(history: [Rated], scope: Scope, home: Home) {
+  require find_homes(history, scope.benched).has(home), home.is_chosen(scope)
+  claim Grid(scope.select(history)).results(home.us, home.them) == home.inside.results()
+
+  prove is_home(home, history, scope.benched)
+  prove has_figures(home, history, scope.benched)
+  chooses_the_inside(history, scope.benched, home.part)
 }
 
 proof fn opens_as_counter(chosen: [Rated], us: Character, them: Character) {

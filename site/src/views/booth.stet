@@ -10,7 +10,7 @@ import ../rules/tally { Tally }
 import ../rules/verdict { leads, min_bouts_left }
 import ./cast { Emblem, color }
 import ./doubt { why_unproven }
-import ./figures { matches, percent, share, signed }
+import ./figures { matches, percent, score, share, signed }
 import ./filters { BenchButton }
 import ./home_words { only_at }
 
@@ -73,13 +73,20 @@ pub view Booth(
     <CounterLine
       grid={grid}
       marked_homes={marked_homes}
+      scope={scope}
       subject={@subject}
       on.choose={on.inspect((value, @subject))}
     />
   </section>
 }
 
-view CounterLine(grid: Grid, marked_homes: List<Home>, subject: Character, on.choose: Character) {
+view CounterLine(
+  grid: Grid,
+  marked_homes: List<Home>,
+  scope: Scope,
+  subject: Character,
+  on.choose: Character,
+) {
   if counter_pick(grid, subject) is some(pick) {
     <button class="counter-pick plain" on.click={on.choose(pick.character)}>
       <Emblem character={pick.character}/>
@@ -87,13 +94,22 @@ view CounterLine(grid: Grid, marked_homes: List<Home>, subject: Character, on.ch
         "Countered by " <strong>{pick.character.label}</strong>
         ": " <strong class="ahead">{signed(pick.edge)}</strong>
         " in {matches(pick.played)}"
-        if home_of(marked_homes, pick.character, subject) is some(home) { ", {only_at(home)}" }
+        if home_of(marked_homes, pick.character, subject) is some(home) {
+          {home_ending(home, scope)}
+        }
       </span>
       <Icon name={icons.chevron_right}/>
     </button>
   } else {
     <p class="counter-pick">"No counter here"</p>
   }
+}
+
+// The figures before this are for the chosen matches, so a home that has others gets its own.
+fn home_ending(home: Home, scope: Scope) -> Text {
+  if home.is_chosen(scope) { return ", {only_at(home)}" }
+  figures = "{score(home.inside, :adjusted)} in {home.inside.played().with_commas()}"
+  ". It holds {only_at(home)}, where it's {figures}."
 }
 
 view Without(reputation: Reputation, player: Player) {
