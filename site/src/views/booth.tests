@@ -235,6 +235,8 @@ test "losses that hold up without every player are blamed on nobody, and nobody 
 
 fn counter_line(tab: BrowserTab) -> Text { tab.texts(css(".counter-pick")).join(" | ") }
 
+const none_proven = "No proven counter in these matches. Try a wider filter."
+
 const gale_line =
   "Countered by Thorn: +6.5 in 1,506 matches. It holds only in 2.0 to 2.1, where it's +13.3 in 866."
 
@@ -337,22 +339,23 @@ test "the counter-pick follows the bench, and choosing it leaves the bench alone
   expect tab.texts(css(".benched")) == ["Without Quasar"]
 }
 
-test "with nobody ahead of a character, there's no counter-pick to choose" {
-  tab = open_tab("/?subject=sovereign&update=overhaul&stage=dojo")
-  expect counter_line(tab) == "No counter here"
+test "with no real counter, there's nothing to choose, and a filter may be what hides one" {
+  (query, line) = each(
+    ("subject=sovereign", "No counter here"),
+    ("subject=sovereign&benched=0", "No counter here"),
+    ("subject=sovereign&update=overhaul&stage=dojo", none_proven),
+    ("subject=vex&update=overhaul&stage=foundry", none_proven),
+  )
+  tab = open_tab("/?{query}")
+  expect counter_line(tab) == line
   expect tab.count(css("button.counter-pick, .counter-pick *")) == 0
 }
 
 test "a lead that isn't a real counter is never the counter-pick, however large" {
   (query, cell, lead, line) = each(
     ("subject=gale", "vex-gale", "+15.4, rests on Zugzwang", gale_line),
-    ("update=launch&band=rookie", "mochi-sovereign", "+64.2, only 1 match", "No counter here"),
-    (
-      "subject=marina&update=launch&stage=dojo",
-      "mochi-marina",
-      "+22.0, unproven",
-      "No counter here",
-    ),
+    ("update=launch&band=rookie", "mochi-sovereign", "+64.2, only 1 match", none_proven),
+    ("subject=marina&update=launch&stage=dojo", "mochi-marina", "+22.0, unproven", none_proven),
     ("subject=sovereign", "gale-sovereign", "+1.1, 666 matches", "No counter here"),
   )
   tab = open_tab("/?{query}")
