@@ -1,4 +1,4 @@
-import test_tabs { BrowserTab, css, open_tab }
+import test_tabs { BrowserTab, css, open_blank_tab, open_tab }
 import ../model {
   Seat, best_counter, blamed, call, doubt_about, doubted, edge, edge_in, home, is_clear,
   is_just_skill, pairing, predicted_rate, seats, win_rate, without,
@@ -351,6 +351,21 @@ test "with no real counter, there's nothing to choose, and a filter may be what 
   expect tab.count(css("button.counter-pick, .counter-pick *")) == 0
 }
 
+test "only the whole season, less the bench, is ever said to have no counter" {
+  set_time_limit(120s)
+
+  tab = open_blank_tab()
+  for updates in ["", "&update=hotfix", "&update=hotfix&through=overhaul"] {
+    for others in ["", "&stage=dojo", "&band=elite", "&stage=dojo&band=elite"] {
+      for bench in ["", "&benched=0"] {
+        tab.visit("/?subject=sovereign{updates}{others}{bench}")
+        is_whole_season = updates == "" and others == ""
+        expect counter_line(tab) == if is_whole_season { "No counter here" } else { none_proven }
+      }
+    }
+  }
+}
+
 test "a lead that isn't a real counter is never the counter-pick, however large" {
   (query, cell, lead, line) = each(
     ("subject=gale", "vex-gale", "+15.4, rests on Zugzwang", gale_line),
@@ -366,7 +381,7 @@ test "a lead that isn't a real counter is never the counter-pick, however large"
 // `rows` are the chosen matches, and `season` has all but the benched player's.
 fn expect_counter_line(tab: BrowserTab, season: [Seat], rows: [Seat], subject: Character) {
   best = best_counter(rows, subject) else {
-    expect counter_line(tab) == "No counter here"
+    expect counter_line(tab) == if rows == season { "No counter here" } else { none_proven }
     return
   }
 
