@@ -14,16 +14,6 @@ It's written in Stet, whose pages are experimental and have mostly been tried in
     stet prove          # proves the claims
     stet release        # writes the site to site/dist, to be served at the top of a site
 
-## An open question
-
-**Should the counter-pick ever name a lead that isn't a real counter?** It was asked for as the
-character with the largest edge. But SPEC.md and rule 4 say that a counter needs enough matches from
-several different players, and the largest edge often isn't one. In season 1, it would read
-"Countered by Vex: +15.4" for Gale, which rests on Zugzwang, and "Countered by Mochi: +64.2 in 1
-match" for Sovereign in 1.0's Rookie matches. So rule 4 is kept, and the line chooses among real
-counters (rule 12). Gale gets Thorn, at +6.5, and Sovereign gets "No counter here". To name the
-others too, the line would need other words for them, such as "Best so far".
-
 ## Using it
 
 - **Check a character** in "The commentators say" to get its call and, under that, what to pick
@@ -130,8 +120,10 @@ A run is written `?update=overhaul&through=finals`. A `through` is ignored unles
     the grid. If the grid marks the cell's home, the line goes on to it, as in "It holds only in 2.0
     to 2.1, where it's +13.3 in 866." If the filters choose just that home and nothing else, whoever
     is on the bench, it simply ends "only in 2.0 to 2.1". Choosing the line opens the pairing's
-    evidence, and leaves the filters and the bench alone. If there's no real counter, it reads "No
-    counter here", and there's nothing to choose.
+    evidence, and leaves the filters and the bench alone. If there's no real counter, there's
+    nothing to choose, and no lesser lead is named. The line then reads "No proven counter in these
+    matches. Try a wider filter." if any update, stage or band is chosen. If none is, it reads "No
+    counter here", whoever is on the bench.
     - **Each figure is exactly that of the matches it's said of.** The first edge and matches are
       the pairing's cell's with skill removed, in the same view. A home's are those in "When and
       where".
@@ -164,8 +156,8 @@ a line for the lead that's gone.
 - **A circle's counters may never have held at the same time.** With all updates chosen, season 1
   has a circle through Cinder over Brakka, which ended with 1.0, and Thorn over Gale, which began
   with 2.0. That one reads "Never at once", but the page can only tell where it has found the homes.
-- **"No counter here" doesn't mean that nobody is ahead.** Under narrow filters, few pairings have
-  enough matches to be a counter. The grid still shows every edge.
+- **Having no counter-pick doesn't mean that nobody is ahead.** Under narrow filters, few pairings
+  have enough matches to be a counter. The grid still shows every edge.
 - **A lead that reads "too few left" may not have shrunk.** There's just too little left to tell.
 
 ## What's proved

@@ -44,6 +44,9 @@ pub data Scope {
   benched: Player? = none,
 }
 
+// Whether any update, stage or band is chosen. The bench isn't a filter.
+pub fn Scope.has_filter(self) -> Bool { self != Scope { benched: @benched } }
+
 pub fn Scope.includes(self, rated: Rated) -> Bool {
   claim result == is_in_view(rated, self)
 

@@ -100,6 +100,8 @@ view CounterLine(
       </span>
       <Icon name={icons.chevron_right}/>
     </button>
+  } else if scope.has_filter() {
+    <p class="counter-pick">"No proven counter in these matches. Try a wider filter."</p>
   } else {
     <p class="counter-pick">"No counter here"</p>
   }
