@@ -1,4 +1,4 @@
-import test_tabs { BrowserTab, css, open_tab }
+import test_tabs { BrowserTab, css, open_blank_tab, open_tab }
 import ../model { cells, edge, seats, without }
 
 with test_tabs
@@ -110,6 +110,37 @@ test "on a phone, only a line that says what's chosen stays on screen, and it le
 
   tab.click(css(".summary .chosen"))
   expect 0.0 <= tab.bounding_box(css(".groups")).y < 400.0 and tab.is_focused(css(".groups"))
+}
+
+fn open_on_touch_screen(address: Str) -> BrowserTab {
+  tab = open_blank_tab(browser: "touch")
+  tab.add_touch_screen()
+  tab.visit(address)
+  tab
+}
+
+// Scrolls to the grid, and expects just the line that says what's chosen to stay, and to lead back.
+fn expect_filters_to_scroll_away(tab: BrowserTab, window_height: Int) {
+  tab.focus(css("#cell-mochi-mochi"))
+  boxes = tab.bounding_boxes(css(".groups button"))
+  expect boxes.size == 14 and boxes.all(box => box.y + box.height < 0.0)
+  summary = tab.bounding_box(css(".summary"))
+  expect summary.y == 0.0 and summary.height.round() <= 82.0
+
+  tab.tap(css(".summary .chosen"))
+  expect tab.is_focused(css(".groups"))
+  expect tab.bounding_boxes(css(".groups button"))
+    .all(box => 0.0 <= box.y and box.y + box.height <= F64(window_height))
+}
+
+test "on a phone held sideways, the filters scroll away too" {
+  set_time_limit(120s)
+
+  tab = open_on_touch_screen(each("/", "/?benched=0"))
+  for (width, height) in [(667, 375), (844, 390), (932, 430)] {
+    tab.resize(width, height)
+    expect_filters_to_scroll_away(tab, height)
+  }
 }
 
 test "one update is stretched into a run by dragging its second handle" {
