@@ -143,6 +143,36 @@ test "on a phone held sideways, the filters scroll away too" {
   }
 }
 
+test "the filters scroll away on any phone, whichever way up, and nothing spills sideways" {
+  set_time_limit(120s)
+
+  tab = open_on_touch_screen("/?update=hotfix&through=finals&stage=foundry&band=regular&benched=7")
+  for (short, long) in [(360, 640), (360, 800), (375, 667), (411, 1096), (440, 956), (480, 1040)] {
+    for (width, height) in [(short, long), (long, short)] {
+      tab.resize(width, height)
+      expect_filters_to_scroll_away(tab, height)
+      expect not tab.overflows_horizontally(css("html, .groups, .summary"))
+    }
+  }
+}
+
+test "the filters stay on screen on any tablet, and in a desktop's window however short" {
+  set_time_limit(120s)
+
+  (tablet, desktop) = (open_on_touch_screen("/?benched=0"), open_tab("/?benched=0"))
+  for (tab, sizes) in [
+    (tablet, [(1080, 810), (810, 1080), (960, 520)]),
+    (desktop, [(1280, 800), (1280, 400), (844, 390)]),
+  ] {
+    for (width, height) in sizes {
+      tab.resize(width, height)
+      tab.focus("Replay with new luck")
+      expect tab.bounding_box(css(".filters")).y == 0.0
+      expect tab.is_visible("Spire") and not tab.is_visible(css(".summary .chosen"))
+    }
+  }
+}
+
 test "one update is stretched into a run by dragging its second handle" {
   tab = open_tab("/?update=launch")
   handle = css(".run input:last-child")
