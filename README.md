@@ -30,8 +30,9 @@ It's written in Stet, whose pages are experimental and have mostly been tried in
   holds one player, and changes neither the ratings nor the answer key.
 - **The answer key** lists what was planted in the season, and whether the page found it. Replay
   the season to try other luck.
-- **On a phone** the filters scroll away with the page. A line that says what's chosen stays on
-  screen, and leads back to them.
+- **On a phone,** upright or sideways, the filters scroll away with the page. A line that says
+  what's chosen stays on screen, and leads back to them. That's in any window up to 640 pixels wide,
+  and on a touch screen up to 480 high.
 
 The filters, the bench, the season and the chosen matchup are in the address, so a link shares them.
 A run is written `?update=overhaul&through=finals`. A `through` is ignored unless it's after `update`.

@@ -139,8 +139,9 @@ h3 { font-size: 1.25rem; line-height: 1.2 }
 .choices button:hover { color: var(--ink); background: var(--rule) }
 .choices button[aria-pressed="true"] { color: var(--night); background: var(--ink) }
 
-/* At these widths the filter bar wraps, and whatever is scrolled to has to clear it. */
-@media (40rem < width <= 79rem) {
+/* At these widths the filter bar wraps, and whatever is scrolled to has to clear it, except on a
+   phone held sideways, where it scrolls away. */
+@media (40rem < width <= 79rem) and (not ((max-height: 30rem) and (pointer: coarse))) {
   :root { scroll-padding-top: 12.35rem }
 }
 

@@ -49,21 +49,13 @@
   .summary { min-height: 2.4rem }
 }
 
-/* On a phone the choices take a row each, and scroll away with the page. Only the summary stays on
+/* On a phone, upright or sideways, the choices scroll away with the page. Only the summary stays on
    screen, so it says what's chosen, and leads back to them. */
-@media (max-width: 40rem) {
+@media (max-width: 40rem), (max-height: 30rem) and (pointer: coarse) {
   .filters { display: contents }
 
   .groups, .summary { padding: 0.4rem 0.6rem; border: 1px solid var(--rule); border-radius: 12px; background: #0e1120 }
-  .groups { display: grid; gap: 0.3rem; outline: none }
-  .group { gap: 0; justify-content: space-between }
-  .eyebrow { font-size: 0.66rem; letter-spacing: 0.05em }
-  .choices { width: calc(100% - 3.4rem) }
-  .choices button { flex: auto; padding: 0; font-size: 0.8rem }
-
-  .updates { --button-width: calc((100vw - 6.8rem) / 5) }
-  .updates .choices button { flex: none }
-  .updates .choices button:first-child { flex: auto; width: auto }
+  .groups { display: flex; flex-wrap: wrap; gap: 0.4rem 0.9rem; align-items: end; outline: none }
 
   .summary {
     position: sticky;
@@ -80,4 +72,17 @@
   .summary button { padding-inline: 0.35rem }
   .chosen { display: inline-flex }
   .count { margin-left: auto }
+}
+
+/* On a narrow screen the choices take a row each. */
+@media (max-width: 40rem) {
+  .groups { display: grid; gap: 0.3rem }
+  .group { gap: 0; justify-content: space-between }
+  .eyebrow { font-size: 0.66rem; letter-spacing: 0.05em }
+  .choices { width: calc(100% - 3.4rem) }
+  .choices button { flex: auto; padding: 0; font-size: 0.8rem }
+
+  .updates { --button-width: calc((100vw - 6.8rem) / 5) }
+  .updates .choices button { flex: none }
+  .updates .choices button:first-child { flex: auto; width: auto }
 }

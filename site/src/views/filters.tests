@@ -143,6 +143,14 @@ test "on a phone held sideways, the filters scroll away too" {
   }
 }
 
+test "on a phone held sideways, an opened matchup leaves no room for filters that have gone" {
+  tab = open_on_touch_screen("/?benched=0&subject=thorn")
+  tab.resize(667, 375)
+  tab.tap(css("button.counter-pick"))
+  (summary, panel) = (tab.bounding_box(css(".summary")), tab.bounding_box(css("#inspector")))
+  expect summary.y + summary.height <= panel.y < 375.0 / 3.0
+}
+
 test "the filters scroll away on any phone, whichever way up, and nothing spills sideways" {
   set_time_limit(120s)
 
