@@ -181,6 +181,45 @@ test "the filters stay on screen on any tablet, and in a desktop's window howeve
   }
 }
 
+type End = first | last
+
+// Drags one end of the run from one place to another, counted in updates from 1.0.
+fn drag_end(tab: BrowserTab, end: End, from: Int, to: Int, is_finger: Bool = true) {
+  track = css(".run")
+  box = tab.bounding_box(track)
+
+  // The two handles stand over the two halves of an update's button.
+  (step, part) = (box.width / 4.0, if end == :first { 0.25 } else { 0.75 })
+  (start, stop, y) = ((F64(from) + part) * step, (F64(to) + part) * step, box.height / 2.0)
+  if is_finger {
+    tab.finger_down(track, start, y)
+    tab.finger_move(track, stop, y)
+    tab.finger_up()
+  } else {
+    tab.point_at(track, start, y)
+    tab.pointer_down()
+    tab.point_at(track, stop, y)
+    tab.pointer_up()
+  }
+}
+
+test "a finger drags the left handle onto the right handle's update" {
+  set_time_limit(120s)
+
+  tab = open_on_touch_screen("/")
+  tab.resize(each(390, 1080), 810)
+  for (address, from, to, chosen) in [
+    ("/?update=overhaul&through=finals", 2, 3, "/?update=finals"),
+    ("/", 0, 3, "/?update=finals"),
+    ("/?update=launch&through=hotfix", 0, 1, "/?update=hotfix"),
+  ] {
+    tab.visit(address)
+    drag_end(tab, :first, from, to)
+    expect tab.address() == chosen
+    expect tab.texts(css(".count")) == ["8,000 matches"]
+  }
+}
+
 test "one update is stretched into a run by dragging its second handle" {
   tab = open_tab("/?update=launch")
   handle = css(".run input:last-child")
