@@ -220,6 +220,39 @@ test "a finger drags the left handle onto the right handle's update" {
   }
 }
 
+fn address_of(first: Int, last: Int) -> Text {
+  if (first, last) == (0, 3) { return "/" }
+  through = if first == last { "" } else { "&through={Update.all[last].name}" }
+  "/?update={Update.all[first].name}{through}"
+}
+
+test "a finger and a mouse take either handle from any run to any update, but not past the other" {
+  set_time_limit(120s)
+
+  (is_finger, end) = (each(true, false), each(End.first, End.last))
+  tab = if is_finger { open_on_touch_screen("/") } else { open_tab("/") }
+  for first in 0..4 {
+    for last in first..4 {
+      tab.visit(address_of(first, last))
+      from = if end == :first { first } else { last }
+      for to in 0..4 {
+        if to == from { continue }
+
+        // It mustn't matter that the other handle was the last to be used.
+        tab.focus(
+          css(if end == :first { ".run input:last-child" } else { ".run input:first-child" })
+        )
+        drag_end(tab, end, from, to, is_finger: is_finger)
+        reached = if end == :first { min(to, last) } else { max(to, first) }
+        expect tab.address()
+          == if end == :first { address_of(reached, last) } else { address_of(first, reached) }
+        if reached != from { drag_end(tab, end, reached, from, is_finger: is_finger) }
+        expect tab.address() == address_of(first, last)
+      }
+    }
+  }
+}
+
 test "one update is stretched into a run by dragging its second handle" {
   tab = open_tab("/?update=launch")
   handle = css(".run input:last-child")
