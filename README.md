@@ -20,7 +20,8 @@ It's written in Stet, whose pages are experimental and have mostly been tried in
   against it. Choose that line to open its evidence.
 - **Click an update, a stage or a skill band** to redraw the page for just those matches.
 - **Choose a run of updates,** such as 2.0 to 2.1, by moving the two handles above the updates with
-  a mouse, a finger or the arrow keys. The ladder then has the ratings from the end of the run.
+  a mouse, a finger or the arrow keys. A finger's drag chooses the same run as a mouse's. The ladder
+  then has the ratings from the end of the run.
 - **Switch the grid** between raw wins and wins with skill removed. Click a cell, or move with the
   arrow keys, to see its evidence. An arrow with Alt, Ctrl or Meta is left to the browser.
 - **When and where** lists the counters that hold in only a part of the season. Choose one to set
@@ -202,6 +203,8 @@ Beside the last column above:
 - Everything on the screen. Page tests read back the figures, verdicts, ticks, calls, lists and
   drawings, and compare most of them with site/src/model.tests, a plain version that shares no code
   with the rules.
+- That a finger drags the handles as a mouse does, from every run to every update, and that the
+  filters scroll away on just a phone. Both are tried in Chromium's emulation, and on no real phone.
 - That the grid leaves the browser its shortcuts. No arrow with Alt, Ctrl or Meta moves a cell, but
   Alt+Down is the only one that a test can see the browser act on.
 - The made-up season and its answer key, and that the analysis finds everything planted in each of

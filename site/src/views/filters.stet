@@ -1,4 +1,5 @@
 // The bar that chooses which matches the whole page is about.
+import browser
 import icons { Icon }
 import widgets/range_slider { Range }
 import ../rules/arena { Player, Stage, Update, handle }
@@ -127,9 +128,25 @@ view RunSlider(run: Run?, on.choose: Run?) {
     high_label="To update {@held.last.label}"
     max={all_updates.high}
     value={edit @ends}
+    on.pointerdown={focus_handle(event.handle)}
+    on.touchstart={measure_handle(event.handle)}
     on.input={on.choose(if @ends == all_updates { none } else { @held })}
   />
 }
+
+fn pressed_handle(press: EventHandle) -> HTMLInputElement? {
+  browser.event_of(press)?.target?.as<HTMLInputElement>()
+}
+
+// The slider stretches the track of the handle that has the focus as far as the other handle. A
+// mouse gives a handle the focus by pressing it, but a finger doesn't.
+fn focus_handle(press: EventHandle) {
+  if pressed_handle(press) is some(input) { input.focus(prevent_scroll: true) }
+}
+
+// Chromium then moves the handle to the finger by the track's old width, which makes it jump,
+// unless the track is measured first.
+fn measure_handle(press: EventHandle) { _ = pressed_handle(press)?.get_bounding_client_rect() }
 
 fn ends_of(run: Run?) -> Range {
   run.map(it => Range { low: Int(it.first), high: Int(it.last) }) else all_updates

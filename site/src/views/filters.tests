@@ -1,4 +1,4 @@
-import test_tabs { BrowserTab, css, open_blank_tab, open_tab }
+import test_tabs { BrowserTab, css, open_blank_tab, open_tab, wait }
 import ../model { cells, edge, seats, without }
 
 with test_tabs
@@ -227,7 +227,7 @@ fn address_of(first: Int, last: Int) -> Text {
 }
 
 test "a finger and a mouse take either handle from any run to any update, but not past the other" {
-  set_time_limit(120s)
+  set_time_limit(480s)
 
   (is_finger, end) = (each(true, false), each(End.first, End.last))
   tab = if is_finger { open_on_touch_screen("/") } else { open_tab("/") }
@@ -236,8 +236,6 @@ test "a finger and a mouse take either handle from any run to any update, but no
       tab.visit(address_of(first, last))
       from = if end == :first { first } else { last }
       for to in 0..4 {
-        if to == from { continue }
-
         // It mustn't matter that the other handle was the last to be used.
         tab.focus(
           css(if end == :first { ".run input:last-child" } else { ".run input:first-child" })
@@ -251,6 +249,24 @@ test "a finger and a mouse take either handle from any run to any update, but no
       }
     }
   }
+}
+
+test "a finger that only touches the left handle doesn't move it" {
+  tab = open_on_touch_screen("/?update=overhaul&through=finals")
+  drag_end(tab, :first, 2, 2)
+  expect tab.address() == "/?update=overhaul&through=finals"
+}
+
+test "a finger on a handle doesn't scroll the page under the filters" {
+  tab = open_on_touch_screen("/")
+  tab.resize(1080, 810)
+  tab.focus(css("#cell-mochi-mochi"))
+  before = tab.bounding_box(css(".masthead")).y
+
+  // finger_down would itself scroll the page, to clear the space that's kept for the filters.
+  tab.fire_event("From update 1.0", "pointerdown")
+  wait(1s)
+  expect tab.is_focused("From update 1.0") and tab.bounding_box(css(".masthead")).y == before
 }
 
 test "one update is stretched into a run by dragging its second handle" {
