@@ -148,19 +148,36 @@ a line for the lead that's gone.
   | on a lead that was planted as one player's | 100 | 266 |
   | where nothing was planted | 243 | 215 |
 
+- **One player's lead can be named as the counter-pick,** with no warning, if luck leaves a clear
+  lead without them. That's rare with no filter, but season 120 gives Vex against Gale, where all
+  that was planted is Zugzwang's mental block.
 - **Luck can make a home, or hide one.** Six are planted in each season. In seasons 1 to 100, with
   nobody on the bench, it hid 2 of those 600, and the other 598 were found in just the planted part.
   It made 21 more, in 20 of the seasons, so about one season in five lists a false home, and one
   home in 30 is false. None of those was on a counter that was planted for the whole season.
 - **A home is only one part.** A counter that needs both a stage and an update gets one of them at
   best, and having no home doesn't show that a counter holds everywhere.
+- **"Only in" doesn't rule out a counter elsewhere.** It means that the other matches, taken
+  together, have an edge under +5. So a few views stamp "Real counter" outside a home, or find a
+  circle within one update and still label it "Never at once".
 - **Ratings can't tell a player from the only character that they play.**
 - **A circle's counters may never have held at the same time.** With all updates chosen, season 1
   has a circle through Cinder over Brakka, which ended with 1.0, and Thorn over Gale, which began
   with 2.0. That one reads "Never at once", but the page can only tell where it has found the homes.
 - **Having no counter-pick doesn't mean that nobody is ahead.** Under narrow filters, few pairings
   have enough matches to be a counter. The grid still shows every edge.
-- **A lead that reads "too few left" may not have shrunk.** There's just too little left to tell.
+- **A lead that reads "too few left" may not have shrunk,** and may even have grown. There's just
+  too little left to tell, but it's still listed as gone, and the player is still blamed for it. So
+  is the one beside a call that reads "Too few are left".
+- **"Without" a player means without two, while someone is on the bench.** "Bench … instead" brings
+  the first one back, so it leads to other matches than those.
+- **"See this matchup in the whole season" empties the bench,** as well as the filters.
+- **A replay can't be undone on the page.** Reset keeps the season, and Back leaves the site. To
+  return to season 1, take `season` out of the address.
+- **A finger that starts to scroll on the handles' track can change the updates** as well.
+- **Some things can be out of sight.** In high contrast mode, the popularity bars, the rate bars and
+  the evidence's dots aren't drawn, though their figures are. On a tablet, the ladder may have to be
+  scrolled sideways for its last columns.
 
 ## What's proved
 
