@@ -232,6 +232,7 @@ pub proof fn chosen_home_has_the_cells_figures(history: [Rated], scope: Scope, h
 
   prove is_home(home, history, scope.benched)
   prove has_figures(home, history, scope.benched)
+
   chooses_the_inside(history, scope.benched, home.part)
 }
 

@@ -343,8 +343,6 @@ proof fn stays_on_its_side(reputation: Reputation) {
     rest = reputation.without[player]
     not is_lost(ours, rest.results(), :adjusted)
       and not is_lost(ours.flipped(), rest.results().flipped(), :adjusted)
-  } by {
-    prove not reputation.rests_on(player)
   }
 
   prove every rest in reputation.without {
@@ -352,7 +350,7 @@ proof fn stays_on_its_side(reputation: Reputation) {
       and (if rest.results().flipped().edge(:adjusted) > 0 { is_behind(rest) })
   } by {
     edge_is_ahead(rest.results())
-    edge_is_ahead(rest.results().flipped())
+    edge_is_ahead(rest.results().flipped())  // A deficit is the opponents' lead.
   }
 }
 
