@@ -125,7 +125,8 @@ A run is written `?update=overhaul&through=finals`. A `through` is ignored unles
     evidence, and leaves the filters and the bench alone. If there's no real counter, there's
     nothing to choose, and no lesser lead is named. The line then reads "No proven counter in these
     matches. Try a wider filter." if any update, stage or band is chosen. If none is, it reads "No
-    counter here", whoever is on the bench.
+    counter here", whoever is on the bench. A run of all four updates in the address, as in
+    `?update=launch&through=finals`, counts as chosen.
     - **Each figure is exactly that of the matches it's said of.** The first edge and matches are
       the pairing's cell's with skill removed, in the same view. A home's are those in "When and
       where".
