@@ -228,8 +228,8 @@ Beside the last column above:
 - The made-up season and its answer key, and that the analysis finds everything planted in each of
   the first ten seasons.
 
-No season that's been tried is without a home, so the words for an empty "When and where" have only
-been looked at, with a shortened history.
+No season that's been tried is without a home, so test/no_homes.sh gives "When and where" an empty
+list.
 
 ## What's checked as it runs
 

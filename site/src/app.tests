@@ -281,6 +281,12 @@ test "a damaged link still leads somewhere" {
   expect tab.count(css(".cell")) == 64
 }
 
+test "a season or a player that's out of range is ignored" {
+  tab = open_tab(each("/?season=0&benched=48", "/?season=10000"))
+  expect tab.has_text(css(".masthead"), "Made-up season 1 ·")
+  expect tab.texts(css(".count")) == ["32,000 matches"] and tab.count(css(".benched")) == 0
+}
+
 test "nothing spills sideways, from the narrowest phone to a laptop" {
   set_time_limit(120s)
 

@@ -34,3 +34,12 @@ test "a miss is owned up to, and no filter changes the marks" {
   expect tab.has_text(css("#answers header"), "found 8 of the 9 things")
   expect tab.texts(css(".answer .mark")) == List.filled(8, Text("Found")) + ["Missed"]
 }
+
+test "a replay of the last season gives the first, and keeps the filters" {
+  tab = open_tab("/?season=9999&stage=spire")
+  expect tab.has_text(css("#answers header"), "Season 9999 is made up")
+  tab.click("Replay with new luck")
+  expect tab.has_text(css("#answers header"), "Season 1 is made up")
+  expect tab.texts(css(".filters [aria-pressed=true]")) == ["All", "Spire", "All"]
+  expect tab.texts(css(".cell")) == cells(seats().filter(it => it.stage == :spire), edge)
+}

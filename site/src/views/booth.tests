@@ -233,6 +233,23 @@ test "losses that hold up without every player are blamed on nobody, and nobody 
   expect named_in(tab) == ["Without {name}", rate_without]
 }
 
+test "wins that hold up without every player are put down to nobody, and nobody is benched" {
+  tab = open_tab("/?band=regular&subject=vex")
+  expect tab.texts(css(".call"))
+    == ["Strong player Those wins come from who was playing. No one player explains them."]
+  expect tab.texts(css(".facts .rate"))[0] == "57.0%"
+  expect tab.texts(css(".facts .note"))[0] == "of its 2,563 matches against other characters."
+  expect named_in(tab) == ["Without Wombat", "56.1%"]
+}
+
+test "of two who played a character equally often, the first in the list of players is named" {
+  rows = seats().filter(it => it.us == :thorn and it.them != :thorn and it.update == :hotfix)
+  expect ["Glitch", "Noodle"].all(name => rows.count(it => handle(it.player) == name) == 148)
+  tab = open_tab("/?update=hotfix&subject=thorn")
+  expect named_in(tab) == ["Without Glitch", "47.6%"]
+  expect tab.texts(css(".facts .note"))[2] == "Glitch played 8.0% of those matches."
+}
+
 fn counter_line(tab: BrowserTab) -> Text { tab.texts(css(".counter-pick")).join(" | ") }
 
 const none_proven = "No proven counter in these matches. Try a wider filter."

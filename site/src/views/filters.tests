@@ -25,6 +25,16 @@ test "one click chooses one update, even inside a run, and gives the link that i
   expect tab.address() == "/?update=overhaul"
 }
 
+test "a run of all four updates in the address counts as chosen" {
+  tab = open_tab("/?update=launch&through=finals")
+  expect tab.texts(css(".count")) == ["32,000 matches"]
+  expect pressed(tab) == ["1.0", "1.1", "2.0", "2.1", "All", "All"]
+  expect tab.texts(css(".counter-pick"))
+    == ["No proven counter in these matches. Try a wider filter."]
+  tab.click("Reset")
+  expect tab.texts(css(".counter-pick")) == ["No counter here"]
+}
+
 test "an end that doesn't make a run is ignored" {
   (query, count) = each(
     ("update=overhaul&through=launch", "8,000 matches"),

@@ -1,5 +1,6 @@
 import test_tabs { BrowserTab, css, open_tab }
 import ../model { edge_in, homes, seats, without }
+import ./reading { evidence }
 
 with test_tabs
 
@@ -10,12 +11,6 @@ fn listed(tab: BrowserTab) -> List<Text> {
 }
 
 fn choose(tab: BrowserTab, counter: Str) { tab.click(css("#homes .pairing", text: counter)) }
-
-// The evidence's stamp, edge and matches.
-fn evidence(tab: BrowserTab) -> Text {
-  found = tab.texts(css(".checklist strong"))
-  "{tab.texts(css(".inspector .stamp"))[0]}, {found[2]} in {found[0]}"
-}
 
 const first_season: List<Text> = [
   "Cinder over Brakka | 1.0, ended by 1.1 | +18.6 in 381 inside | +1.0 in 713 outside",

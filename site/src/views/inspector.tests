@@ -6,6 +6,7 @@ import ../model {
 import ../rules/arena { Update }
 import ../rules/helpers { crowd }
 import ../season/secrets { champion, specialist, victim }
+import ./reading { evidence }
 
 with test_tabs
 
@@ -89,6 +90,22 @@ test "a matchup with too few matches offers the whole season" {
   expect tab.texts(css(".inspector .stamp")) == ["Too few matches"]
   tab.click("See this matchup in the whole season")
   expect tab.texts(css(".inspector .stamp")) == ["Real counter"]
+}
+
+test "the whole season has nobody on the bench" {
+  tab = open_tab("/?benched=0&update=launch&stage=dojo&band=rookie&us=sovereign&them=vex")
+  tab.click("See this matchup in the whole season")
+  expect tab.texts(css(".filters [aria-pressed=true]")) == ["All", "All", "All"]
+  expect tab.count(css(".benched")) == 0 and tab.texts(css(".count")) == ["32,000 matches"]
+  expect evidence(tab) == "Just skill, +1.6 in 495"
+}
+
+test "a figure without a player leaves out the benched one too, until they're benched instead" {
+  tab = open_tab("/?benched=7&us=mochi&them=marina")
+  expect tab.texts(css(".outlier p")) == ["Without Quasar, it's −0.2 in 679 matches."]
+  tab.click(css(".inspector .bench", text: "Bench Quasar instead"))
+  expect tab.texts(css(".benched")) == ["Without Quasar"]
+  expect evidence(tab) == "No clear edge, −0.3 in 686"
 }
 
 // Each line of the checklist, as whether it's ticked and what it found.

@@ -1,4 +1,4 @@
-import test_tabs { css, open_tab, wait }
+import test_tabs { BrowserTab, css, open_tab, wait }
 import ../model { Seat, seats, win_rate }
 import ../season/secrets { champion, specialist }
 import ../rules/arena { handle }
@@ -57,4 +57,20 @@ test "the ladder is in order of rating" {
     .sorted()
   expect open_tab("/").texts(css("#players tbody .link"))
     == order[..8].map(it => Text(handle(it.1)))
+}
+
+// A row's rank, name and share of wins.
+fn standing(tab: BrowserTab, row: Int) -> List<Text> {
+  cells = tab.texts(css("#players tbody tr:nth-child({row}) td"))
+  [cells[0], cells[1], cells[5]]
+}
+
+test "sorting the ladder by wins leaves each player's rank as it was" {
+  tab = open_tab("/")
+  tab.click("Won")
+  expect standing(tab, 1) == ["46", "Socks", "28.6%"]
+  expect tab.texts(css("#players tbody td"))[4] == "969"
+  tab.click("Won")
+  expect standing(tab, 1) == ["1", "Halcyon", "88.5%"]
+  expect standing(tab, 2) == ["3", "Oddsock", "63.7%"]
 }
