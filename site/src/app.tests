@@ -1,6 +1,7 @@
 import test_tabs { BrowserTab, css, open_tab, role, wait }
 import ./model {
-  Seat, cells, doubted, edge, pairing, seats, vanishes_without, verdict, win_rate, without,
+  Seat, cells, doubted, edge, pairing, seats, seats_at, vanishes_without, verdict, win_rate,
+  without,
 }
 import ./rules/arena { handle }
 
@@ -35,14 +36,14 @@ test "an update, a stage and a band each narrow the grid, and Reset widens it ag
   expect tab.texts(css(".cell")) == cells(rows, edge)
 
   tab.click("Rookie")
-  rows.retain(it => it.average_rating < 1400)
+  rows.retain(it => it.band == :rookie)
   expect tab.texts(css(".cell")) == cells(rows, edge)
   expect tab.texts(css(".count")) == ["{rows.size / 2} matches"]
   expect tab.count(css(".cell.too_few_matches")) > 0
 
   tab.click("All updates")
   tab.click("Elite")
-  rows = all.filter(it => it.stage == :harbor and it.average_rating >= 1600)
+  rows = all.filter(it => it.stage == :harbor and it.band == :elite)
   expect tab.texts(css(".cell")) == cells(rows, edge)
 
   tab.click("Reset")
@@ -65,12 +66,13 @@ test "just the real counters, the unproven leads and those that rest on one play
   set_time_limit(120s)
 
   stage = each(Stage.harbor, Stage.dojo)
-  rows = seats().filter(it => it.update == :overhaul and it.stage == stage)
+  address = "/?update=overhaul&stage={stage.name}&lens=raw"
+  rows = seats_at(address)
   var homes = Map<Text, Text>()
   for cell in ["#cell-thorn-gale", "#cell-cinder-thorn"] { homes[cell] = "in 2.0 to 2.1" }
   homes["#cell-mochi-cinder"] = "in Rookie matches"
   if stage == :harbor { homes["#cell-marina-vex"] = "at the Harbor" }
-  tab = open_tab("/?update=overhaul&stage={stage.name}&lens=raw")
+  tab = open_tab(address)
   for us in Character.all {
     for them in Character.all.filter(it => it != us) {
       (found, cell) = (pairing(rows, us, them), "#cell-{us.name}-{them.name}")
@@ -132,9 +134,8 @@ test "a home is marked unless the filters shut out all of it" {
 }
 
 test "each filter, and each way to bench a player, leaves the other choices alone" {
-  chosen = seats().filter(
-    it => it.won and it.update == :overhaul and it.stage == :spire and it.average_rating >= 1600
-  )
+  chosen = seats()
+    .filter(it => it.won and it.update == :overhaul and it.stage == :spire and it.band == :elite)
   tab = open_tab("/?update=launch&stage=dojo&band=regular&benched=0")
   for choice in ["2.0", "Spire", "Elite"] { tab.click(choice) }
   (all, rest) = ("{chosen.size} matches", "{without(chosen, 0).size} matches")

@@ -3,6 +3,8 @@
 import ./rules/arena { Character, Stage, Update, handle }
 import ./season/season { play_season }
 
+pub type SkillBand = rookie | regular | elite
+
 // One player's view of one match. `chance` is in thousandths.
 pub data Seat {
   player: Int,
@@ -11,10 +13,14 @@ pub data Seat {
   them: Character,
   won: Bool,
   chance: Int,
-  average_rating: Int,
+  band: SkillBand,
   rating_after: Int,
   update: Update,
   stage: Stage,
+}
+
+fn band_for(average_rating: Int) -> SkillBand {
+  if average_rating < 1400 { :rookie } else if average_rating < 1600 { :regular } else { :elite }
 }
 
 pub fn seats(season: Int = 1) -> List<Seat> {
@@ -35,7 +41,7 @@ pub fn seats(season: Int = 1) -> List<Seat> {
         them: other.character,
         won,
         chance,
-        average_rating,
+        band: band_for(average_rating),
         rating_after: (ratings[player] + 500) / 1000,
         update: bout.update,
         stage: bout.stage,
@@ -44,6 +50,43 @@ pub fn seats(season: Int = 1) -> List<Seat> {
   }
 
   found
+}
+
+fn setting(address: Str, name: Str) -> Text? {
+  (_, query) = address.cut('?')
+  for pair in (try query).split('&') {
+    if pair.strip_prefix("{name}=") is some(value) { return Text(value) }
+  }
+
+  none
+}
+
+fn number_in(address: Str, name: Str) -> Int? {
+  (try setting(address, name)).to_int() else panic("{address} has a damaged {name}")
+}
+
+fn update_named(name: Str) -> Int {
+  Int(Update.from_name(name) else panic("{name} is no update"))
+}
+
+// The whole season that an address names, less its benched player's matches.
+pub fn season_at(address: Str) -> List<Seat> {
+  rows = seats(season: number_in(address, "season") else 1)
+  if number_in(address, "benched") is some(player) { without(rows, player) } else { rows }
+}
+
+// The matches that an address chooses. A test gives it and the page the same address.
+pub fn seats_at(address: Str) -> List<Seat> {
+  var rows = season_at(address)
+  if setting(address, "update") is some(name) {
+    (first, last) = (update_named(name), update_named(setting(address, "through") else name))
+    rows.retain(it => first <= Int(it.update) <= last)
+  }
+
+  if setting(address, "stage") is some(name) { rows.retain(it => it.stage.name == name) }
+  if setting(address, "band") is some(name) { rows.retain(it => it.band.name == name) }
+  if rows.is_empty() { panic("{address} chooses no matches") }
+  rows
 }
 
 // How many tenths of a percent the average of these thousandths is above 50%.
@@ -216,9 +259,9 @@ pub fn splits(rows: [Seat]) -> List<Split> {
     found.push(split(rows, stage.label, it => it.stage == stage))
   }
 
-  found.push(split(rows, "Rookie", it => it.average_rating < 1400))
-  found.push(split(rows, "Regular", it => 1400 <= it.average_rating < 1600))
-  found.push(split(rows, "Elite", it => it.average_rating >= 1600))
+  found.push(split(rows, "Rookie", it => it.band == :rookie))
+  found.push(split(rows, "Regular", it => it.band == :regular))
+  found.push(split(rows, "Elite", it => it.band == :elite))
   found
 }
 

@@ -1,9 +1,10 @@
 import test_tabs { BrowserTab, css, open_blank_tab, open_tab }
 import ../model {
   Seat, best_counter, blamed, call, doubt_about, doubted, edge, edge_in, home, is_clear,
-  is_just_skill, pairing, predicted_rate, seats, win_rate, without,
+  is_just_skill, pairing, predicted_rate, season_at, seats, seats_at, win_rate, without,
 }
 import ../season/secrets { champion, victim }
+import ./reading { evidence }
 
 with test_tabs
 
@@ -100,39 +101,18 @@ test "every character gets the right call, and the right facts behind it" {
   // In the fourth view, Vex's lead and Marina's deficit each rest on an opponent.
   // In the fifth, Gale's deficit is unproven.
   // In the last two views, a character's keenest player leaves just 20 matches, and just 18.
-  all = seats()
   var seen = Set<Text>()
-  for (address, rows) in [
-    ("/", all),
-    ("/?benched=0", without(all, champion)),
-    (
-      "/?stage=spire&band=regular",
-      all.filter(it => it.stage == :spire and 1400 <= it.average_rating < 1600),
-    ),
-    (
-      "/?stage=spire&band=elite",
-      all.filter(it => it.stage == :spire and it.average_rating >= 1600),
-    ),
-    (
-      "/?season=9&update=finals&stage=dojo",
-      seats(season: 9).filter(it => it.update == :finals and it.stage == :dojo),
-    ),
-    (
-      "/?update=launch&stage=dojo&band=rookie",
-      all.filter(it => it.update == :launch and it.stage == :dojo and it.average_rating < 1400),
-    ),
-    (
-      "/?update=launch&stage=harbor&band=elite",
-      all.filter(it => it.update == :launch and it.stage == :harbor and it.average_rating >= 1600),
-    ),
-    (
-      "/?update=launch&stage=foundry&band=regular",
-      all.filter(
-        it => it.update == :launch and it.stage == :foundry and 1400 <= it.average_rating < 1600
-      ),
-    ),
+  for address in [
+    "/",
+    "/?benched=0",
+    "/?stage=spire&band=regular",
+    "/?stage=spire&band=elite",
+    "/?season=9&update=finals&stage=dojo",
+    "/?update=launch&stage=dojo&band=rookie",
+    "/?update=launch&stage=harbor&band=elite",
+    "/?update=launch&stage=foundry&band=regular",
   ] {
-    tab = open_tab(address)
+    (tab, rows) = (open_tab(address), seats_at(address))
     for character in Character.all {
       tab.click("Check {character.label}")
       expect_booth(tab, rows, character)
@@ -144,8 +124,9 @@ test "every character gets the right call, and the right facts behind it" {
 }
 
 test "a call that rests on an opponent names them, and shows what's left without them" {
-  rows = seats().filter(it => it.us == :vex and it.them != :vex and it.average_rating >= 1600)
-  tab = open_tab("/?band=elite&subject=vex")
+  address = "/?band=elite&subject=vex"
+  rows = seats_at(address).filter(it => it.us == :vex and it.them != :vex)
+  tab = open_tab(address)
   expect tab.texts(css(".call .stamp")) == ["Weak opponent"]
   expect tab.texts(css(".facts dt"))[2] == "Without Zugzwang"
   expect tab.texts(css(".facts .rate"))[2] == win_rate(without(rows, victim))
@@ -243,9 +224,10 @@ test "wins that hold up without every player are put down to nobody, and nobody 
 }
 
 test "of two who played a character equally often, the first in the list of players is named" {
-  rows = seats().filter(it => it.us == :thorn and it.them != :thorn and it.update == :hotfix)
+  address = "/?update=hotfix&subject=thorn"
+  rows = seats_at(address).filter(it => it.us == :thorn and it.them != :thorn)
   expect ["Glitch", "Noodle"].all(name => rows.count(it => handle(it.player) == name) == 148)
-  tab = open_tab("/?update=hotfix&subject=thorn")
+  tab = open_tab(address)
   expect named_in(tab) == ["Without Glitch", "47.6%"]
   expect tab.texts(css(".facts .note"))[2] == "Glitch played 8.0% of those matches."
 }
@@ -327,9 +309,7 @@ test "a mouse, a finger or the keyboard opens the counter-pick's evidence, and k
 
   expect tab.is_focused(css("#inspector"))
   expect tab.texts(css(".inspector .name")) == ["Marina", "Vex"]
-  expect tab.texts(css(".inspector .stamp")) == ["Real counter"]
-  found = tab.texts(css(".checklist strong"))
-  expect (found[2], found[0]) == ("+15.2", "296")
+  expect evidence(tab) == "Real counter, +15.2 in 296"
   expect tab.address() == "/?subject=vex&stage=harbor&us=marina"
 }
 
@@ -345,8 +325,7 @@ test "a line with a home's figures still opens the evidence for the chosen match
   tab = open_tab("/?subject=vex&stage=harbor&update=launch&through=overhaul")
   tab.click(css("button.counter-pick"))
   expect tab.texts(css(".inspector .name")) == ["Marina", "Vex"]
-  found = tab.texts(css(".checklist strong"))
-  expect (found[2], found[0]) == ("+13.7", "226")
+  expect evidence(tab) == "Real counter, +13.7 in 226"
 }
 
 test "the counter-pick follows the bench, and choosing it leaves the bench alone" {
@@ -425,26 +404,16 @@ test "every character's counter-pick is the model's, with a home just where the 
   set_time_limit(120s)
 
   // The filters are wider than a home, just a home, inside one, and across one.
-  all = seats()
-  rest = without(all, victim)
-  for (address, season, rows) in [
-    ("/", all, all),
-    ("/?benched=7", rest, rest),
-    ("/?band=elite", all, all.filter(it => it.average_rating >= 1600)),
-    ("/?benched=7&stage=harbor", rest, rest.filter(it => it.stage == :harbor)),
-    ("/?update=finals", all, all.filter(it => it.update == :finals)),
-    (
-      "/?update=launch&band=rookie",
-      all,
-      all.filter(it => it.update == :launch and it.average_rating < 1400),
-    ),
-    (
-      "/?update=hotfix&through=overhaul&stage=harbor",
-      all,
-      all.filter(it => it.update is :hotfix | :overhaul and it.stage == :harbor),
-    ),
+  for address in [
+    "/",
+    "/?benched=7",
+    "/?band=elite",
+    "/?benched=7&stage=harbor",
+    "/?update=finals",
+    "/?update=launch&band=rookie",
+    "/?update=hotfix&through=overhaul&stage=harbor",
   ] {
-    tab = open_tab(address)
+    (tab, season, rows) = (open_tab(address), season_at(address), seats_at(address))
     for subject in Character.all {
       tab.click("Check {subject.label}")
       expect_counter_line(tab, season, rows, subject)

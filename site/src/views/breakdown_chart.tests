@@ -1,5 +1,7 @@
 import test_tabs { BrowserTab, css, open_tab }
-import ../model { Seat, edge_in, pairing, seats, splits, verdict, without }
+import ../model { SkillBand, edge_in, pairing, seats_at, verdict }
+import ../rules/arena { Stage, Update }
+import ./reading { evidence }
 
 with test_tabs
 
@@ -32,26 +34,19 @@ test "a click chooses a bar, and the evidence stays on the side that the bar was
   expect tab.texts(css(".inspector .name")) == ["Cinder", "Brakka"]
   tab.click(bar("2.1"))
   expect tab.texts(css(".inspector .name")) == ["Cinder", "Brakka"]
-  expect tab.texts(css(".checklist strong"))[2] == "−1.8"
+  expect evidence(tab) == "No clear edge, −1.8 in 253"
   tab.press_in(bar("Harbor"), "enter")
   expect tab.texts(css(".filters [aria-pressed=true]")) == ["2.1", "Harbor", "All"]
-  expect tab.texts(css(".checklist strong"))[2] == "−8.8" and tab.is_focused(bar("Harbor"))
-}
-
-// The matches of each part that `labels` names.
-fn parts_of(rows: [Seat], labels: [Str]) -> List<List<Seat>> {
-  splits(rows).filter(it => labels.any(label => label == it.name)).map(it => it.inside)
+  expect evidence(tab) == "No clear edge, −8.8 in 64" and tab.is_focused(bar("Harbor"))
 }
 
 test "the bars are the model's, with a run, a stage, a band and the bench all chosen" {
-  rows = without(pairing(seats(), :brakka, :vex), 7)
-  in_run = rows.filter(it => it.update != :launch)
-  expected = parts_of(rows.filter(it => it.stage == :dojo and is_regular(it)), [
-    "1.0", "1.1", "2.0", "2.1",
-  ])
-    + parts_of(in_run.filter(is_regular), ["Dojo", "Foundry", "Harbor", "Spire"])
-    + parts_of(in_run.filter(it => it.stage == :dojo), ["Rookie", "Regular", "Elite"])
-  tab = open_tab("/?update=hotfix&through=finals&stage=dojo&band=regular&benched=7")
+  (run, stage, band) = ("update=hotfix&through=finals", "stage=dojo", "band=regular")
+  chosen_by_bars = Update.all.map(it => "update={it.name}&{stage}&{band}")
+    + Stage.all.map(it => "{run}&stage={it.name}&{band}")
+    + SkillBand.all.map(it => "{run}&{stage}&band={it.name}")
+  expected = chosen_by_bars.map(query => pairing(seats_at("/?benched=7&{query}"), :brakka, :vex))
+  tab = open_tab("/?benched=7&{run}&{stage}&{band}")
   expect tab.texts(css(".breakdown .figure")) == expected.map(it => edge_in(it))
 
   (thin, real) =
@@ -61,8 +56,6 @@ test "the bars are the model's, with a run, a stage, a band and the bench all ch
   expect tab.count(css(".breakdown [aria-label$='too few to call']")) == thin.size
   expect tab.texts(css(".breakdown .counter .figure")) == real.map(it => edge_in(it))
 }
-
-fn is_regular(seat: Seat) -> Bool { 1400 <= seat.average_rating < 1600 }
 
 test "a real counter for the other side is marked as theirs" {
   tab = open_tab("/?update=finals&us=brakka&them=cinder")

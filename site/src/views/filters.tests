@@ -1,19 +1,20 @@
 import test_tabs { BrowserTab, css, open_blank_tab, open_tab, wait }
-import ../model { cells, edge, seats, without }
+import ../model { cells, edge, seats_at, without }
 
 with test_tabs
 
 fn pressed(tab: BrowserTab) -> List<Text> { tab.texts(css(".filters [aria-pressed=true]")) }
 
 test "a run in the address works with the other filters and the bench" {
-  var rows = seats().filter(it => it.update != :launch)
-  tab = open_tab("/?update=hotfix&through=finals")
+  address = "/?update=hotfix&through=finals"
+  var rows = seats_at(address)
+  tab = open_tab(address)
   expect pressed(tab) == ["1.1", "2.0", "2.1", "All", "All"]
   expect tab.texts(css(".cell")) == cells(rows, edge)
 
   for choice in ["Spire", "Regular", "Halcyon on the bench"] { tab.click(choice) }
   tab.reload()
-  rows.retain(it => it.stage == :spire and 1400 <= it.average_rating < 1600)
+  rows.retain(it => it.stage == :spire and it.band == :regular)
   expect pressed(tab) == ["1.1", "2.0", "2.1", "Spire", "Regular"]
   expect tab.texts(css(".cell")) == cells(without(rows, 0), edge)
 }

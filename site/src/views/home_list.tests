@@ -1,5 +1,5 @@
 import test_tabs { BrowserTab, css, open_tab }
-import ../model { edge_in, homes, seats, without }
+import ../model { edge_in, homes, season_at }
 import ./reading { evidence }
 
 with test_tabs
@@ -70,8 +70,8 @@ test "the homes are the model's, and choosing each shows a real counter with its
   set_time_limit(120s)
 
   (season, benched) = each((1, 20), (9, 0), (19, 10), (27, 7), (32, 47))
-  expected = homes(without(seats(season: season), benched))
-  tab = open_tab("/?season={season}&benched={benched}&update=hotfix&stage=dojo&band=regular")
+  address = "/?season={season}&benched={benched}&update=hotfix&stage=dojo&band=regular"
+  (tab, expected) = (open_tab(address), homes(season_at(address)))
   counters = expected.map(it => "{it.inside[0].us.label} over {it.inside[0].them.label}")
   expect tab.texts(css("#homes .pairing")) == counters
   expect tab.texts(css("#homes .part strong")) == expected.map(it => it.name)

@@ -1,7 +1,7 @@
 import test_tabs { BrowserTab, css, open_tab }
 import ../model {
   Seat, blamed, cells, doubt_about, doubted, edge, head_counts, is_clear, matches_of, pairing,
-  predicted_rate, seats, verdict, vanishes_without, win_rate, without,
+  predicted_rate, seats, seats_at, verdict, vanishes_without, win_rate, without,
 }
 import ../rules/arena { Update }
 import ../rules/helpers { crowd }
@@ -158,11 +158,10 @@ fn opening_words(rows: [Seat]) -> Text {
 
 test "every pairing opens from its leading side, with the right stamp and ticks" {
   set_time_limit(5m)
-  all = seats()
   var seen = Set<(Bool, Text)>(), seen_unproven = 0
   for update in [Update.launch, :hotfix, :overhaul] {
-    rows = all.filter(it => it.update == update and it.stage == :harbor)
-    tab = open_tab("/?update={update.name}&stage=harbor")
+    address = "/?update={update.name}&stage=harbor"
+    (tab, rows) = (open_tab(address), seats_at(address))
     for row in Character.all {
       for column in Character.all.filter(it => it != row) {
         (asked, opposite) = (pairing(rows, row, column), pairing(rows, column, row))
@@ -196,17 +195,17 @@ test "every pairing opens from its leading side, with the right stamp and ticks"
 }
 
 test "a real counter isn't opened from the side of a victim that wins more often" {
-  rows = seats(season: 173).filter(it => 1400 <= it.average_rating < 1600)
-  expect verdict(pairing(rows, :vex, :marina)) == "Just skill"
-  tab = open_tab("/?season=173&band=regular&us=vex&them=marina")
+  address = "/?season=173&band=regular&us=vex&them=marina"
+  expect verdict(pairing(seats_at(address), :vex, :marina)) == "Just skill"
+  tab = open_tab(address)
   expect tab.texts(css(".inspector .name")) == ["Marina", "Vex"]
   expect tab.texts(css(".inspector .stamp")) == ["Real counter"]
 }
 
 test "an unproven lead isn't opened from the side that trails it but wins more often" {
-  rows = seats(season: 2).filter(it => it.update == :overhaul)
-  expect verdict(pairing(rows, :sovereign, :gale)) == "Just skill"
-  tab = open_tab("/?season=2&update=overhaul&us=sovereign&them=gale")
+  address = "/?season=2&update=overhaul&us=sovereign&them=gale"
+  expect verdict(pairing(seats_at(address), :sovereign, :gale)) == "Just skill"
+  tab = open_tab(address)
   expect tab.texts(css(".inspector .name")) == ["Gale", "Sovereign"]
   expect tab.texts(css(".inspector .stamp")) == ["Unproven"]
 }
@@ -257,9 +256,10 @@ test "a counter needn't be clear without a player who was in under a third of it
 }
 
 test "a lead that's clear without its key player is a counter" {
-  rows = pairing(seats(), :gale, :marina).filter(it => it.average_rating >= 1600)
+  address = "/?band=elite&us=gale&them=marina"
+  rows = pairing(seats_at(address), :gale, :marina)
   expect (matches_of(rows, victim), rows.size, edge(without(rows, victim))) == (186, 291, "+12.4")
-  tab = open_tab("/?band=elite&us=gale&them=marina")
+  tab = open_tab(address)
   expect tab.texts(css(".inspector .stamp")) == ["Real counter"]
 }
 

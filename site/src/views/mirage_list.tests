@@ -1,6 +1,6 @@
 import test_tabs { BrowserTab, css, open_tab, wait }
 import ../model {
-  Seat, blamed, edge, is_clear, pairing, seats, vanishes_without, win_rate, without,
+  Seat, blamed, edge, is_clear, pairing, seats, seats_at, vanishes_without, win_rate, without,
 }
 import ../rules/arena { Character, Update }
 import ../season/secrets { champion, specialist, victim }
@@ -48,10 +48,9 @@ test "benching a second player brings the first one back" {
 }
 
 test "a few leftover matches aren't turned into a rate" {
-  left = without(pairing(seats(), :sovereign, :thorn), champion)
-    .count(it => it.update == :launch and it.average_rating >= 1600)
-  tab = open_tab("/?update=launch&band=elite")
-  expect left < 20
+  address = "/?update=launch&band=elite"
+  expect without(pairing(seats_at(address), :sovereign, :thorn), champion).size < 20
+  tab = open_tab(address)
   expect tab.texts(css(".mirage"))
     .any(it => it.starts_with("Sovereign over Thorn") and it.ends_with("→ too few left"))
   tab.visit("/?update=launch&band=rookie&stage=dojo")
@@ -126,26 +125,24 @@ test "the list has just the advantages that vanish, in each update" {
   set_time_limit(120s)
 
   // Without the champion, Sovereign has 19 matches left against Mochi in 1.0, and 20 in 1.1.
-  all = seats()
-  for update in Update.all {
-    expect_list(open_tab("/?update={update.name}"), all.filter(it => it.update == update))
+  for address in Update.all.map(update => "/?update={update.name}") + ["/?benched=0"] {
+    expect_list(open_tab(address), seats_at(address))
   }
-
-  expect_list(open_tab("/?benched=0"), without(all, champion))
 }
 
 test "a player's matches are counted once, if both sides of a pairing rest on them" {
-  rows = seats(season: 524).filter(it => it.update == :finals)
-  tab = open_tab("/?season=524&update=finals")
-  expect_list(tab, rows)
+  address = "/?season=524&update=finals"
+  tab = open_tab(address)
+  expect_list(tab, seats_at(address))
   listed = tab.texts(css(".culprit:nth-of-type(1) .pairing"))
   expect listed.has("Sovereign over Vex") and listed.has("Vex over Sovereign")
 }
 
 test "a row shows its lead, though the evidence opens from the other side" {
-  rows = pairing(seats(season: 2), :sovereign, :gale).filter(it => it.update == :overhaul)
+  address = "/?season=2&update=overhaul"
+  rows = pairing(seats_at(address), :sovereign, :gale)
   rest = without(rows, champion)
-  tab = open_tab("/?season=2&update=overhaul")
+  tab = open_tab(address)
   tab.click(css(".mirage .pairing", text: "Sovereign over Gale"))
   expect tab.texts(css(".inspector .name")) == ["Gale", "Sovereign"]
   expect tab.has_text(

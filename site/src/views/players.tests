@@ -1,5 +1,5 @@
 import test_tabs { BrowserTab, css, open_tab, wait }
-import ../model { Seat, seats, win_rate }
+import ../model { Seat, seats, seats_at, win_rate }
 import ../season/secrets { champion, specialist }
 import ../rules/arena { handle }
 
@@ -22,8 +22,9 @@ test "the champion tops the ladder, with the rating and record of the chosen upd
 }
 
 test "a run's ladder has the ratings from its end, and the records from all of it" {
-  rows = seats().filter(it => it.player == champion and it.update is :hotfix | :overhaul)
-  tab = open_tab("/?update=hotfix&through=overhaul")
+  address = "/?update=hotfix&through=overhaul"
+  rows = seats_at(address).filter(it => it.player == champion)
+  tab = open_tab(address)
   expect tab.texts(css("#players tbody tr:first-child td"))[..6]
     == ["1", "Halcyon", "{last_rating(rows)}", "Sovereign", rows.size.with_commas(), win_rate(rows)]
   expect tab.has_text(css("#players header"), "from the end of update 2.0.")

@@ -1,5 +1,5 @@
 import test_tabs { BrowserTab, css, open_tab }
-import ../model { Seat, seats, without }
+import ../model { Seat, seats, seats_at }
 import ../rules/arena { Character, handle }
 
 with test_tabs
@@ -42,10 +42,11 @@ test "the popularity chart is redrawn by an update, a stage and a band" {
   expect_chart(tab, rows)
 
   tab.click("Regular")
-  rows.retain(it => 1400 <= it.average_rating < 1600)
+  rows.retain(it => it.band == :regular)
   expect_chart(tab, rows)
 }
 
 test "the chart leaves out a benched player's matches" {
-  expect_chart(open_tab("/?benched=10"), without(seats(), 10))
+  address = "/?benched=10"
+  expect_chart(open_tab(address), seats_at(address))
 }
