@@ -203,10 +203,17 @@ fn is_opponent(rows: [Seat], player: Int) -> Bool {
   rows.count(it => it.rival == player) > rows.count(it => it.player == player)
 }
 
+// A character's matches against the others, and then the same ones from its opponents' seats.
+pub fn both_sides(rows: [Seat], character: Character) -> (List<Seat>, List<Seat>) {
+  (
+    rows.filter(it => it.us == character and it.them != character),
+    rows.filter(it => it.us != character and it.them == character),
+  )
+}
+
 // The stamp on a character.
 pub fn call(rows: [Seat], character: Character) -> Str {
-  ours = rows.filter(it => it.us == character and it.them != character)
-  theirs = rows.filter(it => it.us != character and it.them == character)
+  (ours, theirs) = both_sides(rows, character)
   if ours.size < 40 { return "Too few matches" }
   if is_clear(ours, false) {
     if blamed(ours, false) is some(player) {
@@ -235,6 +242,35 @@ pub fn call(rows: [Seat], character: Character) -> Str {
   }
 
   "Neither"
+}
+
+pub type Why = blamed_for_edge | blamed_for_wins | key_player | keenest
+
+// Who is named beside the call on a character, and whether the bench is offered for them.
+pub data Naming { player: Int, why: Why, is_offered: Bool, is_nobodys: Bool = false }
+
+pub fn naming(rows: [Seat], character: Character) -> Naming {
+  (ours, theirs) = both_sides(rows, character)
+  is_raw = [ours, theirs].any(it => is_just_skill(it))
+    and not [ours, theirs].any(it => is_clear(it, false))
+  leading = if is_clear(ours, is_raw) { ours } else { theirs }
+  if blamed(leading, is_raw) is some(player) {
+    why: Why = if is_raw { :blamed_for_wins } else { :blamed_for_edge }
+    return Naming { player, why, is_offered: true }
+  }
+
+  if call(rows, character) == "Unproven" and doubted(leading) is some(player) {
+    return Naming { player, why: :key_player, is_offered: true }
+  }
+
+  counts = List.filled_by(48, player => ours.count(it => it.player == player))
+  most = counts.max() else 0
+  Naming {
+    player: counts.find(most) else 0,
+    why: :keenest,
+    is_offered: not is_raw and F64(most) > F64(ours.size) / 4.0,
+    is_nobodys: is_raw,
+  }
 }
 
 // A part of the season, under the name that the page gives it.

@@ -1,7 +1,7 @@
 import test_tabs { BrowserTab, css, open_blank_tab, open_tab }
 import ../model {
-  Seat, best_counter, blamed, call, doubt_about, doubted, edge, edge_in, home, is_clear,
-  is_just_skill, pairing, predicted_rate, season_at, seats, seats_at, win_rate, without,
+  Seat, best_counter, both_sides, call, doubt_about, edge, edge_in, home, is_clear, naming, pairing,
+  predicted_rate, season_at, seats, seats_at, win_rate, without,
 }
 import ../season/secrets { champion, victim }
 import ./reading { evidence }
@@ -56,43 +56,36 @@ fn take_on(ours: [Seat], theirs: [Seat]) -> Str {
 }
 
 fn expect_booth(tab: BrowserTab, rows: [Seat], character: Character) {
-  ours = rows.filter(it => it.us == character and it.them != character)
-  theirs = rows.filter(it => it.us != character and it.them == character)
+  (ours, theirs) = both_sides(rows, character)
+  (stamped, named) = (call(rows, character), naming(rows, character))
   expect tab.texts(css(".take")) == ["“{character.label} {take_on(ours, theirs)}”"]
-  expect tab.texts(css(".call .stamp")) == [call(rows, character)]
-  expect tab.has_text(css(".call"), reason_for(call(rows, character)))
+  expect tab.texts(css(".call .stamp")) == [stamped]
+  expect tab.has_text(css(".call"), reason_for(stamped))
+  expect tab.has_text(css(".call"), "No one player explains them.") == named.is_nobodys
 
-  counts = List.filled_by(48, player => ours.count(it => it.player == player))
-  most = counts.max() else 0
-  is_raw = [ours, theirs].any(it => is_just_skill(it))
-    and not [ours, theirs].any(it => is_clear(it, false))
-  leading = if is_clear(ours, is_raw) { ours } else { theirs }
-  lone = blamed(leading, is_raw)
-  is_nobodys = is_raw and lone is none
-  expect tab.has_text(css(".call"), "No one player explains them.") == is_nobodys
-
-  key_player = if call(rows, character) == "Unproven" { doubted(leading) } else { none }
-  named = lone else key_player else counts.find(most) else 0
-  rest = without(ours, named)
-  expect tab.texts(css(".facts dt"))[2] == "Without {handle(named)}"
+  (name, rest) = (handle(named.player), without(ours, named.player))
+  expect tab.texts(css(".facts dt"))[2] == "Without {name}"
   expect tab.texts(css(".facts .rate"))
     == [win_rate(ours), predicted_rate(ours), if rest.size >= 20 { win_rate(rest) } else { "–" }]
 
-  if key_player is not none {
-    expect tab.texts(css(".facts .note"))[2] == doubt_about(ours, named)
-    expect tab.texts(css(".booth .bench")) == ["Bench {handle(named)}"]
+  offer = if tab.count(css(".benched")) == 0 { "Bench {name}" } else { "Bench {name} instead" }
+  expect tab.texts(css(".booth .bench")) == List.filled(Int(named.is_offered), offer)
+
+  if named.why == :key_player {
+    expect tab.texts(css(".facts .note"))[2] == doubt_about(ours, named.player)
     return
   }
 
-  is_either_side = (lone is not none and not is_raw) or call(rows, character).ends_with("opponent")
-  had = if is_either_side { ours.size - rest.size } else { counts[named] }
+  (did, had) = if named.why == :blamed_for_edge or stamped.ends_with("opponent") {
+    ("was on one side or the other in", ours.size - rest.size)
+  } else {
+    ("played", ours.count(it => it.player == named.player))
+  }
+
   part = (1000.0 * F64(had) / F64(ours.size)).round() / 10.0
-  did = if is_either_side { "was on one side or the other in" } else { "played" }
-  expect tab.has_text(css(".facts"), "{handle(named)} {did} {part.to_fixed(1)}% of those matches.")
+  expect tab.has_text(css(".facts"), "{name} {did} {part.to_fixed(1)}% of those matches.")
   expect tab.has_text(css(".facts"), "The edge becomes {edge(rest)}.")
-    == (lone is not none and not is_raw and rest.size >= 20)
-  expect tab.texts(css(".booth .bench")).map(it => it.contains(handle(named)))
-    == List.filled(Int(lone is not none or (part > 25.0 and not is_nobodys)), true)
+    == (named.why == :blamed_for_edge and rest.size >= 20)
 }
 
 test "every character gets the right call, and the right facts behind it" {
