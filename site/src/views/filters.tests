@@ -76,28 +76,6 @@ test "a few words just above the handles say what they're for, at any width" {
   expect hint.x == handles.x and (handles.y - hint.y - hint.height).abs() < 1.0
 }
 
-test "a mouse or a finger drags a handle to the update that it's lined up with" {
-  (is_touch, width) = each((false, 1280), (true, 390))
-  tab = open_tab("/")
-  tab.resize(width, 800)
-  (handle, target) = (css(".run input:first-child"), tab.bounding_box("2.0"))
-  start = tab.bounding_box(handle)
-  (x, y) = (target.x + target.width / 4.0 - start.x, start.height / 2.0)
-  if is_touch {
-    tab.finger_down(handle, 10.0, y)
-    tab.finger_move(handle, x, y)
-    tab.finger_up()
-  } else {
-    tab.point_at(handle, 10.0, y)
-    tab.pointer_down()
-    tab.point_at(handle, x, y)
-    tab.pointer_up()
-  }
-
-  expect tab.address() == "/?update=overhaul&through=finals"
-  expect tab.texts(css(".count")) == ["16,000 matches"]
-}
-
 test "on a phone, every update, stage and band can be chosen with no sideways scrolling" {
   width = each(320, 390)
   tab = open_tab("/")
@@ -194,24 +172,48 @@ test "the filters stay on screen on any tablet, and in a desktop's window howeve
 
 type End = first | last
 
-// Drags one end of the run from one place to another, counted in updates from 1.0.
-fn drag_end(tab: BrowserTab, end: End, from: Int, to: Int, is_finger: Bool = true) {
+// Drags one end of the run along a path of updates, counted from 1.0. It aims by their buttons,
+// which the handles have to line up with. Returns the buttons that were pressed at each stop.
+fn drag_end(tab: BrowserTab, end: End, path: [Int], is_finger: Bool = true) -> List<List<Text>> {
   track = css(".run")
-  box = tab.bounding_box(track)
+  boxes = tab.bounding_boxes(css(".updates button:not(:first-child), .run"))
+  (buttons, box) = (boxes[..4], boxes[4])
 
   // The two handles stand over the two halves of an update's button.
-  (step, part) = (box.width / 4.0, if end == :first { 0.25 } else { 0.75 })
-  (start, stop, y) = ((F64(from) + part) * step, (F64(to) + part) * step, box.height / 2.0)
+  part = if end == :first { 0.25 } else { 0.75 }
+  places = path.map(update => buttons[update].x + part * buttons[update].width - box.x)
+  y = box.height / 2.0
   if is_finger {
-    tab.finger_down(track, start, y)
-    tab.finger_move(track, stop, y)
-    tab.finger_up()
+    tab.finger_down(track, places[0], y)
   } else {
-    tab.point_at(track, start, y)
+    tab.point_at(track, places[0], y)
     tab.pointer_down()
-    tab.point_at(track, stop, y)
-    tab.pointer_up()
   }
+
+  var seen = List<List<Text>>()
+  for x in places[1..] {
+    if is_finger { tab.finger_move(track, x, y) } else { tab.point_at(track, x, y) }
+    seen.push(tab.texts(css(".updates [aria-pressed=true]")))
+  }
+
+  if is_finger { tab.finger_up() } else { tab.pointer_up() }
+  seen
+}
+
+test "a mouse or a finger drags a handle to the update that it's lined up with" {
+  (is_finger, width) = each((false, 1280), (true, 390))
+  tab = open_tab("/")
+  tab.resize(width, 800)
+  _ = drag_end(tab, :first, [0, 2], is_finger: is_finger)
+  expect tab.address() == "/?update=overhaul&through=finals"
+  expect tab.texts(css(".count")) == ["16,000 matches"]
+}
+
+test "one update is stretched into a run by dragging its second handle" {
+  tab = open_tab("/?update=launch")
+  expect drag_end(tab, :last, [0, 1, 2], is_finger: false)
+    == [["1.0", "1.1"], ["1.0", "1.1", "2.0"]]
+  expect tab.address() == "/?update=launch&through=overhaul"
 }
 
 test "a finger drags the left handle onto the right handle's update" {
@@ -225,7 +227,7 @@ test "a finger drags the left handle onto the right handle's update" {
     ("/?update=launch&through=hotfix", 0, 1, "/?update=hotfix"),
   ] {
     tab.visit(address)
-    drag_end(tab, :first, from, to)
+    _ = drag_end(tab, :first, [from, to])
     expect tab.address() == chosen
     expect tab.texts(css(".count")) == ["8,000 matches"]
   }
@@ -251,11 +253,14 @@ test "a finger and a mouse take either handle from any run to any update, but no
         tab.focus(
           css(if end == :first { ".run input:last-child" } else { ".run input:first-child" })
         )
-        drag_end(tab, end, from, to, is_finger: is_finger)
+        _ = drag_end(tab, end, [from, to], is_finger: is_finger)
         reached = if end == :first { min(to, last) } else { max(to, first) }
         expect tab.address()
           == if end == :first { address_of(reached, last) } else { address_of(first, reached) }
-        if reached != from { drag_end(tab, end, reached, from, is_finger: is_finger) }
+        if reached != from {
+          _ = drag_end(tab, end, [reached, from], is_finger: is_finger)
+        }
+
         expect tab.address() == address_of(first, last)
       }
     }
@@ -264,7 +269,7 @@ test "a finger and a mouse take either handle from any run to any update, but no
 
 test "a finger that only touches the left handle doesn't move it" {
   tab = open_on_touch_screen("/?update=overhaul&through=finals")
-  drag_end(tab, :first, 2, 2)
+  _ = drag_end(tab, :first, [2, 2])
   expect tab.address() == "/?update=overhaul&through=finals"
 }
 
@@ -278,21 +283,4 @@ test "a finger on a handle doesn't scroll the page under the filters" {
   tab.fire_event("From update 1.0", "pointerdown")
   wait(1s)
   expect tab.is_focused("From update 1.0") and tab.bounding_box(css(".masthead")).y == before
-}
-
-test "one update is stretched into a run by dragging its second handle" {
-  tab = open_tab("/?update=launch")
-  handle = css(".run input:last-child")
-  start = tab.bounding_box(handle)
-  tab.point_at(handle, 10.0, start.height / 2.0)
-  tab.pointer_down()
-  for label in ["1.1", "2.0"] {
-    target = tab.bounding_box(label)
-    x = target.x + 0.75 * target.width - tab.bounding_box(handle).x
-    tab.point_at(handle, x, start.height / 2.0)
-    expect tab.texts(css(".filters .updates [aria-pressed=true]")).last() == label
-  }
-
-  tab.pointer_up()
-  expect tab.address() == "/?update=launch&through=overhaul"
 }
