@@ -1,3 +1,5 @@
+import test_tabs { open_tab }
+import ../model { edge, pairing, seats_at, without }
 import ../rules/helpers { series }
 
 test "a player who was in every match is named, even where there's no lead" {
@@ -17,4 +19,13 @@ test "it takes 20 matches left to give a figure, with or without a lead" {
     Matchup(series(0, :vex, 1, :gale, 20, 40) + series(2, :vex, 3, :gale, left, 0), :vex, :gale)
   expect what_is_left(matchup, 0, :adjusted) == "Without Halcyon, {words}"
   expect (outlier(matchup, :adjusted) == 0) == (left < 20)
+}
+
+test "the keyboard can read a dot's figure, even while someone else is on the bench"
+    with test_tabs {
+  address = "/?benched=0"
+  rest = without(pairing(seats_at(address), :brakka, :vex), 1)
+  tab = open_tab(address)
+  tab.press_in("List the dots", "enter")
+  expect tab.is_visible("Without Kestrel: {edge(rest)} in {rest.size} matches")
 }

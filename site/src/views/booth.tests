@@ -4,7 +4,7 @@ import ../model {
   predicted_rate, season_at, seats, seats_at, win_rate, without,
 }
 import ../season/secrets { champion, victim }
-import ./reading { evidence }
+import ./reading { evidence, has_style }
 
 with test_tabs
 
@@ -26,6 +26,13 @@ test "the unbeatable character turns out to be the champion" {
   expect tab.texts(css(".take")) == ["“Sovereign is nothing special.”"]
   expect tab.texts(css(".call .stamp")) == ["Neither"]
   expect tab.count(css(".booth .bench")) == 0
+}
+
+test "the booth's bars are as long as the rates above them" {
+  tab = open_tab("/")
+  expect tab.texts(css(".facts .rate")) == ["82.0%", "81.1%", "49.6%"]
+  expect has_style(tab, ".facts > div:nth-child(1) .meter span", "width: 82%")
+  expect has_style(tab, ".facts > div:nth-child(3) .meter span", "width: 49.6%")
 }
 
 test "any character can be checked, under any filter" {

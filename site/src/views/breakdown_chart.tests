@@ -1,7 +1,7 @@
 import test_tabs { BrowserTab, css, open_tab }
 import ../model { SkillBand, edge_in, pairing, seats_at, verdict }
 import ../rules/arena { Stage, Update }
-import ./reading { evidence }
+import ./reading { evidence, has_style }
 
 with test_tabs
 
@@ -24,8 +24,7 @@ test "each bar replaces its own filter, and keeps the others" {
     ("1.0", "left: 33.3%; right: 4.7%"),
     ("Harbor", "left: 4%; right: 66.7%"),
   ] {
-    drawn = tab.attribute(css(".breakdown [aria-label^='{label}:'] .bar"), "style") else ""
-    expect drawn.contains(style)
+    expect has_style(tab, ".breakdown [aria-label^='{label}:'] .bar", style)
   }
 }
 

@@ -1,4 +1,4 @@
-import test_tabs { BrowserTab, css, open_blank_tab, open_tab, wait }
+import test_tabs { BrowserTab, css, open_blank_tab, open_tab, role, wait }
 import ../model { cells, edge, seats_at, without }
 
 with test_tabs
@@ -43,6 +43,24 @@ test "an end that doesn't make a run is ignored" {
     ("through=hotfix", "32,000 matches"),
   )
   expect open_tab("/?{query}").texts(css(".count")) == [count]
+}
+
+test "the page gives the bands as they are" {
+  tab = open_tab("/")
+  for (band, ratings) in [
+    ("Rookie", "under 1400"), ("Regular", "1400 to 1599"), ("Elite", "1600 and up"),
+  ] {
+    expect tab.attribute(css(".filters [data-tip]", text: band), "data-tip")?.ends_with(ratings)
+      == true
+  }
+}
+
+test "the keyboard can find out which ratings a band covers" {
+  tab = open_tab("/")
+  tab.focus("All skill bands")
+  tab.press("tab")
+  wait(1s)
+  expect tab.texts(role(:tooltip)) == ["The two players' ratings average under 1400"]
 }
 
 test "the keyboard chooses a run, which the address keeps" {

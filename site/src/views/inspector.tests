@@ -6,7 +6,7 @@ import ../model {
 import ../rules/arena { Update }
 import ../rules/helpers { crowd }
 import ../season/secrets { champion, specialist, victim }
-import ./reading { evidence }
+import ./reading { evidence, has_style }
 
 with test_tabs
 
@@ -39,6 +39,13 @@ test "a counter shows its evidence, from the winner's side" {
     == ["Whoever is left out, it stays between {edges[0]} and {edges[edges.size - 1]}."]
 }
 
+test "the evidence's bars are as long as the rates beside them" {
+  tab = open_tab("/")
+  expect tab.texts(css(".rates dd")) == ["56.7%", "42.5%"]
+  expect has_style(tab, ".rates > div:first-child .bar", "width: 56.7%")
+  expect has_style(tab, ".rates .predicted .bar", "width: 42.5%")
+}
+
 test "an advantage that rests on one player goes when they're benched, and comes back" {
   all = seats()
   rest = without(pairing(all, :mochi, :marina), specialist)
@@ -49,7 +56,7 @@ test "an advantage that rests on one player goes when they're benched, and comes
     == ["Without Quasar, it's {edge(rest)} in {rest.size} matches."]
 
   // The edge without Quasar is −0.3, on an axis that puts −5 at 5% and +15 at 95%.
-  expect tab.attribute(css(".dot.linchpin"), "style")?.contains("left: 26.2%") == true
+  expect has_style(tab, ".dot.linchpin", "left: 26.2%")
 
   tab.click(css(".inspector .bench"))
   expect tab.texts(css(".cell")) == cells(without(all, specialist), edge)

@@ -4,6 +4,7 @@ import ../model {
 }
 import ../rules/arena { Character, Update }
 import ../season/secrets { champion, specialist, victim }
+import ./reading { has_style }
 
 with test_tabs
 
@@ -186,4 +187,14 @@ test "the scale's labels are under the rows' lines, and clear of each other" {
       expect i == 0 or not label.overlaps(labels[i - 1])
     }
   }
+}
+
+test "a vanishing lead runs from its size with the player to its size without" {
+  // The axis puts −12 at 4% and +36 at 96%, and this lead goes from +15.4 to +1.1.
+  tab = open_tab("/")
+  row = ".culprit:nth-of-type(2) .mirage"
+  expect tab.texts(css("{row} .change")) == ["edge +15.4 → +1.1"]
+  expect has_style(tab, "{row} .even", "left: 27%")
+  expect has_style(tab, "{row} .before", "left: 56.5%")
+  expect has_style(tab, "{row} .after", "left: 29.1%")
 }

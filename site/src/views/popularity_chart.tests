@@ -1,6 +1,7 @@
 import test_tabs { BrowserTab, css, open_tab }
 import ../model { Seat, seats, seats_at }
 import ../rules/arena { Character, handle }
+import ./reading { has_style }
 
 with test_tabs
 
@@ -19,12 +20,8 @@ fn expect_chart(tab: BrowserTab, rows: [Seat]) {
     expect tab.texts(css("{row} .share")) == ["{percent(picked.size, rows.size).to_fixed(1)}%"]
     expect tab.texts(css("{row} .keenest"))
       == ["{handle(keenest)} {percent(own, picked.size).to_fixed(1)}%"]
-    expect tab.attribute(css("{row} .bar"), "style")
-        ?.contains("width: {percent(picked.size, most)}%")
-      == true
-    expect tab.attribute(css("{row} .slice"), "style")
-        ?.contains("width: {percent(own, picked.size)}%")
-      == true
+    expect has_style(tab, "{row} .bar", "width: {percent(picked.size, most)}%")
+    expect has_style(tab, "{row} .slice", "width: {percent(own, picked.size)}%")
   }
 }
 

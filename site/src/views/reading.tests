@@ -13,3 +13,8 @@ pub fn evidence(tab: BrowserTab) -> Text {
   stamp = tab.texts(css(".inspector .stamp")).join(" | ")
   "{stamp}, {found_for(tab, "An edge of")} in {found_for(tab, "At least 40 matches")}"
 }
+
+// For the lengths and places of what's drawn.
+pub fn has_style(tab: BrowserTab, selector: Str, style: Str) -> Bool {
+  tab.attribute(css(selector), "style")?.contains(style) == true
+}
