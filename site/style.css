@@ -15,10 +15,10 @@
   --ink: #eef0fb;
   --dim: #a0a7c8;
 
-  /* These four mean the same in every chart. */
+  /* These four mean the same in every chart. What's singled out is always one player. */
   --ahead: #35e0c2;
   --behind: #ff5c7a;
-  --lone: #ffc24b;
+  --singled-out: #ffc24b;
   --home: #c9bcff;
 
   scroll-padding-top: 7rem;
@@ -108,7 +108,7 @@ h3 { font-size: 1.25rem; line-height: 1.2 }
 
 .ahead { color: var(--ahead) }
 .behind { color: var(--behind) }
-.lone { color: var(--lone) }
+.singled-out { color: var(--singled-out) }
 
 .stamp {
   display: inline-block;

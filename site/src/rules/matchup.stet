@@ -1,10 +1,9 @@
-// One character's results against another, and each player's part in them.
+// One character's results against another, and each player's share of them.
 import ./arena { Character, Player, everyone, player_count }
 import ./ratings { Rated }
 import ./tally { Results, Tally, expected_wins, results_of, tally }
 
-// A tally for each player.
-pub type Parts = [Tally; player_count]
+pub type PlayerTallies = [Tally; player_count]
 
 // Every tally here is from the side of `us`. So `as_them[player].wins` counts the matches that
 // `player` lost while playing `them`.
@@ -12,8 +11,8 @@ pub type Matchup {
   pub readonly us: Character,
   pub readonly them: Character,
   pub readonly total: Tally,
-  pub readonly as_us: Parts,
-  pub readonly as_them: Parts,
+  pub readonly as_us: PlayerTallies,
+  pub readonly as_them: PlayerTallies,
   pub readonly our_players: Int,
   pub readonly their_players: Int,
 }
@@ -46,8 +45,12 @@ pub fn Matchup.players(self) -> List<Player> {
   everyone().filter(player => @as_us[player].played() + @as_them[player].played() > 0)
 }
 
-// Each player's part in the results, first while playing `us` and then while playing `them`.
-fn split_by_player(history: [Rated], us: Character, them: Character) -> (Parts, Parts) {
+// Each player's share of the results, first while playing `us` and then while playing `them`.
+fn split_by_player(
+  history: [Rated],
+  us: Character,
+  them: Character,
+) -> (PlayerTallies, PlayerTallies) {
   claim is_seat(result.0, history, us, them) and is_seat(result.1, history, them, us)
   claim every player: Player {
     is_share(result.0[player], result.1[player], history, player, us, them)
@@ -77,12 +80,12 @@ fn split_by_player(history: [Rated], us: Character, them: Character) -> (Parts, 
   (as_us, as_them)
 }
 
-fn count_players(parts: Parts) -> Int {
-  claim result == players_in(parts)
+fn count_players(tallies: PlayerTallies) -> Int {
+  claim result == players_in(tallies)
 
   var count = 0
   for player in 0..player_count {
-    if parts[player].played() > 0 { count += 1 }
+    if tallies[player].played() > 0 { count += 1 }
   }
 
   count
@@ -109,7 +112,7 @@ pub spec fn Matchup.rest(self, player: Player) -> Results {
   }
 }
 
-// The matches that `player` had no part in.
+// The matches that `player` wasn't in.
 pub spec fn others(history: [Rated], player: Player) -> [Rated] {
   history.filter(it => not it.bout.has(player))
 }
@@ -120,19 +123,19 @@ pub spec fn players_of(history: [Rated], us: Character, them: Character) -> Int 
     .count(player => history.count(it => it.bout.fields(player, us, them)) > 0)
 }
 
-spec fn players_in(parts: Parts) -> Int {
-  range_list(0, player_count).count(player => parts[player].wins + parts[player].losses > 0)
+spec fn players_in(tallies: PlayerTallies) -> Int {
+  range_list(0, player_count).count(player => tallies[player].wins + tallies[player].losses > 0)
 }
 
-// Whether each part has just the matches in which its player played `us` against `them`.
-spec fn is_seat(parts: Parts, history: [Rated], us: Character, them: Character) -> Bool {
+// Whether each tally has just the matches in which its player played `us` against `them`.
+spec fn is_seat(tallies: PlayerTallies, history: [Rated], us: Character, them: Character) -> Bool {
   every player: Player {
-    parts[player].wins + parts[player].losses
+    tallies[player].wins + tallies[player].losses
       == history.count(it => it.bout.fields(player, us, them))
   }
 }
 
-// Whether a player's two parts are just what the history loses without them.
+// Whether a player's two tallies are just what the history loses without them.
 spec fn is_share(
   as_us: Tally,
   as_them: Tally,
@@ -150,6 +153,8 @@ spec fn is_share(
       == history.sum(it => expected_wins(it, us, them))
 }
 
-proof fn counts_players(parts: Parts, history: [Rated], us: Character, them: Character) {
-  claim if is_seat(parts, history, us, them) { players_in(parts) == players_of(history, us, them) }
+proof fn counts_players(tallies: PlayerTallies, history: [Rated], us: Character, them: Character) {
+  claim if is_seat(tallies, history, us, them) {
+    players_in(tallies) == players_of(history, us, them)
+  }
 }

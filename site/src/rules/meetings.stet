@@ -18,32 +18,32 @@ pub spec fn between(history: [Rated], us: Character, them: Character) -> [Rated]
 // However the matches are then narrowed, leaving out the other pairings has changed nothing.
 pub proof fn meetings_suffice(
   history: [Rated],
-  is_kept: fn(Rated) -> Bool,
+  is_chosen: fn(Rated) -> Bool,
   us: Character,
   them: Character,
 ) {
-  spec few = between(history, us, them).filter(is_kept)
-  spec all = history.filter(is_kept)
+  spec few = between(history, us, them).filter(is_chosen)
+  spec all = history.filter(is_chosen)
   claim results_of(few, us, them) == results_of(all, us, them)
   claim is_counter_in(few, us, them) == is_counter_in(all, us, them)
 
-  narrows_either_way(history, is_kept, us, them)
+  narrows_either_way(history, is_chosen, us, them)
   same_verdict(all, us, them)
 }
 
 proof fn narrows_either_way(
   history: [Rated],
-  is_kept: fn(Rated) -> Bool,
+  is_chosen: fn(Rated) -> Bool,
   us: Character,
   them: Character,
 ) {
   claim identical(
-    between(history, us, them).filter(is_kept),
-    between(history.filter(is_kept), us, them),
+    between(history, us, them).filter(is_chosen),
+    between(history.filter(is_chosen), us, them),
   )
 
   if history.size > 0 {
-    narrows_either_way(history[..history.size - 1], is_kept, us, them)
+    narrows_either_way(history[..history.size - 1], is_chosen, us, them)
   }
 }
 

@@ -27,7 +27,7 @@ figcaption { display: flex; flex-wrap: wrap; gap: 0 0.6rem; align-items: baselin
 }
 
 .dot:hover { background: white }
-.dot.linchpin { width: 15px; height: 15px; background: var(--lone); box-shadow: 0 0 0 5px #ffc24b33 }
+.dot.linchpin { width: 15px; height: 15px; background: var(--singled-out); box-shadow: 0 0 0 5px #ffc24b33 }
 
 .outlier { display: flex; gap: 0.5rem; align-items: center; justify-content: space-between }
 

@@ -15,7 +15,7 @@ pub view Absences(matchup: Matchup, verdict: Verdict, lens: Lens, action: view(P
     matchup.players().filter(player => matchup.without(player).played() >= min_bouts_left)
   live edges = @players.map(player => matchup.without(player).edge(lens))
   live scale = Scale.around(@edges + [matchup.total.edge(lens)], tick_step, 5.0, 95.0)
-  live lone = if verdict is :unproven(player) { player } else { outlier(matchup, lens) }
+  live singled_out = if verdict is :unproven(player) { player } else { outlier(matchup, lens) }
 
   <figure class="absences">
     <figcaption>
@@ -37,16 +37,16 @@ pub view Absences(matchup: Matchup, verdict: Verdict, lens: Lens, action: view(P
         rest = matchup.without(player)
         <span
           class="dot"
-          class.linchpin={@lone == player}
+          class.linchpin={@singled_out == player}
           style.left="{@scale.at(rest.edge(lens))}%"
           style.top="{12 + player * 29 % player_count * 76 / player_count}%"
           data-tip={dot_label(matchup, player, lens)}
         ></span>
       }
     </div>
-    if @lone is some(player) {
+    if @singled_out is some(player) {
       <div class="outlier">
-        <p class="lone">
+        <p class="singled-out">
           if verdict is :unproven(_) {
             {why_unproven(player, matchup.total, matchup.without(player))}
           } else {

@@ -28,7 +28,7 @@ footer { display: flex; flex-wrap: wrap; gap: 0.6rem; align-items: center; justi
 .call .stamp { margin-right: 0.4rem }
 .stamp.strong_character { background: var(--ahead); color: var(--night) }
 .stamp.weak_character { background: var(--behind); color: var(--night) }
-.stamp:is(.strong_player, .weak_player, .strong_opponent, .weak_opponent) { background: var(--lone); color: var(--night) }
+.stamp:is(.strong_player, .weak_player, .strong_opponent, .weak_opponent) { background: var(--singled-out); color: var(--night) }
 
 .counter-pick { display: flex; gap: 0.6rem; align-items: center; min-height: 2.75rem }
 p.counter-pick { color: var(--dim) }

@@ -3,7 +3,7 @@ h3 { display: flex; flex-wrap: wrap; gap: 0.5rem; align-items: center; font-size
 .versus { color: var(--dim); font-size: 1rem; font-style: italic }
 
 .stamp.counter { background: var(--ahead); color: var(--night) }
-.stamp.one_player, .stamp.just_skill { background: var(--lone); color: var(--night) }
+.stamp.one_player, .stamp.just_skill { background: var(--singled-out); color: var(--night) }
 
 .finding { font-size: 1rem }
 

@@ -68,7 +68,7 @@ pub view Inspector(
     // The other side can still win more often, and be listed as gone without one player.
     if mirage_in(opposite) is some(mirage) {
       <div class="other-side">
-        <p class="lone">
+        <p class="singled-out">
           "{mirage.us.label} wins {percent(mirage.total.win_rate())} of these. "
           {what_is_left(opposite, mirage.player, mirage.lens)}
         </p>
@@ -186,9 +186,9 @@ view Checklist(matchup: Matchup) {
       />
     }
     if has_edge {
-      lone = linchpin(matchup, :adjusted)
-      <CheckWithout need="Holds up without any one player" needed={lone}/>
-      if lone is none {
+      blamed = linchpin(matchup, :adjusted)
+      <CheckWithout need="Holds up without any one player" needed={blamed}/>
+      if blamed is none {
         <CheckWithout need="Clear without each key player" needed={doubted_player(matchup)}/>
       }
     }

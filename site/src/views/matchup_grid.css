@@ -36,8 +36,8 @@
 .cell.mirror { background: none; color: #7d84a6 }
 .cell.counter, .swatch.counter { border-color: var(--ahead); font-weight: 700 }
 .cell.unproven, .swatch.unproven { border: 2px dotted var(--ink) }
-.cell.carried, .swatch.carried { border: 2px dashed var(--lone) }
-.carried > :global(svg) { color: var(--lone) }
+.cell.carried, .swatch.carried { border: 2px dashed var(--singled-out) }
+.carried > :global(svg) { color: var(--singled-out) }
 
 .home-mark { display: grid; place-items: center; width: 0.95rem; height: 0.95rem; border-radius: 3px; background: var(--home); color: var(--night) }
 .home-mark :global(svg) { width: 78%; height: 78%; stroke-width: 2.6 }

@@ -112,8 +112,8 @@ view Cell(ruling: Ruling, home: Home?, lens: Lens, is_picked: Bool, on.pick) {
   live is_judged = ruling.verdict is not :mirror | :too_few_matches
   live edge = if @is_judged { @total.edge(lens) } else { 0 }
   live figure = if @total.played() == 0 { "–" } else { score(@total, lens) }
-  live lone = rests_on(ruling, lens)
-  live remarks = remark(ruling, @lone)
+  live linchpin = marked_linchpin(ruling, lens)
+  live remarks = remark(ruling, @linchpin)
     + if home is some(found) { "; counters {only_at(found)}" } else { "" }
 
   (us, them) = (ruling.matchup.us, ruling.matchup.them)
@@ -122,7 +122,7 @@ view Cell(ruling: Ruling, home: Home?, lens: Lens, is_picked: Bool, on.pick) {
     <button
       id="cell-{us.name}-{them.name}"
       class="cell {ruling.verdict.name}"
-      class.carried={@lone is not none}
+      class.carried={@linchpin is not none}
       class.negative={@edge < 0}
       style.--heat="{min(@edge.abs(), full_color_edge) * 55 / full_color_edge}%"
       tabindex={if is_picked { 0 } else { -1 }}
@@ -133,21 +133,21 @@ view Cell(ruling: Ruling, home: Home?, lens: Lens, is_picked: Bool, on.pick) {
       {@figure}
       if ruling.verdict == :counter { <Icon name={icons.swords}/> }
       if ruling.verdict is :unproven(_) { <Icon name={icons.circle_question_mark}/> }
-      if @lone is not none { <Icon name={icons.user}/> }
+      if @linchpin is not none { <Icon name={icons.user}/> }
       if home is not none { <HomeMark/> }
     </button>
   </div>
 }
 
 // With skill removed, a lead in raw wins has already gone, so it isn't marked there.
-fn rests_on(ruling: Ruling, lens: Lens) -> Player? {
+fn marked_linchpin(ruling: Ruling, lens: Lens) -> Player? {
   mirage = try mirage_in(ruling.matchup)
   if mirage.lens == :raw and lens == :adjusted { return none }
   mirage.player
 }
 
-fn remark(ruling: Ruling, lone: Player?) -> Text {
-  if lone is some(player) { return "rests on {handle(player)}" }
+fn remark(ruling: Ruling, linchpin: Player?) -> Text {
+  if linchpin is some(player) { return "rests on {handle(player)}" }
   played = matches(ruling.matchup.total.played())
   match ruling.verdict {
     :mirror => "a mirror match"

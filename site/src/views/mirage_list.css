@@ -21,10 +21,10 @@
 .track span { position: absolute; top: 50%; transition: left 0.4s, right 0.4s }
 .track .even { inset-block: -0.3rem; border-left: 1px solid #59618c }
 .track .gridline { inset-block: -0.3rem; border-left: 1px solid var(--rule) }
-.fall { height: 3px; background: linear-gradient(90deg, var(--lone), #ffc24b22); translate: 0 -50% }
+.fall { height: 3px; background: linear-gradient(90deg, var(--singled-out), #ffc24b22); translate: 0 -50% }
 .before, .after { width: 11px; height: 11px; border-radius: 50%; translate: -50% -50% }
 .before { border: 2px solid var(--ink); background: var(--panel) }
-.after { background: var(--lone) }
+.after { background: var(--singled-out) }
 
 .axis { padding-block: 0.1rem 0; color: var(--dim); font-size: 0.68rem }
 .title { padding-right: 0.9rem; text-align: right }

@@ -37,7 +37,7 @@ pub view MirageList(
       <div class="culprit">
         <header>
           <hgroup>
-            <h3>"Without " <span class="lone">{handle(culprit.player)}</span></h3>
+            <h3>"Without " <span class="singled-out">{handle(culprit.player)}</span></h3>
             <p class="note">{own_record(culprit)}</p>
           </hgroup>
           <BenchButton player={culprit.player} scope={scope} on.narrow={on.narrow(value)}/>

@@ -2,8 +2,8 @@
 .ladder :global(td), .ladder :global(th) { padding-block: 0.25rem; background: var(--panel); white-space: nowrap }
 
 .link { color: var(--ink); font-weight: 600 }
-.link[aria-pressed="true"] { background: none; color: var(--lone) }
-.toggle[aria-pressed="true"] { background: var(--lone); color: var(--night) }
+.link[aria-pressed="true"] { background: none; color: var(--singled-out) }
+.toggle[aria-pressed="true"] { background: var(--singled-out); color: var(--night) }
 
 @media (max-width: 40rem) {
   .ladder :global(td), .ladder :global(th) { padding-inline: 0.3rem; font-size: 0.8rem }

@@ -72,7 +72,7 @@ pub view Players(
         <h2>"The ratings behind it"</h2>
         <p>
           "The bright line is "
-          <strong class="lone">{handle(@followed)}</strong>
+          <strong class="singled-out">{handle(@followed)}</strong>
           ". Pick a name to follow someone else. "
           "The table's ratings are from the end of {if scope.run is some(run) { "update {run.last.label}" } else { "the season" }}."
         </p>

@@ -19,7 +19,7 @@ li {
 
 .share, .keenest { text-align: right; white-space: nowrap }
 .keenest { color: var(--dim); font-size: 0.8rem }
-.keenest.lone { color: var(--lone); font-weight: 700 }
+.keenest.singled-out { color: var(--singled-out); font-weight: 700 }
 
 @media (max-width: 40rem) {
   li { grid-template-columns: 5.8rem 1fr 2.5rem 6.2rem; gap: 0.35rem; font-size: 0.8rem }

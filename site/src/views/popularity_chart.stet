@@ -43,7 +43,7 @@ view Bar(picks: Picks, character: Character, most: Int, ...li) {
     <strong class="share">{share(@count, Character.all.sum(it => picks.of(it)))}</strong>
     if @keenest is some(player) {
       own = picks.by(player, character)
-      <span class="keenest" class.lone={2 * own > @count}>
+      <span class="keenest" class.singled-out={2 * own > @count}>
         "{handle(player)} {share(own, @count)}"
       </span>
     } else {

@@ -2,7 +2,7 @@
 svg { position: absolute; inset: 0; width: 100%; height: 100% }
 
 polyline { fill: none; stroke: #8d96d040; stroke-width: 1px; stroke-linejoin: round; vector-effect: non-scaling-stroke }
-.followed { stroke: var(--lone); stroke-width: 2.5px }
+.followed { stroke: var(--singled-out); stroke-width: 2.5px }
 
 .era { position: absolute; inset-block: 0; border-left: 1px solid var(--rule); transition: background-color 0.3s }
 .era span { position: absolute; inset: 100% 0 auto; padding-top: 0.35rem; text-align: center }
