@@ -3,7 +3,7 @@ import ./arena { Character, Player }
 import ./grid { Grid, pairings }
 import ./matchup { Matchup }
 import ./tally { Lens, Tally, edges_cancel }
-import ./verdict { apparent_lens, holds_up, is_blamed, is_clear, is_shared, leads, linchpin }
+import ./verdict { apparent_lens, is_blamed, is_clear, is_shared, leads, linchpin }
 
 pub data Mirage {
   us: Character,
@@ -38,15 +38,6 @@ pub spec fn describes(mirage: Mirage, matchup: Matchup) -> Bool {
 }
 
 pub fn mirage_in(matchup: Matchup) -> Mirage? {
-  spec shown_in = apparent_lens(matchup.total)
-  claim (result is none)
-    == (not leads(matchup.total, shown_in)
-      or every player: Player { holds_up(matchup, player, shown_in) })
-  claim if result is some(mirage) {
-    mirage.rest == matchup.without(mirage.player)
-      and not holds_up(matchup, mirage.player, mirage.lens)
-  }
-
   claim (result is not none) == vanishes(matchup)
   claim if result is some(mirage) { describes(mirage, matchup) }
 

@@ -137,12 +137,6 @@ pub type Verdict =
   | counter
 
 pub fn judge(matchup: Matchup) -> Verdict {
-  claim (result == :counter)
-    == (matchup.us != matchup.them
-      and leads(matchup.total, :adjusted)
-      and min(matchup.our_players, matchup.their_players) >= min_players
-      and every player: Player { holds_up(matchup, player, :adjusted) }
-      and is_proven(matchup))
   claim every verdict: Verdict { (result == verdict) == deserves(matchup, verdict) }
 
   if matchup.us == matchup.them { return :mirror }
