@@ -1,12 +1,13 @@
 // Finds when and where a counter holds, if that's in only one part of the season.
 import ./arena { Character, Player }
 import ./grid { Grid, pairings }
+import ./lead { luck_bar, min_bouts, min_edge }
 import ./meetings { between, meetings, meetings_suffice }
 import ./parts { Part, all_parts, comes_before, is_in_part, no_part_is_missed }
 import ./ratings { Rated }
 import ./scope { Scope, is_in_view }
 import ./tally { Results, Tally, results_of, tally }
-import ./verdict { Ruling, is_counter_in, min_bouts, min_edge }
+import ./verdict { Ruling, is_counter_in }
 
 // `us` counters `them` in `part`, and not in the rest of their matches.
 pub data Home { us: Character, them: Character, part: Part, inside: Tally, outside: Tally }
@@ -121,7 +122,7 @@ fn Home.stands_out(self) -> Bool {
 
   @outside.played() >= min_bouts
     and @outside.edge(:adjusted) < min_edge
-    and @contrast() >= 1250 * 1250 * (@inside.played() + @outside.played())
+    and @contrast() >= luck_bar * luck_bar * (@inside.played() + @outside.played())
 }
 
 fn Home.contrast(self) -> Int {

@@ -1,9 +1,10 @@
 // Apparent advantages that vanish without a single player.
 import ./arena { Character, Player }
 import ./grid { Grid, pairings }
+import ./lead { apparent_lens, is_clear, leads }
 import ./matchup { Matchup }
 import ./tally { Lens, Tally, edges_cancel }
-import ./verdict { apparent_lens, is_blamed, is_clear, is_shared, leads, linchpin }
+import ./verdict { is_blamed, is_shared, linchpin }
 
 pub data Mirage {
   us: Character,

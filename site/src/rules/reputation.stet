@@ -1,13 +1,13 @@
 // One character's record against all the others, and who deserves the credit for it.
 import ./arena { Character, Player, cast_size, everyone, player_count }
 import ./grid { Grid }
-import ./matchup { others }
-import ./ratings { Rated }
-import ./tally { Lens, Results, Tally, edges_cancel, results_of }
-import ./verdict {
+import ./lead {
   edge_is_ahead, is_ahead, is_clear, is_confirmed, is_in_doubt, is_kept, is_mostly_skill, leads,
   leads_by_skill, min_bouts, survives,
 }
+import ./matchup { others }
+import ./ratings { Rated }
+import ./tally { Lens, Results, Tally, edges_cancel, results_of }
 
 // `played_by` and `without` have an item for each player. Mirror matches are left out.
 pub type Reputation {

@@ -1,72 +1,19 @@
 // Decides whether one character really counters another.
 import ./arena { Character, Player, everyone, player_count }
+import ./lead {
+  edge_is_ahead, is_ahead, is_clear, is_confirmed, is_in_doubt, is_kept, is_mostly_skill, leads,
+  leads_by_skill, min_bouts, survives,
+}
 import ./matchup { Matchup, others, players_of }
 import ./ratings { Rated }
 import ./tally { Lens, Results, Tally, expected_wins, results_of, tally }
 
-pub const min_bouts = 40
 pub const min_players = 4  // Each of the two characters needs this many.
-pub const min_edge = 50
-
-pub const min_bouts_left = 20  // This many have to be left without any one player.
-
-// The edge that it takes to stand out from luck in this many matches. That's two and a half
-// standard errors of a fair coin, which a truly even pairing reaches about once in 160 tries.
-pub fn needed_edge(played: Int) -> Int {
-  claim result >= min_edge
-
-  // It's the least edge that reaches both +5 and 125 ÷ √matches. From 625 matches, that's +5.
-  claim if played >= 625 { result == 50 }
-  claim if played > 0 { result >= 50 and result * result * played >= 1250 * 1250 }
-  claim if played > 0 {
-    result == 50 or (result - 1) * (result - 1) * played < 1250 * 1250
-  }
-
-  (1250.0 / F64(max(played, 1)).sqrt()).ceil().to_int_clamped(min_edge, 1250)
-}
-
-pub spec fn is_ahead(total: Tally) -> Bool { 1000 * total.wins > total.expected }
-
-// Whether there's an apparent advantage.
-pub fn leads(total: Tally, lens: Lens) -> Bool {
-  claim result == is_clear(total.results(), lens)
-  claim if result and lens == :adjusted { is_ahead(total) }
-
-  total.played() >= min_bouts and total.edge(lens) >= needed_edge(total.played())
-}
-
-// The lens in which a matchup's advantage shows. That's the raw one only if it shows nowhere else.
-pub fn apparent_lens(total: Tally) -> Lens {
-  claim (result == :raw)
-    == (is_clear(total.results(), :raw) and not is_clear(total.results(), :adjusted))
-
-  if leads(total, :raw) and not leads(total, :adjusted) { :raw } else { :adjusted }
-}
-
-// Whether an advantage is still there in the `rest` of its matches. Half of it is enough, so that a
-// result which only just leads isn't blamed on whoever tips it. So is a rest that leads by itself.
-pub fn survives(total: Tally, rest: Tally, lens: Lens) -> Bool {
-  claim if is_clear(total.results(), lens) {
-    result == is_kept(total.results(), rest.results(), lens)
-  }
-
-  claim if result and lens == :adjusted { is_ahead(rest) }
-
-  keeps_half = 2 * rest.edge(lens) >= max(total.edge(lens), min_edge)
-  leads(rest, lens) or (rest.played() >= min_bouts_left and keeps_half)
-}
 
 pub fn holds_up(matchup: Matchup, player: Player, lens: Lens) -> Bool {
   claim if is_clear(matchup.total.results(), lens) { result == not rests_on(matchup, player, lens) }
 
   survives(matchup.total, matchup.without(player), lens)
-}
-
-// Whether there's a lead in raw wins, most of which the ratings predicted.
-pub fn leads_by_skill(total: Tally) -> Bool {
-  claim result == is_mostly_skill(total.results())
-
-  leads(total, :raw) and 2 * total.edge(:adjusted) < total.edge(:raw)
 }
 
 // The player without whom the advantage doesn't hold up. If there are several, it's the one with
@@ -106,14 +53,6 @@ pub fn linchpin(matchup: Matchup, lens: Lens) -> Player? {
   found
 }
 
-// Whether a lead over the ratings is left in doubt by the `rest` of its matches: the player who is
-// missing from them was in a third or more, which makes a key player, and they aren't clear alone.
-pub fn is_in_doubt(total: Tally, rest: Tally) -> Bool {
-  claim result == not is_confirmed(total.results(), rest.results())
-
-  3 * (total.played() - rest.played()) >= total.played() and not leads(rest, :adjusted)
-}
-
 // The key player without whom there's no clear lead. Of several, it's chosen as a linchpin is.
 pub fn doubted_player(matchup: Matchup) -> Player? {
   claim match result {
@@ -151,26 +90,7 @@ pub fn judge(matchup: Matchup) -> Verdict {
   :counter
 }
 
-// The spec functions below are README.md's rules. Their numbers are written out, so that lowering a
-// bar above can't lower them with it.
-
-pub spec fn is_clear(total: Results, lens: Lens) -> Bool {
-  edge = total.edge(lens)
-  total.played() >= 40 and edge >= 50 and edge * edge * total.played() >= 1250 * 1250
-}
-
-pub spec fn is_kept(total: Results, rest: Results, lens: Lens) -> Bool {
-  is_clear(rest, lens) or (rest.played() >= 20 and 2 * rest.edge(lens) >= total.edge(lens))
-}
-
-// A player who was in a third or more of the matches has to leave a lead that's clear by itself.
-pub spec fn is_confirmed(total: Results, rest: Results) -> Bool {
-  3 * (total.played() - rest.played()) < total.played() or is_clear(rest, :adjusted)
-}
-
-pub spec fn is_mostly_skill(total: Results) -> Bool {
-  is_clear(total, :raw) and 2 * total.edge(:adjusted) < total.edge(:raw)
-}
+// The spec functions below are README.md's rule 4, with its numbers written out.
 
 pub spec fn rests_on(matchup: Matchup, player: Player, lens: Lens) -> Bool {
   not is_kept(matchup.total.results(), matchup.rest(player), lens)
@@ -304,10 +224,6 @@ proof fn counts_meetings(history: [Rated], us: Character, them: Character, playe
   if history.size > 0 {
     counts_meetings(history[..history.size - 1], us, them, player)
   }
-}
-
-pub proof fn edge_is_ahead(total: Results) {
-  claim if total.edge(:adjusted) > 0 { 1000 * total.wins > total.expected }
 }
 
 pub type Ruling { pub readonly matchup: Matchup, pub readonly verdict: Verdict }

@@ -4,8 +4,6 @@ import ./ratings { rate }
 
 fn verdict(history: [Rated]) -> Verdict { judge(Matchup(history, :vex, :gale)) }
 
-expect [40, 100, 400, 625, 10_000].map(needed_edge) == [198, 125, 63, 50, 50]
-
 test "a counter needs 40 matches" {
   history = crowd(4, :vex, :gale, 9, 1)
   expect verdict(history) == :counter
@@ -126,19 +124,6 @@ test "a lead that lacks something else as well isn't called unproven" {
   matchup = Matchup(crowd(3, :vex, :gale, 15, 1), :vex, :gale)
   expect doubted_player(matchup) == 0
   expect judge(matchup) == :too_few_players
-}
-
-test "exactly half of an edge is enough to keep" {
-  total = Tally { wins: 70, losses: 30, expected: 50_000 }
-  rest = Tally { wins: 30, losses: 20, expected: 25_000 }
-  expect survives(total, rest, :adjusted)
-  expect not survives(total, Tally { ..rest, expected: 25_050 }, :adjusted)
-}
-
-test "a lead is put down to skill if under half of it is left" {
-  total = Tally { wins: 70, losses: 30, expected: 60_000 }
-  expect not leads_by_skill(total)
-  expect leads_by_skill(Tally { ..total, expected: 60_100 })
 }
 
 test "a lead that the ratings barely dent isn't put down to skill" {

@@ -1,8 +1,9 @@
 // A dot for each player, placed at what the matchup would look like without them.
 import ../rules/arena { Player, handle, player_count }
+import ../rules/lead { leads, min_bouts_left }
 import ../rules/matchup { Matchup }
 import ../rules/tally { Lens }
-import ../rules/verdict { Verdict, leads, linchpin, min_bouts_left }
+import ../rules/verdict { Verdict, linchpin }
 import ./doubt { why_unproven }
 import ./figures { figure, matches, score, tick_label }
 import ./scale { Scale }

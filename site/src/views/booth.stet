@@ -4,10 +4,10 @@ import ../rules/arena { Character, Player, handle }
 import ../rules/counter_pick { counter_pick }
 import ../rules/grid { Grid }
 import ../rules/homes { Home, home_of }
+import ../rules/lead { leads, min_bouts_left }
 import ../rules/reputation { Call, Reputation }
 import ../rules/scope { Scope }
 import ../rules/tally { Tally }
-import ../rules/verdict { leads, min_bouts_left }
 import ./cast { Emblem, color }
 import ./doubt { why_unproven }
 import ./figures { matches, percent, score, share, signed }

@@ -2,10 +2,10 @@
 import icons { Icon }
 import ../rules/arena { Character }
 import ../rules/breakdown { Bar, break_down }
+import ../rules/lead { min_bouts }
 import ../rules/parts { Part }
 import ../rules/ratings { Rated }
 import ../rules/scope { Scope }
-import ../rules/verdict { min_bouts }
 import ./figures { matches, score }
 import ./scale { Scale }
 

@@ -1,7 +1,7 @@
 // Why a lead or a deficit is unproven.
 import ../rules/arena { Player, handle }
+import ../rules/lead { min_bouts, needed_edge }
 import ../rules/tally { Tally }
-import ../rules/verdict { min_bouts, needed_edge }
 import ./figures { matches, signed }
 
 // `rest` is what's left of `total` without the key player.

@@ -3,15 +3,13 @@ import icons { Icon }
 import ../rules/arena { Character, Player, handle }
 import ../rules/grid { Grid }
 import ../rules/homes { Home, home_of }
+import ../rules/lead { apparent_lens, leads, min_bouts, needed_edge }
 import ../rules/matchup { Matchup }
 import ../rules/mirages { mirage_in }
 import ../rules/ratings { Rated }
 import ../rules/scope { Scope }
 import ../rules/tally { Tally }
-import ../rules/verdict {
-  Ruling, Verdict, apparent_lens, doubted_player, leads, linchpin, min_bouts, min_players,
-  needed_edge,
-}
+import ../rules/verdict { Ruling, Verdict, doubted_player, linchpin, min_players }
 import ./absences { Absences, what_is_left }
 import ./breakdown_chart { BreakdownChart }
 import ./cast { Name }

@@ -3,9 +3,10 @@ import icons { Icon }
 import ../rules/arena { Character, Player, cast_size, handle }
 import ../rules/grid { Grid }
 import ../rules/homes { Home, home_of }
+import ../rules/lead { min_bouts }
 import ../rules/mirages { mirage_in }
 import ../rules/tally { Lens }
-import ../rules/verdict { Ruling, min_bouts }
+import ../rules/verdict { Ruling }
 import ./cast { Emblem }
 import ./figures { matches, score }
 import ./home_words { only_at }

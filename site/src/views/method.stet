@@ -1,5 +1,6 @@
 // How to read the page, and what it can't tell you.
-import ../rules/verdict { min_bouts, min_bouts_left, min_edge, min_players }
+import ../rules/lead { min_bouts, min_bouts_left, min_edge }
+import ../rules/verdict { min_players }
 
 pub view Method() {
   <footer class="method note">

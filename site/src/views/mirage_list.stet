@@ -1,10 +1,10 @@
 // The advantages that vanish, under the player whom each of them rests on.
 import ../rules/arena { Character, handle }
 import ../rules/grid { Grid }
+import ../rules/lead { min_bouts, min_bouts_left }
 import ../rules/mirages { Culprit, Mirage, find_culprits }
 import ../rules/scope { Scope }
 import ../rules/tally { Lens }
-import ../rules/verdict { min_bouts, min_bouts_left }
 import ./cast { Emblem }
 import ./figures { score, tick_label }
 import ./filters { BenchButton }
