@@ -1,5 +1,6 @@
-// What makes a lead clear, and what has to be left of it without a player.
-import ./tally { Lens, Results, Tally }
+// What makes a lead clear, and whom it rests on. Counters and calls both go by this.
+import ./arena { Player, everyone }
+import ./tally { Lens, PlayerTallies, Results, Tally }
 
 pub const min_bouts = 40
 pub const min_edge = 50
@@ -44,7 +45,7 @@ pub fn apparent_lens(total: Tally) -> Lens {
 
 // Whether an advantage is still there in the `rest` of its matches. Half of it is enough, so that a
 // result which only just leads isn't blamed on whoever tips it. So is a rest that leads by itself.
-pub fn survives(total: Tally, rest: Tally, lens: Lens) -> Bool {
+fn survives(total: Tally, rest: Tally, lens: Lens) -> Bool {
   claim if is_clear(total.results(), lens) {
     result == is_kept(total.results(), rest.results(), lens)
   }
@@ -64,14 +65,62 @@ pub fn leads_by_skill(total: Tally) -> Bool {
 
 // Whether a lead over the ratings is left in doubt by the `rest` of its matches: the player who is
 // missing from them was in a third or more, which makes a key player, and they aren't clear alone.
-pub fn is_in_doubt(total: Tally, rest: Tally) -> Bool {
+fn is_in_doubt(total: Tally, rest: Tally) -> Bool {
   claim result == not is_confirmed(total.results(), rest.results())
 
   3 * (total.played() - rest.played()) >= total.played() and not leads(rest, :adjusted)
 }
 
-// The spec functions below are README.md's rules. Their numbers are written out, so that lowering a
-// bar above can't lower them with it.
+// A side's results, in all and without each player, as a lead to be judged in `lens`. A deficit is
+// judged as the other side's lead.
+pub data Lead { total: Tally, without: PlayerTallies, lens: Lens, is_deficit: Bool = false }
+
+fn Lead.for_leader(self, results: Tally) -> Tally {
+  if @is_deficit { results.flipped() } else { results }
+}
+
+pub fn Lead.is_apparent(self) -> Bool {
+  claim result == is_clear(@results(), @lens)
+
+  leads(@for_leader(@total), @lens)
+}
+
+// The player without whom a clear lead doesn't hold up.
+pub fn Lead.linchpin(self) -> Player? {
+  claim match result {
+    some(player) => is_blamed(self, player)
+    none => is_shared(self)
+  }
+
+  // A clear lead over the ratings that rests on nobody is still a lead, whoever is left out.
+  claim if result is none and @lens == :adjusted and is_clear(@results(), :adjusted) {
+    every player: Player { 1000 * @rest(player).wins > @rest(player).expected }
+  }
+
+  if not @is_apparent() { return none }
+  total = @for_leader(@total)
+  @busiest(player => not survives(total, @for_leader(@without[player]), @lens))
+}
+
+// The key player without whom a clear lead over the ratings isn't clear.
+pub fn Lead.doubted_player(self) -> Player? {
+  claim match result {
+    some(player) => is_doubted(self, player)
+    none => is_proven(self)
+  }
+
+  if @lens == :raw or not @is_apparent() { return none }
+  total = @for_leader(@total)
+  @busiest(player => is_in_doubt(total, @for_leader(@without[player])))
+}
+
+// Of the players who fit, the one with the most matches, and then the first in the list of players.
+fn Lead.busiest(self, fits: fn(Player) -> Bool) -> Player? {
+  everyone().filter(fits).min_by(player => (@without[player].played(), player))
+}
+
+// The spec functions below are README.md's rules 4 and 6. Their numbers are written out, so that
+// lowering a bar above can't lower them with it.
 
 pub spec fn is_clear(total: Results, lens: Lens) -> Bool {
   edge = total.edge(lens)
@@ -89,6 +138,51 @@ pub spec fn is_confirmed(total: Results, rest: Results) -> Bool {
 
 pub spec fn is_mostly_skill(total: Results) -> Bool {
   is_clear(total, :raw) and 2 * total.edge(:adjusted) < total.edge(:raw)
+}
+
+// The results from the side that would lead.
+pub spec fn Lead.results(self) -> Results {
+  if @is_deficit { @total.results().flipped() } else { @total.results() }
+}
+
+pub spec fn Lead.rest(self, player: Player) -> Results {
+  if @is_deficit { @without[player].results().flipped() } else { @without[player].results() }
+}
+
+pub spec fn rests_on(lead: Lead, player: Player) -> Bool {
+  is_clear(lead.results(), lead.lens) and not is_kept(lead.results(), lead.rest(player), lead.lens)
+}
+
+pub spec fn is_shared(lead: Lead) -> Bool {
+  every player: Player { not rests_on(lead, player) }
+}
+
+pub spec fn is_blamed(lead: Lead, player: Player) -> Bool {
+  rests_on(lead, player) and every other: Player {
+    if rests_on(lead, other) { outranks(lead, player, other) }
+  }
+}
+
+pub spec fn hangs_on(lead: Lead, player: Player) -> Bool {
+  lead.lens == :adjusted
+    and is_clear(lead.results(), :adjusted)
+    and not is_confirmed(lead.results(), lead.rest(player))
+}
+
+pub spec fn is_proven(lead: Lead) -> Bool {
+  every player: Player { not hangs_on(lead, player) }
+}
+
+pub spec fn is_doubted(lead: Lead, player: Player) -> Bool {
+  hangs_on(lead, player) and every other: Player {
+    if hangs_on(lead, other) { outranks(lead, player, other) }
+  }
+}
+
+// Whoever has the most matches leaves the fewest.
+spec fn outranks(lead: Lead, player: Player, other: Player) -> Bool {
+  (left, other_left) = (lead.rest(player).played(), lead.rest(other).played())
+  left < other_left or (left == other_left and player <= other)
 }
 
 pub proof fn edge_is_ahead(total: Results) {

@@ -1,18 +1,19 @@
 // One character's results against another, and each player's share of them.
 import ./arena { Character, Player, everyone, player_count }
+import ./lead { Lead }
 import ./ratings { Rated }
-import ./tally { Results, Tally, expected_wins, results_of, tally }
-
-pub type PlayerTallies = [Tally; player_count]
+import ./tally { Lens, PlayerTallies, Results, Tally, expected_wins, results_of, tally }
 
 // Every tally here is from the side of `us`. So `as_them[player].wins` counts the matches that
-// `player` lost while playing `them`.
+// `player` lost while playing `them`. `without[player]` is what's left once their matches are taken
+// out, whichever side they were on.
 pub type Matchup {
   pub readonly us: Character,
   pub readonly them: Character,
   pub readonly total: Tally,
   pub readonly as_us: PlayerTallies,
   pub readonly as_them: PlayerTallies,
+  pub readonly without: PlayerTallies,
   pub readonly our_players: Int,
   pub readonly their_players: Int,
 }
@@ -21,6 +22,10 @@ pub fn Matchup.new(history: [Rated], us: Character, them: Character) -> Matchup 
   claim result.us == us and result.them == them
   claim result.total == tally(history, us, them)
   claim result.is_from(history)
+  claim every player: Player {
+    result.rest(player).plus(result.as_us[player].results()).plus(result.as_them[player].results())
+      == result.total.results()
+  }
 
   (as_us, as_them) = split_by_player(history, us, them)
   (our_players, their_players) = (count_players(as_us), count_players(as_them))
@@ -30,15 +35,12 @@ pub fn Matchup.new(history: [Rated], us: Character, them: Character) -> Matchup 
     counts_players(as_them, history, them, us)
   }
 
-  Matchup { us, them, total: tally(history, us, them), as_us, as_them, our_players, their_players }
+  total = tally(history, us, them)
+  without = leave_each_out(total, as_us, as_them)
+  Matchup { us, them, total, as_us, as_them, without, our_players, their_players }
 }
 
-// What's left once a player's matches are taken out, whichever side they were on.
-pub fn Matchup.without(self, player: Player) -> Tally {
-  claim result.results() == @rest(player)
-
-  @total.minus(@as_us[player]).minus(@as_them[player])
-}
+pub fn Matchup.lead(self, lens: Lens) -> Lead { Lead { total: @total, without: @without, lens } }
 
 // Everyone who played either side.
 pub fn Matchup.players(self) -> List<Player> {
@@ -80,6 +82,20 @@ fn split_by_player(
   (as_us, as_them)
 }
 
+fn leave_each_out(total: Tally, as_us: PlayerTallies, as_them: PlayerTallies) -> PlayerTallies {
+  claim every player: Player {
+    result[player].results().plus(as_us[player].results()).plus(as_them[player].results())
+      == total.results()
+  }
+
+  var without = [total; player_count]
+  for player in 0..player_count {
+    without[player] = total.minus(as_us[player]).minus(as_them[player])
+  }
+
+  without
+}
+
 fn count_players(tallies: PlayerTallies) -> Int {
   claim result == players_in(tallies)
 
@@ -103,14 +119,7 @@ pub spec fn Matchup.is_from(self, history: [Rated]) -> Bool {
     }
 }
 
-pub spec fn Matchup.rest(self, player: Player) -> Results {
-  (ours, theirs) = (@as_us[player], @as_them[player])
-  Results {
-    wins: @total.wins - ours.wins - theirs.wins,
-    losses: @total.losses - ours.losses - theirs.losses,
-    expected: @total.expected - ours.expected - theirs.expected,
-  }
-}
+pub spec fn Matchup.rest(self, player: Player) -> Results { @without[player].results() }
 
 // The matches that `player` wasn't in.
 pub spec fn others(history: [Rated], player: Player) -> [Rated] {

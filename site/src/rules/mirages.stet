@@ -1,10 +1,9 @@
 // Apparent advantages that vanish without a single player.
 import ./arena { Character, Player }
 import ./grid { Grid, pairings }
-import ./lead { apparent_lens, is_clear, leads }
+import ./lead { Lead, apparent_lens, is_blamed, is_clear, is_shared }
 import ./matchup { Matchup }
 import ./tally { Lens, Tally, edges_cancel }
-import ./verdict { is_blamed, is_shared, linchpin }
 
 pub data Mirage {
   us: Character,
@@ -17,23 +16,24 @@ pub data Mirage {
 }
 
 // A clear lead over the ratings is judged there, whatever becomes of its lead in raw wins.
-spec fn judged_in(matchup: Matchup) -> Lens {
-  if is_clear(matchup.total.results(), :adjusted) { :adjusted } else { :raw }
+spec fn judged_lead(matchup: Matchup) -> Lead {
+  lens: Lens = if is_clear(matchup.total.results(), :adjusted) { :adjusted } else { :raw }
+  Lead { total: matchup.total, without: matchup.without, lens }
 }
 
 pub spec fn vanishes(matchup: Matchup) -> Bool {
   opaque
 
-  is_clear(matchup.total.results(), judged_in(matchup))
-    and not is_shared(matchup, judged_in(matchup))
+  is_clear(matchup.total.results(), judged_lead(matchup).lens)
+    and not is_shared(judged_lead(matchup))
 }
 
 pub spec fn describes(mirage: Mirage, matchup: Matchup) -> Bool {
   opaque
 
   (mirage.us, mirage.them) == (matchup.us, matchup.them)
-    and mirage.lens == judged_in(matchup)
-    and is_blamed(matchup, mirage.player, mirage.lens)
+    and mirage.lens == judged_lead(matchup).lens
+    and is_blamed(judged_lead(matchup), mirage.player)
     and mirage.total == matchup.total
     and mirage.rest.results() == matchup.rest(mirage.player)
 }
@@ -43,15 +43,14 @@ pub fn mirage_in(matchup: Matchup) -> Mirage? {
   claim if result is some(mirage) { describes(mirage, matchup) }
 
   lens = apparent_lens(matchup.total)
-  if not leads(matchup.total, lens) { return none }
-  player = try linchpin(matchup, lens)
+  player = try matchup.lead(lens).linchpin()
   Mirage {
     us: matchup.us,
     them: matchup.them,
     player,
     lens,
     total: matchup.total,
-    rest: matchup.without(player),
+    rest: matchup.without[player],
     own: matchup.as_us[player].plus(matchup.as_them[player].flipped()),
   }
 }

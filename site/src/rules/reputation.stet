@@ -2,19 +2,19 @@
 import ./arena { Character, Player, cast_size, everyone, player_count }
 import ./grid { Grid }
 import ./lead {
-  edge_is_ahead, is_ahead, is_clear, is_confirmed, is_in_doubt, is_kept, is_mostly_skill, leads,
-  leads_by_skill, min_bouts, survives,
+  Lead, edge_is_ahead, hangs_on, is_ahead, is_blamed, is_clear, is_kept, is_mostly_skill, is_proven,
+  is_shared, leads, leads_by_skill, min_bouts, rests_on,
 }
 import ./matchup { others }
 import ./ratings { Rated }
-import ./tally { Lens, Results, Tally, edges_cancel, results_of }
+import ./tally { Lens, PlayerTallies, Results, Tally, edges_cancel, results_of }
 
 // `played_by` and `without` have an item for each player. Mirror matches are left out.
 pub type Reputation {
   pub readonly total: Tally,
   pub readonly played_by: List<Int>,
-  pub readonly without: List<Tally>,
-} where played_by.size == player_count and without.size == player_count
+  pub readonly without: PlayerTallies,
+} where played_by.size == player_count
 
 pub fn Reputation.new(grid: Grid, us: Character) -> Reputation {
   claim result.total.results() == total_against(grid, us, cast_size)
@@ -27,7 +27,7 @@ pub fn Reputation.new(grid: Grid, us: Character) -> Reputation {
   }
 
   var total = Tally {}
-  var played_by = List.filled(player_count, 0), without = List.filled(player_count, Tally {})
+  var played_by = List.filled(player_count, 0), without = [Tally {}; player_count]
   for at, them in Character.all {
     invariant total.results() == total_against(grid, us, at)
     invariant every player: Player {
@@ -49,7 +49,7 @@ pub fn Reputation.new(grid: Grid, us: Character) -> Reputation {
       }
 
       played_by[player] += matchup.as_us[player].played()
-      without[player] = without[player].plus(matchup.without(player))
+      without[player] = without[player].plus(matchup.without[player])
     }
   }
 
@@ -81,101 +81,42 @@ pub fn Reputation.lens(self) -> Lens {
   if leads_by_skill(@total) or leads_by_skill(against) { :raw } else { :adjusted }
 }
 
-// The player without whom that lead or deficit doesn't hold up. They may be an opponent. If there
-// are several, it's the one with the most matches, and then the first.
-pub fn Reputation.linchpin(self) -> Player? {
-  claim (result is none) == every player: Player { not @rests_on(player) }
-  claim if result is some(blamed) {
-    @rests_on(blamed) and every other: Player {
-      if @rests_on(other) { @outranks(blamed, other) }
-    }
-  }
+pub fn Reputation.lead(self) -> Lead {
+  claim identical(result, @judged())
 
-  var found: Player? = none
-  for player in 0..player_count {
-    invariant if found is some(chosen) { chosen < player and @rests_on(chosen) }
-    invariant every other in 0..player {
-      if @rests_on(other) { found is some(chosen) and @outranks(chosen, other) }
-    }
-
-    if not @vanishes_without(player) { continue }
-    if found is some(other) and @without[other].played() <= @without[player].played() { continue }
-    found = player
-  }
-
-  found
-}
-
-fn Reputation.vanishes_without(self, player: Player) -> Bool {
-  claim result == @rests_on(player)
-
-  (rest, against, lens) = (@without[player], @total.flipped(), @lens())
-  (leads(@total, lens) and not survives(@total, rest, lens))
-    or (leads(against, lens) and not survives(against, rest.flipped(), lens))
+  lens = @lens()
+  Lead { total: @total, without: @without, lens, is_deficit: leads(@total.flipped(), lens) }
 }
 
 // Whether the wins or losses are just skill, and no one player explains them.
 pub fn Reputation.is_shared_skill(self) -> Bool {
-  claim result == (@is_about_skill() and every player: Player { not @rests_on(player) })
+  claim result == (@is_about_skill() and is_shared(@judged()))
 
-  @lens() == :raw and @linchpin() is none
+  @lens() == :raw and @lead().linchpin() is none
 }
 
 fn Reputation.rests_on_opponent(self) -> Bool {
   claim result == @blames_an_opponent()
 
-  @linchpin() is some(player) and @faced_by(player) > @played_by[player]
-}
-
-// The key player without whom a clear lead or deficit against the ratings isn't clear. Of several,
-// it's chosen as a linchpin is.
-pub fn Reputation.doubted_player(self) -> Player? {
-  claim (result is none) == every player: Player { not @hangs_on(player) }
-  claim if result is some(doubted) {
-    @hangs_on(doubted) and every other: Player {
-      if @hangs_on(other) { @outranks(doubted, other) }
-    }
-  }
-
-  var found: Player? = none
-  for player in 0..player_count {
-    invariant if found is some(chosen) { chosen < player and @hangs_on(chosen) }
-    invariant every other in 0..player {
-      if @hangs_on(other) { found is some(chosen) and @outranks(chosen, other) }
-    }
-
-    if not @is_in_doubt_without(player) { continue }
-    if found is some(other) and @without[other].played() <= @without[player].played() { continue }
-    found = player
-  }
-
-  found
-}
-
-fn Reputation.is_in_doubt_without(self, player: Player) -> Bool {
-  claim result == @hangs_on(player)
-
-  (rest, against) = (@without[player], @total.flipped())
-  (leads(@total, :adjusted) and is_in_doubt(@total, rest))
-    or (leads(against, :adjusted) and is_in_doubt(against, rest.flipped()))
+  @lead().linchpin() is some(player) and @faced_by(player) > @played_by[player]
 }
 
 // The player to name beside the call.
 pub fn Reputation.named(self) -> Player? {
   // A call that rests on one player is never pinned on someone who makes no difference to it.
-  claim if any player: Player { @rests_on(player) } {
-    result is some(named) and @rests_on(named)
-  } else if any player: Player { @hangs_on(player) } {
-    result is some(named) and @hangs_on(named)
+  claim if any player: Player { rests_on(@judged(), player) } {
+    result is some(named) and rests_on(@judged(), named)
+  } else if any player: Player { hangs_on(@judged(), player) } {
+    result is some(named) and hangs_on(@judged(), named)
   } else {
     result == @star()
   }
 
-  claim if @linchpin() is some(blamed) { result == blamed }
-  claim if @call() == :unproven { result is not none and result == @doubted_player() }
+  claim if @lead().linchpin() is some(blamed) { result == blamed }
+  claim if @call() == :unproven { result is not none and result == @lead().doubted_player() }
 
-  if @linchpin() is some(player) { return player }
-  if @doubted_player() is some(player) { player } else { @star() }
+  if @lead().linchpin() is some(player) { return player }
+  if @lead().doubted_player() is some(player) { player } else { @star() }
 }
 
 // The player whom the booth offers to bench. That's someone whom the call rests on, or who played a
@@ -185,13 +126,14 @@ pub fn Reputation.to_bench(self) -> Player? {
 
   // A call that's put down to the players offers just the one whom rule 6 blames.
   claim if @call() is :strong_player | :weak_player | :weak_opponent | :strong_opponent {
-    result == @linchpin()
+    result == @lead().linchpin()
   }
 
   if @is_shared_skill() { return none }
   player = try @named()
-  is_worth_it =
-    @linchpin() == player or @doubted_player() == player or 4 * @played_by[player] > @total.played()
+  is_worth_it = @lead().linchpin() == player
+    or @lead().doubted_player() == player
+    or 4 * @played_by[player] > @total.played()
   if is_worth_it { player } else { none }
 }
 
@@ -229,11 +171,11 @@ pub fn Reputation.call(self) -> Call {
   against = @total.flipped()
   if @total.played() < min_bouts { return :too_few_matches }
   lens = @lens()
-  is_its_own = lens == :adjusted and @linchpin() is none
+  is_its_own = lens == :adjusted and @lead().linchpin() is none
   proof if is_its_own { stays_on_its_side(self) }
   if leads(@total, lens) {
     if is_its_own {
-      return if @doubted_player() is none { :strong_character } else { :unproven }
+      return if @lead().doubted_player() is none { :strong_character } else { :unproven }
     }
 
     return if @rests_on_opponent() { :weak_opponent } else { :strong_player }
@@ -241,7 +183,7 @@ pub fn Reputation.call(self) -> Call {
 
   if leads(against, lens) {
     if is_its_own {
-      return if @doubted_player() is none { :weak_character } else { :unproven }
+      return if @lead().doubted_player() is none { :weak_character } else { :unproven }
     }
 
     return if @rests_on_opponent() { :strong_opponent } else { :weak_player }
@@ -262,42 +204,21 @@ spec fn Reputation.is_about_skill(self) -> Bool {
     and (is_mostly_skill(ours) or is_mostly_skill(theirs))
 }
 
-// Whether the call is about a clear lead or deficit, which doesn't hold up without `player`.
-spec fn Reputation.rests_on(self, player: Player) -> Bool {
-  opaque
-
-  (ours, rest) = (@total.results(), @without[player].results())
+// The lead or deficit that the call is about.
+spec fn Reputation.judged(self) -> Lead {
   lens = if @is_about_skill() { Lens.raw } else { Lens.adjusted }
-  is_lost(ours, rest, lens) or is_lost(ours.flipped(), rest.flipped(), lens)
+  is_deficit = is_clear(@total.results().flipped(), lens)
+  Lead { total: @total, without: @without, lens, is_deficit }
 }
 
 spec fn is_lost(total: Results, rest: Results, lens: Lens) -> Bool {
   is_clear(total, lens) and not is_kept(total, rest, lens)
 }
 
-// Whether there's a clear lead or deficit against the ratings, and `player` is a key player without
-// whom it isn't clear.
-spec fn Reputation.hangs_on(self, player: Player) -> Bool {
-  opaque
-
-  (ours, rest) = (@total.results(), @without[player].results())
-  (is_clear(ours, :adjusted) and not is_confirmed(ours, rest))
-    or (is_clear(ours.flipped(), :adjusted) and not is_confirmed(ours.flipped(), rest.flipped()))
-}
-
-// Whoever has the most matches leaves the fewest.
-spec fn Reputation.outranks(self, player: Player, other: Player) -> Bool {
-  (left, other_left) = (@without[player].results().played(), @without[other].results().played())
-  left < other_left or (left == other_left and player <= other)
-}
-
 // Whether the player whom rule 6 blames faced the character more often than they played it.
 spec fn Reputation.blames_an_opponent(self) -> Bool {
   any player: Player {
-    @rests_on(player)
-      and (every other: Player {
-        if @rests_on(other) { @outranks(player, other) }
-      })
+    is_blamed(@judged(), player)
       and @total.results().played() - @without[player].results().played() > 2 * @played_by[player]
   }
 }
@@ -307,26 +228,26 @@ spec fn Reputation.deserves(self, call: Call) -> Bool {
   (is_over, is_under) = (is_clear(ours, :adjusted), is_clear(theirs, :adjusted))
   stays_over = every rest in @without { is_kept(ours, rest.results(), :adjusted) }
   stays_under = every rest in @without { is_kept(theirs, rest.results().flipped(), :adjusted) }
-  is_proven = every player: Player { not @hangs_on(player) }
+  is_sure = is_proven(@judged())
   is_as_predicted = ours.played() >= 40 and not is_over and not is_under
   players_won = (is_over and not stays_over) or (is_as_predicted and is_mostly_skill(ours))
   players_lost = (is_under and not stays_under) or (is_as_predicted and is_mostly_skill(theirs))
   match call {
     :too_few_matches => ours.played() < 40
-    :strong_character => is_over and stays_over and is_proven
+    :strong_character => is_over and stays_over and is_sure
     :strong_player => players_won and not @blames_an_opponent()
-    :weak_character => is_under and stays_under and is_proven
+    :weak_character => is_under and stays_under and is_sure
     :weak_player => players_lost and not @blames_an_opponent()
     :weak_opponent => players_won and @blames_an_opponent()
     :strong_opponent => players_lost and @blames_an_opponent()
-    :unproven => ((is_over and stays_over) or (is_under and stays_under)) and not is_proven
+    :unproven => ((is_over and stays_over) or (is_under and stays_under)) and not is_sure
     :ordinary => is_as_predicted and not is_mostly_skill(ours) and not is_mostly_skill(theirs)
   }
 }
 
 // A lead or a deficit against the ratings that rests on nobody holds up without each player.
 proof fn stays_on_its_side(reputation: Reputation) {
-  require not reputation.is_about_skill(), every player: Player { not reputation.rests_on(player) }
+  require not reputation.is_about_skill(), is_shared(reputation.judged())
 
   spec ours = reputation.total.results()
   claim if is_clear(ours, :adjusted) {
@@ -462,7 +383,9 @@ pub proof fn call_is_nobodys_own(grid: Grid, history: [Rated], us: Character, pl
 
   goes_by_history(grid, history, us, player)
   counts_matches(history, us, player)
-  prove if call is :strong_character | :weak_character { not Reputation(grid, us).hangs_on(player) }
+  prove if call is :strong_character | :weak_character {
+    not hangs_on(Reputation(grid, us).judged(), player)
+  }
 }
 
 // A call that rests on one player is put down to the character's players just when that one played
@@ -479,7 +402,7 @@ pub proof fn call_takes_the_right_side(
   spec played = history.count(it => is_judged(it, us) and plays(it, player, us))
   spec faced =
     history.count(it => is_judged(it, us) and it.bout.has(player) and not plays(it, player, us))
-  claim if reputation.linchpin() == player {
+  claim if reputation.lead().linchpin() == player {
     (reputation.call() is :strong_player | :weak_player) == (played >= faced)
   }
 

@@ -70,7 +70,7 @@ test "raw wins don't change a call that's about the ratings" {
   // The raw lead is all player 0's, but Vex falls short of the ratings whoever is left out.
   history = favored_crowd(8, :vex, :gale, 10, 10) + favored_crowd(1, :vex, :gale, 50, 0)
   expect blame(history, :vex) == (:weak_character, 0, false)
-  expect Reputation(Grid(history), :vex).linchpin() is none
+  expect Reputation(Grid(history), :vex).lead().linchpin() is none
 }
 
 test "a character that wins most of its matches is weak if it should have won far more" {

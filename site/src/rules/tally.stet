@@ -1,9 +1,11 @@
 // A run of results, set against what the ratings predicted for it.
-import ./arena { Character }
+import ./arena { Character, player_count }
 import ./ratings { Rated, even_chance, whole }
 
 // `expected` is the number of wins that the ratings predicted, in thousandths.
 pub data Tally { wins: Int = 0, losses: Int = 0, expected: Int = 0 }
+
+pub type PlayerTallies = [Tally; player_count]
 
 pub fn Tally.played(self) -> Int { @wins + @losses }
 

@@ -1,69 +1,14 @@
 // Decides whether one character really counters another.
-import ./arena { Character, Player, everyone, player_count }
+import ./arena { Character, Player }
 import ./lead {
-  edge_is_ahead, is_ahead, is_clear, is_confirmed, is_in_doubt, is_kept, is_mostly_skill, leads,
-  leads_by_skill, min_bouts, survives,
+  Lead, edge_is_ahead, is_blamed, is_clear, is_confirmed, is_doubted, is_kept, is_mostly_skill,
+  is_proven, is_shared, leads_by_skill, min_bouts,
 }
 import ./matchup { Matchup, others, players_of }
 import ./ratings { Rated }
-import ./tally { Lens, Results, Tally, expected_wins, results_of, tally }
+import ./tally { expected_wins, results_of, tally }
 
 pub const min_players = 4  // Each of the two characters needs this many.
-
-pub fn holds_up(matchup: Matchup, player: Player, lens: Lens) -> Bool {
-  claim if is_clear(matchup.total.results(), lens) { result == not rests_on(matchup, player, lens) }
-
-  survives(matchup.total, matchup.without(player), lens)
-}
-
-// The player without whom the advantage doesn't hold up. If there are several, it's the one with
-// the most matches in the pairing, and then the first in the list of players.
-pub fn linchpin(matchup: Matchup, lens: Lens) -> Player? {
-  claim (result is none) == every player: Player { holds_up(matchup, player, lens) }
-  claim if result is some(player) { not holds_up(matchup, player, lens) }
-  claim if result is none and lens == :adjusted {
-    every player: Player { is_ahead(matchup.without(player)) }
-  }
-
-  claim if is_clear(matchup.total.results(), lens) {
-    match result {
-      some(player) => is_blamed(matchup, player, lens)
-      none => is_shared(matchup, lens)
-    }
-  }
-
-  var found: Player? = none
-  for player in 0..player_count {
-    invariant if is_clear(matchup.total.results(), lens) and found is some(chosen) {
-      chosen < player and rests_on(matchup, chosen, lens)
-    }
-
-    invariant every other in 0..player {
-      if is_clear(matchup.total.results(), lens) and rests_on(matchup, other, lens) {
-        found is some(chosen) and outranks(matchup, chosen, other)
-      }
-    }
-
-    if holds_up(matchup, player, lens) { continue }
-    rest = matchup.without(player)
-    if found is some(other) and matchup.without(other).played() <= rest.played() { continue }
-    found = player
-  }
-
-  found
-}
-
-// The key player without whom there's no clear lead. Of several, it's chosen as a linchpin is.
-pub fn doubted_player(matchup: Matchup) -> Player? {
-  claim match result {
-    some(player) => is_doubted(matchup, player)
-    none => is_proven(matchup)
-  }
-
-  everyone()
-    .filter(player => is_in_doubt(matchup.total, matchup.without(player)))
-    .min_by(player => (matchup.without(player).played(), player))
-}
 
 pub type Verdict =
   | mirror
@@ -80,54 +25,22 @@ pub fn judge(matchup: Matchup) -> Verdict {
 
   if matchup.us == matchup.them { return :mirror }
   if matchup.total.played() < min_bouts { return :too_few_matches }
-  if not leads(matchup.total, :adjusted) {
+  lead = matchup.lead(:adjusted)
+  if not lead.is_apparent() {
     return if leads_by_skill(matchup.total) { :just_skill } else { :no_edge }
   }
 
-  if linchpin(matchup, :adjusted) is some(player) { return :one_player(player) }
+  if lead.linchpin() is some(player) { return :one_player(player) }
   if min(matchup.our_players, matchup.their_players) < min_players { return :too_few_players }
-  if doubted_player(matchup) is some(player) { return :unproven(player) }
+  if lead.doubted_player() is some(player) { return :unproven(player) }
   :counter
 }
 
 // The spec functions below are README.md's rule 4, with its numbers written out.
 
-pub spec fn rests_on(matchup: Matchup, player: Player, lens: Lens) -> Bool {
-  not is_kept(matchup.total.results(), matchup.rest(player), lens)
-}
-
-pub spec fn is_shared(matchup: Matchup, lens: Lens) -> Bool {
-  every player: Player { not rests_on(matchup, player, lens) }
-}
-
-pub spec fn is_blamed(matchup: Matchup, player: Player, lens: Lens) -> Bool {
-  rests_on(matchup, player, lens) and every other: Player {
-    if rests_on(matchup, other, lens) { outranks(matchup, player, other) }
-  }
-}
-
-spec fn hangs_on(matchup: Matchup, player: Player) -> Bool {
-  not is_confirmed(matchup.total.results(), matchup.rest(player))
-}
-
-spec fn is_proven(matchup: Matchup) -> Bool {
-  every player: Player { not hangs_on(matchup, player) }
-}
-
-spec fn is_doubted(matchup: Matchup, player: Player) -> Bool {
-  hangs_on(matchup, player) and every other: Player {
-    if hangs_on(matchup, other) { outranks(matchup, player, other) }
-  }
-}
-
-// Whoever has the most matches in a pairing leaves the fewest.
-spec fn outranks(matchup: Matchup, player: Player, other: Player) -> Bool {
-  (left, other_left) = (matchup.rest(player).played(), matchup.rest(other).played())
-  left < other_left or (left == other_left and player <= other)
-}
-
 pub spec fn deserves(matchup: Matchup, verdict: Verdict) -> Bool {
   total = matchup.total.results()
+  lead = Lead { total: matchup.total, without: matchup.without, lens: :adjusted }
   has_edge = is_clear(total, :adjusted)
   has_players = matchup.our_players >= 4 and matchup.their_players >= 4
   if matchup.us == matchup.them { return verdict == :mirror }
@@ -136,11 +49,10 @@ pub spec fn deserves(matchup: Matchup, verdict: Verdict) -> Bool {
     :too_few_matches => total.played() < 40
     :no_edge => total.played() >= 40 and not has_edge and not is_mostly_skill(total)
     :just_skill => not has_edge and is_mostly_skill(total)
-    :one_player(player) => has_edge and is_blamed(matchup, player, :adjusted)
-    :too_few_players => has_edge and is_shared(matchup, :adjusted) and not has_players
-    :unproven(player) =>
-      has_edge and is_shared(matchup, :adjusted) and has_players and is_doubted(matchup, player)
-    :counter => has_edge and is_shared(matchup, :adjusted) and has_players and is_proven(matchup)
+    :one_player(player) => has_edge and is_blamed(lead, player)
+    :too_few_players => has_edge and is_shared(lead) and not has_players
+    :unproven(player) => has_edge and is_shared(lead) and has_players and is_doubted(lead, player)
+    :counter => has_edge and is_shared(lead) and has_players and is_proven(lead)
   }
 }
 

@@ -1,5 +1,6 @@
 import ./arena { Bout }
 import ./helpers { beat, crowd, series }
+import ./lead { leads }
 import ./ratings { rate }
 
 fn verdict(history: [Rated]) -> Verdict { judge(Matchup(history, :vex, :gale)) }
@@ -122,7 +123,7 @@ test "a key player who leaves a clear lead isn't named, though they had the most
 
 test "a lead that lacks something else as well isn't called unproven" {
   matchup = Matchup(crowd(3, :vex, :gale, 15, 1), :vex, :gale)
-  expect doubted_player(matchup) == 0
+  expect matchup.lead(:adjusted).doubted_player() == 0
   expect judge(matchup) == :too_few_players
 }
 

@@ -3,7 +3,7 @@ import ../rules/arena { Player, handle, player_count }
 import ../rules/lead { leads, min_bouts_left }
 import ../rules/matchup { Matchup }
 import ../rules/tally { Lens }
-import ../rules/verdict { Verdict, linchpin }
+import ../rules/verdict { Verdict }
 import ./doubt { why_unproven }
 import ./figures { figure, matches, score, tick_label }
 import ./scale { Scale }
@@ -13,8 +13,8 @@ const tick_step = 50
 pub view Absences(matchup: Matchup, verdict: Verdict, lens: Lens, action: view(Player)) {
   // A handful of matches would give a wild figure, so a player who leaves so few has no dot.
   live players =
-    matchup.players().filter(player => matchup.without(player).played() >= min_bouts_left)
-  live edges = @players.map(player => matchup.without(player).edge(lens))
+    matchup.players().filter(player => matchup.without[player].played() >= min_bouts_left)
+  live edges = @players.map(player => matchup.without[player].edge(lens))
   live scale = Scale.around(@edges + [matchup.total.edge(lens)], tick_step, 5.0, 95.0)
   live singled_out = if verdict is :unproven(player) { player } else { outlier(matchup, lens) }
 
@@ -35,7 +35,7 @@ pub view Absences(matchup: Matchup, verdict: Verdict, lens: Lens, action: view(P
         </span>
       }
       for player in @players {
-        rest = matchup.without(player)
+        rest = matchup.without[player]
         <span
           class="dot"
           class.linchpin={@singled_out == player}
@@ -49,7 +49,7 @@ pub view Absences(matchup: Matchup, verdict: Verdict, lens: Lens, action: view(P
       <div class="outlier">
         <p class="singled-out">
           if verdict is :unproven(_) {
-            {why_unproven(player, matchup.total, matchup.without(player))}
+            {why_unproven(player, matchup.total, matchup.without[player])}
           } else {
             {what_is_left(matchup, player, lens)}
           }
@@ -64,7 +64,7 @@ pub view Absences(matchup: Matchup, verdict: Verdict, lens: Lens, action: view(P
     <details class="note">
       <summary>"List the dots"</summary>
       <ul tabindex="0" aria-label="The dots, from left to right">
-        for player in @players.sorted_by(it => matchup.without(it).edge(lens)) {
+        for player in @players.sorted_by(it => matchup.without[it].edge(lens)) {
           <li>{dot_label(matchup, player, lens)}</li>
         }
       </ul>
@@ -74,19 +74,19 @@ pub view Absences(matchup: Matchup, verdict: Verdict, lens: Lens, action: view(P
 
 // The player whom a lead rests on, or if there's no lead, whoever leaves too few to plot.
 fn outlier(matchup: Matchup, lens: Lens) -> Player? {
-  if leads(matchup.total, lens) { return linchpin(matchup, lens) }
+  if leads(matchup.total, lens) { return matchup.lead(lens).linchpin() }
   matchup.players()
-    .filter(player => matchup.without(player).played() < min_bouts_left)
-    .min_by(player => matchup.without(player).played())
+    .filter(player => matchup.without[player].played() < min_bouts_left)
+    .min_by(player => matchup.without[player].played())
 }
 
 fn dot_label(matchup: Matchup, player: Player, lens: Lens) -> Text {
-  rest = matchup.without(player)
+  rest = matchup.without[player]
   "Without {handle(player)}: {score(rest, lens)} in {matches(rest.played())}"
 }
 
 pub fn what_is_left(matchup: Matchup, player: Player, lens: Lens) -> Text {
-  rest = matchup.without(player)
+  rest = matchup.without[player]
   if rest.played() == 0 {
     return "{handle(player)} played in every one of these matches."
   }

@@ -117,7 +117,7 @@ fn home_ending(home: Home, scope: Scope) -> Text {
 view Without(reputation: Reputation, player: Player) {
   (rest, played) = (reputation.without[player], reputation.total.played())
   is_enough = rest.played() >= min_bouts_left
-  carries_edge = reputation.linchpin() == player and reputation.lens() == :adjusted
+  carries_edge = reputation.lead().linchpin() == player and reputation.lens() == :adjusted
 
   <Fact label="Without {handle(player)}" rate={if is_enough { rest.win_rate() } else { none }}>
     if not is_enough { "Too few are left. " }

@@ -3,13 +3,13 @@ import icons { Icon }
 import ../rules/arena { Character, Player, handle }
 import ../rules/grid { Grid }
 import ../rules/homes { Home, home_of }
-import ../rules/lead { apparent_lens, leads, min_bouts, needed_edge }
+import ../rules/lead { apparent_lens, min_bouts, needed_edge }
 import ../rules/matchup { Matchup }
 import ../rules/mirages { mirage_in }
 import ../rules/ratings { Rated }
 import ../rules/scope { Scope }
 import ../rules/tally { Tally }
-import ../rules/verdict { Ruling, Verdict, doubted_player, linchpin, min_players }
+import ../rules/verdict { Ruling, Verdict, min_players }
 import ./absences { Absences, what_is_left }
 import ./breakdown_chart { BreakdownChart }
 import ./cast { Name }
@@ -161,8 +161,8 @@ view Rate(label: Str, rate: Int, ...div) {
 }
 
 view Checklist(matchup: Matchup) {
-  total = matchup.total
-  has_edge = leads(total, :adjusted)
+  (total, lead) = (matchup.total, matchup.lead(:adjusted))
+  has_edge = lead.is_apparent()
   fewest_players = min(matchup.our_players, matchup.their_players)
 
   <ul class="checklist" aria-label="What a counter needs">
@@ -184,10 +184,10 @@ view Checklist(matchup: Matchup) {
       />
     }
     if has_edge {
-      blamed = linchpin(matchup, :adjusted)
-      <CheckWithout need="Holds up without any one player" needed={blamed}/>
-      if blamed is none {
-        <CheckWithout need="Clear without each key player" needed={doubted_player(matchup)}/>
+      linchpin = lead.linchpin()
+      <CheckWithout need="Holds up without any one player" needed={linchpin}/>
+      if linchpin is none {
+        <CheckWithout need="Clear without each key player" needed={lead.doubted_player()}/>
       }
     }
   </ul>
