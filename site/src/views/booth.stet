@@ -1,11 +1,12 @@
 // Checks what the commentators say about a character.
 import icons { Icon }
 import ../rules/arena { Character, Player, handle }
+import ../rules/call { Call, Role, make_call }
 import ../rules/counter_pick { counter_pick }
 import ../rules/grid { Grid }
 import ../rules/homes { Home, home_of }
 import ../rules/lead { leads, min_bouts_left }
-import ../rules/reputation { Call, Reputation }
+import ../rules/reputation { Reputation }
 import ../rules/scope { Scope }
 import ../rules/tally { Tally }
 import ./cast { Emblem, color }
@@ -24,8 +25,8 @@ pub view Booth(
 ) {
   live reputation = Reputation(grid, @subject)
   live total = @reputation.total
-  live call = @reputation.call()
-  live named = @reputation.named()
+  live judgment = make_call(@reputation)
+  live call = @judgment.call
 
   <section class="panel booth" tabindex="-1" style.--accent={color(@subject)}>
     <header>
@@ -45,7 +46,7 @@ pub view Booth(
       </div>
     </header>
     <h2 class="take">"“" <span>{@subject.label}</span> " {hot_take(@total)}”"</h2>
-    if @named is some(player) {
+    if @judgment.named is some(player) {
       <dl class="facts">
         <Fact label="It wins" rate={@total.win_rate()}>
           "of its {matches(@total.played())} against other characters."
@@ -53,20 +54,20 @@ pub view Booth(
         <Fact label="Ratings predicted" rate={@total.predicted_rate()}>
           "from who was playing, which leaves an edge of {signed(@total.edge(:adjusted))}."
         </Fact>
-        <Without reputation={@reputation} player={player}/>
+        <Without reputation={@reputation} player={player} role={@judgment.role}/>
       </dl>
     }
     <footer>
       <p class="call">
         <span class="stamp {@call.name}">{stamp(@call)}</span>
         " {reason(@call)}"
-        if @reputation.is_shared_skill() { " No one player explains them." }
-        if @call is :weak_opponent | :strong_opponent and @named is some(player) {
+        if @judgment.is_shared_skill { " No one player explains them." }
+        if @call is :weak_opponent | :strong_opponent and @judgment.named is some(player) {
           " {handle(player)} faced {@subject.label} in {matches(@reputation.faced_by(player))}"
           " and played it in {@reputation.played_by[player].with_commas()}."
         }
       </p>
-      if @reputation.to_bench() is some(player) {
+      if @judgment.offers_bench and @judgment.named is some(player) {
         <BenchButton player={player} scope={scope} on.narrow={on.narrow(value)}/>
       }
     </footer>
@@ -114,20 +115,24 @@ fn home_ending(home: Home, scope: Scope) -> Text {
   ". It holds {only_at(home)}, where it's {figures}."
 }
 
-view Without(reputation: Reputation, player: Player) {
+view Without(reputation: Reputation, player: Player, role: Role) {
   (rest, played) = (reputation.without[player], reputation.total.played())
   is_enough = rest.played() >= min_bouts_left
-  carries_edge = reputation.lead().linchpin() == player and reputation.lens() == :adjusted
 
   <Fact label="Without {handle(player)}" rate={if is_enough { rest.win_rate() } else { none }}>
-    if not is_enough { "Too few are left. " }
-    if carries_edge and is_enough { "The edge becomes {signed(rest.edge(:adjusted))}. " }
-    if carries_edge or reputation.call() is :weak_opponent | :strong_opponent {
-      "{handle(player)} was on one side or the other in {share(played - rest.played(), played)} of those matches."
-    } else if reputation.call() == :unproven {
-      {why_unproven(player, reputation.total, rest)}
-    } else {
-      "{handle(player)} played {share(reputation.played_by[player], played)} of those matches."
+    if not is_enough {
+      "Too few are left. "
+    } else if role is :linchpin(:adjusted, _) {
+      "The edge becomes {signed(rest.edge(:adjusted))}. "
+    }
+    match role {
+      :linchpin(:adjusted, _)
+        | :linchpin(
+          :raw, true,
+        ) => "{handle(player)} was on one side or the other in {share(played - rest.played(), played)} of those matches."
+      :linchpin(:raw, false)
+        | :keenest => "{handle(player)} played {share(reputation.played_by[player], played)} of those matches."
+      :key_player => "{why_unproven(player, reputation.total, rest)}"
     }
   </Fact>
 }
