@@ -98,8 +98,14 @@ pub fn Lead.linchpin(self) -> Player? {
   }
 
   if not @is_apparent() { return none }
-  total = @for_leader(@total)
-  @busiest(player => not survives(total, @for_leader(@without[player]), @lens))
+  @busiest(player => @vanishes_without(player))
+}
+
+fn Lead.vanishes_without(self, player: Player) -> Bool {
+  claim if is_clear(@results(), @lens) { result == not is_kept(@results(), @rest(player), @lens) }
+  claim if not result and @lens == :adjusted { 1000 * @rest(player).wins > @rest(player).expected }
+
+  not survives(@for_leader(@total), @for_leader(@without[player]), @lens)
 }
 
 // The key player without whom a clear lead over the ratings isn't clear.
@@ -110,12 +116,24 @@ pub fn Lead.doubted_player(self) -> Player? {
   }
 
   if @lens == :raw or not @is_apparent() { return none }
-  total = @for_leader(@total)
-  @busiest(player => is_in_doubt(total, @for_leader(@without[player])))
+  @busiest(player => @is_in_doubt_without(player))
+}
+
+fn Lead.is_in_doubt_without(self, player: Player) -> Bool {
+  claim result == not is_confirmed(@results(), @rest(player))
+
+  is_in_doubt(@for_leader(@total), @for_leader(@without[player]))
 }
 
 // Of the players who fit, the one with the most matches, and then the first in the list of players.
 fn Lead.busiest(self, fits: fn(Player) -> Bool) -> Player? {
+  claim match result {
+    some(player) => fits(player) and every other: Player {
+      if fits(other) { outranks(self, player, other) }
+    }
+    none => every player: Player { not fits(player) }
+  }
+
   everyone().filter(fits).min_by(player => (@without[player].played(), player))
 }
 
