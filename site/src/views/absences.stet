@@ -5,15 +5,13 @@ import ../rules/matchup { Matchup }
 import ../rules/tally { Lens }
 import ../rules/verdict { Verdict }
 import ./doubt { why_unproven }
-import ./figures { figure, matches, score, tick_label }
+import ./figures { figure, is_enough_left, matches, score_in_matches, tick_label }
 import ./scale { Scale }
 
 const tick_step = 50
 
 pub view Absences(matchup: Matchup, verdict: Verdict, lens: Lens, action: view(Player)) {
-  // A handful of matches would give a wild figure, so a player who leaves so few has no dot.
-  live players =
-    matchup.players().filter(player => matchup.without[player].played() >= min_bouts_left)
+  live players = matchup.players().filter(player => is_enough_left(matchup.without[player]))
   live edges = @players.map(player => matchup.without[player].edge(lens))
   live scale = Scale.around(@edges + [matchup.total.edge(lens)], tick_step, 5.0, 95.0)
   live singled_out = if verdict is :unproven(player) { player } else { outlier(matchup, lens) }
@@ -76,13 +74,12 @@ pub view Absences(matchup: Matchup, verdict: Verdict, lens: Lens, action: view(P
 fn outlier(matchup: Matchup, lens: Lens) -> Player? {
   if leads(matchup.total, lens) { return matchup.lead(lens).linchpin() }
   matchup.players()
-    .filter(player => matchup.without[player].played() < min_bouts_left)
+    .filter(player => not is_enough_left(matchup.without[player]))
     .min_by(player => matchup.without[player].played())
 }
 
 fn dot_label(matchup: Matchup, player: Player, lens: Lens) -> Text {
-  rest = matchup.without[player]
-  "Without {handle(player)}: {score(rest, lens)} in {matches(rest.played())}"
+  "Without {handle(player)}: {score_in_matches(matchup.without[player], lens)}"
 }
 
 pub fn what_is_left(matchup: Matchup, player: Player, lens: Lens) -> Text {
@@ -91,10 +88,10 @@ pub fn what_is_left(matchup: Matchup, player: Player, lens: Lens) -> Text {
     return "{handle(player)} played in every one of these matches."
   }
 
-  if rest.played() < min_bouts_left {
+  if not is_enough_left(rest) {
     verb = if rest.played() == 1 { "is" } else { "are" }
     return "Without {handle(player)}, the {matches(rest.played())} left {verb} too few to tell."
   }
 
-  "Without {handle(player)}, it's {score(rest, lens)} in {matches(rest.played())}."
+  "Without {handle(player)}, it's {score_in_matches(rest, lens)}."
 }

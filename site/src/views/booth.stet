@@ -5,13 +5,13 @@ import ../rules/call { Call, Role, make_call }
 import ../rules/counter_pick { counter_pick }
 import ../rules/grid { Grid }
 import ../rules/homes { Home, home_of }
-import ../rules/lead { leads, min_bouts_left }
+import ../rules/lead { leads }
 import ../rules/reputation { Reputation }
 import ../rules/scope { Scope }
 import ../rules/tally { Tally }
 import ./cast { Emblem, color }
 import ./doubt { why_unproven }
-import ./figures { matches, percent, score, share, signed }
+import ./figures { is_enough_left, matches, percent, score_in, share, signed }
 import ./filters { BenchButton }
 import ./home_words { only_at }
 
@@ -111,13 +111,12 @@ view CounterLine(
 // The figures before this are for the chosen matches, so a home that has others gets its own.
 fn home_ending(home: Home, scope: Scope) -> Text {
   if home.is_chosen(scope) { return ", {only_at(home)}" }
-  figures = "{score(home.inside, :adjusted)} in {home.inside.played().with_commas()}"
-  ". It holds {only_at(home)}, where it's {figures}."
+  ". It holds {only_at(home)}, where it's {score_in(home.inside, :adjusted)}."
 }
 
 view Without(reputation: Reputation, player: Player, role: Role) {
   (rest, played) = (reputation.without[player], reputation.total.played())
-  is_enough = rest.played() >= min_bouts_left
+  is_enough = is_enough_left(rest)
 
   <Fact label="Without {handle(player)}" rate={if is_enough { rest.win_rate() } else { none }}>
     if not is_enough {

@@ -39,9 +39,9 @@ figcaption { display: flex; flex-wrap: wrap; gap: 0 0.6rem; align-items: baselin
 .thin .bar, .swatch { background: repeating-linear-gradient(135deg, #7d84a6 0 1.5px, transparent 1.5px 5px) }
 
 .figure { text-align: right }
-.figure strong { color: var(--ink) }
+.figure :global(strong) { color: var(--ink) }
 .figure :global(svg) { margin-right: 0.25rem; color: var(--tone); vertical-align: -0.15em }
-.thin .figure, .thin strong { color: var(--dim); font-style: italic; font-weight: 400 }
+.thin .figure, .thin :global(strong) { color: var(--dim); font-style: italic; font-weight: 400 }
 
 .key { display: flex; flex-wrap: wrap; gap: 0 1rem; margin: 0; padding: 0; font-size: 0.75rem; list-style: none }
 .key li { display: flex; gap: 0.35rem; align-items: center; margin: 0 }

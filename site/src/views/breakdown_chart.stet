@@ -6,7 +6,7 @@ import ../rules/lead { min_bouts }
 import ../rules/parts { Part }
 import ../rules/ratings { Rated }
 import ../rules/scope { Scope }
-import ./figures { matches, score }
+import ./figures { EdgeIn, score_in_matches }
 import ./scale { Scale }
 
 pub view BreakdownChart(
@@ -52,14 +52,13 @@ table heading(part: Part) -> Text {
 
 view Row(bar: Bar, scale: Scale, is_chosen: Bool, on.click) {
   (edge, played) = (bar.total.edge(:adjusted), bar.total.played())
-  figure = if played == 0 { "–" } else { score(bar.total, :adjusted) }
 
   <button
     class="part plain"
     class.counter={bar.countering is not none}
     class.thin={played < min_bouts}
     class.negative={edge < 0}
-    aria-label="{bar.part.label()}: {figure} in {matches(played)}{remark(bar)}"
+    aria-label="{bar.part.label()}: {score_in_matches(bar.total, :adjusted)}{remark(bar)}"
     aria-pressed={is_chosen}
     on.click={on.click()}
   >
@@ -74,7 +73,7 @@ view Row(bar: Bar, scale: Scale, is_chosen: Bool, on.click) {
     </span>
     <span class="figure">
       if bar.countering is not none { <Icon name={icons.swords}/> }
-      <strong>{figure}</strong>" in {played.with_commas()}"
+      <EdgeIn total={bar.total}/>
     </span>
   </button>
 }

@@ -13,11 +13,11 @@ h3.eyebrow { padding-bottom: 0.25rem; border-bottom: 1px solid var(--rule); font
 }
 
 .home:hover { background: var(--well) }
-.home strong, .pairing { color: var(--ink) }
+.home :global(strong), .pairing { color: var(--ink) }
 .pairing { display: flex; gap: 0.5rem; align-items: center; white-space: nowrap }
 .part, .inside, .outside { font-size: 0.82rem }
 .inside, .outside { text-align: right; white-space: nowrap }
-.inside strong { color: var(--ahead) }
+.inside :global(strong) { color: var(--ahead) }
 
 .nothing { margin: auto; padding: 2rem 0; color: var(--dim) }
 

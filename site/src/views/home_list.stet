@@ -2,9 +2,8 @@
 import ../rules/arena { Player, Update }
 import ../rules/homes { Home }
 import ../rules/parts { Part }
-import ../rules/tally { Tally }
 import ./cast { Emblem }
-import ./figures { score }
+import ./figures { EdgeIn }
 import ./home_words { goes_by }
 
 pub view HomeList(homes: List<Home>, benched: Player?, on.choose: Home) {
@@ -43,13 +42,9 @@ view Row(home: Home, on.click) {
       <Emblem character={home.us}/>"{home.us.label} over {home.them.label}"
     </span>
     <span class="part"><strong>{home.part.label()}</strong>{patch_note(home.part)}</span>
-    <span class="inside"><Figure total={home.inside}/>" inside"</span>
-    <span class="outside"><Figure total={home.outside}/>" outside"</span>
+    <span class="inside"><EdgeIn total={home.inside}/>" inside"</span>
+    <span class="outside"><EdgeIn total={home.outside}/>" outside"</span>
   </button>
-}
-
-view Figure(total: Tally) {
-  <strong>{score(total, :adjusted)}</strong>" in {total.played().with_commas()}"
 }
 
 // Names the updates that brought and ended a run, where they're within the season.

@@ -13,7 +13,7 @@ import ../rules/verdict { Ruling, Verdict, min_players }
 import ./absences { Absences, what_is_left }
 import ./breakdown_chart { BreakdownChart }
 import ./cast { Name }
-import ./figures { matches, percent, score, signed }
+import ./figures { matches, percent, score_in_matches, signed }
 import ./filters { BenchButton }
 import ./home_words { goes_by, only_at }
 
@@ -131,14 +131,12 @@ view Homes(homes: List<Home>, benched: Player?) {
     for home in homes key home.us {
       <p>
         <strong>"{home.us.label} counters {home.them.label} {only_at(home)}"</strong>
-        ": {edge_in(home.inside)}, against {edge_in(home.outside)} outside it."
+        ": {score_in_matches(home.inside, :adjusted)}, against {score_in_matches(home.outside, :adjusted)} outside it."
       </p>
     }
     <p class="note">{goes_by(benched)}</p>
   </div>
 }
-
-fn edge_in(total: Tally) -> Text { "{score(total, :adjusted)} in {matches(total.played())}" }
 
 view Rates(total: Tally) {
   <dl class="rates">

@@ -112,7 +112,7 @@ view Cell(ruling: Ruling, home: Home?, lens: Lens, is_picked: Bool, on.pick) {
   live total = ruling.matchup.total
   live is_judged = ruling.verdict is not :mirror | :too_few_matches
   live edge = if @is_judged { @total.edge(lens) } else { 0 }
-  live figure = if @total.played() == 0 { "–" } else { score(@total, lens) }
+  live figure = score(@total, lens)
   live linchpin = marked_linchpin(ruling, lens)
   live remarks = remark(ruling, @linchpin)
     + if home is some(found) { "; counters {only_at(found)}" } else { "" }

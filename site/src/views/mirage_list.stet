@@ -1,12 +1,12 @@
 // The advantages that vanish, under the player whom each of them rests on.
 import ../rules/arena { Character, handle }
 import ../rules/grid { Grid }
-import ../rules/lead { min_bouts, min_bouts_left }
+import ../rules/lead { min_bouts }
 import ../rules/mirages { Culprit, Mirage, find_culprits }
 import ../rules/scope { Scope }
 import ../rules/tally { Lens }
 import ./cast { Emblem }
-import ./figures { score, tick_label }
+import ./figures { is_enough_left, score, tick_label }
 import ./filters { BenchButton }
 import ./scale { Scale }
 
@@ -74,10 +74,8 @@ fn own_record(culprit: Culprit) -> Text {
   "who won {record.wins.with_commas()} of these matches and lost {record.losses.with_commas()}"
 }
 
-// A handful of matches would give a wild figure, so there's none for those.
 fn edge_left(mirage: Mirage) -> Int? {
-  if mirage.rest.played() < min_bouts_left { return none }
-  mirage.rest.edge(mirage.lens)
+  if is_enough_left(mirage.rest) { mirage.rest.edge(mirage.lens) } else { none }
 }
 
 view Row(mirage: Mirage, scale: Scale, on.click) {
