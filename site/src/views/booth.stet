@@ -9,10 +9,10 @@ import ../rules/lead { leads }
 import ../rules/reputation { Reputation }
 import ../rules/scope { Scope }
 import ../rules/tally { Tally }
+import ./bench_button { BenchButton }
 import ./cast { Emblem, color }
 import ./doubt { why_unproven }
 import ./figures { is_enough_left, matches, percent, score_in, share, signed }
-import ./filters { BenchButton }
 import ./home_words { only_at }
 
 pub view Booth(

@@ -37,8 +37,6 @@
 .run :global(input::-webkit-slider-thumb) { width: var(--thumb-width); border-radius: 5px }
 .run :global(input::-moz-range-thumb) { width: var(--thumb-width); border-radius: 5px }
 
-.bench { flex: none; border: 1px solid #ffc24b77; background: none; color: var(--singled-out) }
-.bench:hover { background: #ffc24b22 }
 .benched { border: 0; background: var(--singled-out); color: var(--night); font-weight: 600 }
 
 /* Titles go above their choices, which leaves room in the row for a benched player. */

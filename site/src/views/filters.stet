@@ -2,7 +2,7 @@
 import browser
 import icons { Icon }
 import widgets/range_slider { Range }
-import ../rules/arena { Player, Stage, Update, handle }
+import ../rules/arena { Stage, Update, handle }
 import ../rules/scope { Band, Run, Scope }
 import ./figures { matches }
 
@@ -150,12 +150,4 @@ fn measure_handle(press: EventHandle) { _ = pressed_handle(press)?.get_bounding_
 
 fn ends_of(run: Run?) -> Range {
   run.map(it => Range { low: Int(it.first), high: Int(it.last) }) else all_updates
-}
-
-// Takes one player's matches out of the whole page. The bench only has room for one.
-pub view BenchButton(player: Player, scope: Scope, on.narrow: Scope) {
-  <button class="bench small" on.click={on.narrow(Scope { ..scope, benched: player })}>
-    <Icon name={icons.user_minus}/>
-    if scope.benched is none { "Bench {handle(player)}" } else { "Bench {handle(player)} instead" }
-  </button>
 }

@@ -11,10 +11,10 @@ import ../rules/scope { Scope }
 import ../rules/tally { Tally }
 import ../rules/verdict { Ruling, Verdict, min_players }
 import ./absences { Absences, what_is_left }
+import ./bench_button { BenchButton }
 import ./breakdown_chart { BreakdownChart }
 import ./cast { Name }
 import ./figures { matches, percent, score_in_matches, signed }
-import ./filters { BenchButton }
 import ./home_words { goes_by, only_at }
 
 pub view Inspector(

@@ -5,9 +5,9 @@ import ../rules/lead { min_bouts }
 import ../rules/mirages { Culprit, Mirage, find_culprits }
 import ../rules/scope { Scope }
 import ../rules/tally { Lens }
+import ./bench_button { BenchButton }
 import ./cast { Emblem }
 import ./figures { is_enough_left, score, tick_label }
-import ./filters { BenchButton }
 import ./scale { Scale }
 
 pub view MirageList(
