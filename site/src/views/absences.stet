@@ -10,6 +10,13 @@ import ./scale { Scale }
 
 const tick_step = 50
 
+// This much of the plot's height, in percent, is kept free of dots at its top and at its bottom.
+const margin = 12
+
+// It shares no factor with the 48 players, so each gets a row of their own. And it's about 0.6 of
+// them, so neighbors in the list are far apart.
+const row_stride = 29
+
 pub view Absences(matchup: Matchup, verdict: Verdict, lens: Lens, action: view(Player)) {
   live players = matchup.players().filter(player => is_enough_left(matchup.without[player]))
   live edges = @players.map(player => matchup.without[player].edge(lens))
@@ -38,7 +45,7 @@ pub view Absences(matchup: Matchup, verdict: Verdict, lens: Lens, action: view(P
           class="dot"
           class.linchpin={@singled_out == player}
           style.left="{@scale.at(rest.edge(lens))}%"
-          style.top="{12 + player * 29 % player_count * 76 / player_count}%"
+          style.top="{dot_top(player)}%"
           data-tip={dot_label(matchup, player, lens)}
         ></span>
       }
@@ -76,6 +83,12 @@ fn outlier(matchup: Matchup, lens: Lens) -> Player? {
   matchup.players()
     .filter(player => not is_enough_left(matchup.without[player]))
     .min_by(player => matchup.without[player].played())
+}
+
+// A dot's height means nothing. It only keeps apart the dots that have the same figure.
+fn dot_top(player: Player) -> Int {
+  row = player * row_stride % player_count
+  margin + row * (100 - 2 * margin) / player_count
 }
 
 fn dot_label(matchup: Matchup, player: Player, lens: Lens) -> Text {

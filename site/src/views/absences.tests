@@ -1,5 +1,6 @@
 import test_tabs { open_tab }
 import ../model { edge, pairing, seats_at, without }
+import ../rules/arena { everyone }
 import ../rules/helpers { series }
 
 test "a player who was in every match is named, even where there's no lead" {
@@ -19,6 +20,12 @@ test "it takes 20 matches left to give a figure, with or without a lead" {
     Matchup(series(0, :vex, 1, :gale, 20, 40) + series(2, :vex, 3, :gale, left, 0), :vex, :gale)
   expect what_is_left(matchup, 0, :adjusted) == "Without Halcyon, {words}"
   expect (outlier(matchup, :adjusted) == 0) == (left < 20)
+}
+
+test "each player's dot has a height of its own, inside the plot" {
+  tops = everyone().map(dot_top)
+  expect tops[..3] == [12, 57, 27]
+  expect Set.of(tops).size == 48 and tops.all(top => 12 <= top <= 88)
 }
 
 test "the keyboard can read a dot's figure, even while someone else is on the bench"
