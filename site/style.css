@@ -20,8 +20,6 @@
   --behind: #ff5c7a;
   --singled-out: #ffc24b;
   --home: #c9bcff;
-
-  scroll-padding-top: 7rem;
 }
 
 /* The ready-made parts take their colors from these. */
@@ -139,19 +137,13 @@ h3 { font-size: 1.25rem; line-height: 1.2 }
 .choices button:hover { color: var(--ink); background: var(--rule) }
 .choices button[aria-pressed="true"] { color: var(--night); background: var(--ink) }
 
-/* At these widths the filter bar wraps, and whatever is scrolled to has to clear it, except on a
-   phone held sideways, where it scrolls away. */
-@media (40rem < width <= 79rem) and (not ((max-height: 30rem) and (pointer: coarse))) {
-  :root { scroll-padding-top: 12.35rem }
-}
-
 @media (max-width: 66rem) {
   .pair, .pair.level { grid-template-columns: minmax(0, 1fr) }
 }
 
 @media (max-width: 40rem) {
   .pair { gap: 0.75rem }
-  .page { gap: 0.75rem; padding: 1.25rem 0.6rem 3rem }
+  .page { --gutter: 0.6rem; gap: 0.75rem; padding: 1.25rem var(--gutter) 3rem }
   .panel { padding: 1rem 0.75rem }
 }
 

@@ -1,25 +1,31 @@
+/* The groups of choices are in a row that wraps. Its box is the bar, or on a phone just .groups. */
+.filters, .groups {
+  flex-wrap: wrap;
+  gap: 0.4rem 0.9rem;
+  align-items: end;
+  border: 1px solid var(--rule);
+  border-radius: 12px;
+  background: #0e1120;
+}
+
 .filters {
   position: sticky;
   z-index: 5;
   top: 0;
   display: flex;
-  flex-wrap: wrap;
-  gap: 0.5rem 0.9rem;
-  align-items: center;
-  padding: 0.55rem 0.9rem;
-  border: 1px solid var(--rule);
-  border-radius: 12px;
-  background: #0e1120;
+  padding: 0.4rem 0.9rem;
   box-shadow: 0 8px 24px #0008;
 }
 
 .groups { display: contents }
-.group, .summary { display: flex; gap: 0.5rem; align-items: center }
-.summary { margin-left: auto }
+
+/* Titles go above their choices, which leaves room in the row for a benched player. */
+.group { display: flex; flex-direction: column; gap: 0.1rem; align-items: start }
+.summary { display: flex; gap: 0.5rem; align-items: center; min-height: 2.4rem; margin-left: auto }
 .chosen { display: none }
 .count { font-weight: 600; white-space: nowrap }
 
-.updates { position: relative; --button-width: 2.75rem; --hint-height: 0.85rem; padding-top: calc(var(--hint-height) + 1.5rem) }
+.updates { position: relative; --button-width: 2.75rem; --hint-height: 0.85rem; padding-top: calc(var(--hint-height) + 0.3rem) }
 .updates .choices button { width: var(--button-width); padding: 0 }
 .updates .choices button:first-child { width: 3.6rem }
 
@@ -39,21 +45,20 @@
 
 .benched { border: 0; background: var(--singled-out); color: var(--night); font-weight: 600 }
 
-/* Titles go above their choices, which leaves room in the row for a benched player. */
-@media (width > 40rem) {
-  .filters { gap: 0.4rem 0.9rem; align-items: end; padding-block: 0.4rem }
-  .group { flex-direction: column; gap: 0.1rem; align-items: start }
-  .updates { padding-top: calc(var(--hint-height) + 0.3rem) }
-  .summary { min-height: 2.4rem }
+/* Whatever is scrolled to has to clear the bar, which is taller at the widths where it wraps. */
+:global(:root) { scroll-padding-top: 7rem }
+
+@media (max-width: 79rem) {
+  :global(:root) { scroll-padding-top: 12.35rem }
 }
 
-/* On a phone, upright or sideways, the choices scroll away with the page. Only the summary stays on
-   screen, so it says what's chosen, and leads back to them. */
+/* This is what counts as a phone, upright or sideways. There the choices scroll away with the page.
+   Only the summary stays on screen, so it says what's chosen, and leads back to them. */
 @media (max-width: 40rem), (max-height: 30rem) and (pointer: coarse) {
-  .filters { display: contents }
+  :global(:root) { scroll-padding-top: 7rem }
 
-  .groups, .summary { padding: 0.4rem 0.6rem; border: 1px solid var(--rule); border-radius: 12px; background: #0e1120 }
-  .groups { display: flex; flex-wrap: wrap; gap: 0.4rem 0.9rem; align-items: end; outline: none }
+  .filters { --inset: 0.6rem; display: contents }
+  .groups { display: flex; padding: 0.4rem var(--inset); outline: none }
 
   .summary {
     position: sticky;
@@ -62,7 +67,10 @@
     flex-wrap: wrap;
     gap: 0.1rem 0.5rem;
     margin: -0.45rem 0 0;
-    padding-block: 0.2rem;
+    padding: 0.2rem var(--inset);
+    border: 1px solid var(--rule);
+    border-radius: 12px;
+    background: #0e1120;
     box-shadow: 0 8px 24px #0008;
     font-size: 0.8rem;
   }
@@ -72,15 +80,22 @@
   .count { margin-left: auto }
 }
 
-/* On a narrow screen the choices take a row each. */
+/* On a narrow screen each group takes a row, with its title beside it. */
 @media (max-width: 40rem) {
-  .groups { display: grid; gap: 0.3rem }
-  .group { gap: 0; justify-content: space-between }
+  .groups { --title-width: 3.4rem; flex-direction: column; gap: 0.3rem; align-items: stretch }
+  .group { flex-direction: row; gap: 0; align-items: center; justify-content: space-between }
+  .summary { min-height: auto }
   .eyebrow { font-size: 0.66rem; letter-spacing: 0.05em }
-  .choices { width: calc(100% - 3.4rem) }
+  .choices { width: calc(100% - var(--title-width)) }
   .choices button { flex: auto; padding: 0; font-size: 0.8rem }
 
-  .updates { --button-width: calc((100vw - 6.8rem) / 5) }
+  /* The handles go by a button's width, so it's worked out here. The five buttons share the window,
+     less the page's gutters, the box's insets, the title, and 1rem of borders, padding and gaps. */
+  .updates {
+    --button-width: calc((100vw - 2 * var(--gutter) - 2 * var(--inset) - var(--title-width) - 1rem) / 5);
+    padding-top: calc(var(--hint-height) + 1.5rem);
+  }
+
   .updates .choices button { flex: none }
   .updates .choices button:first-child { flex: auto; width: auto }
 }
