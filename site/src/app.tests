@@ -4,6 +4,24 @@ import ./model { cells, edge, seats, win_rate, without }
 
 with test_tabs
 
+test "README.md's example runs as shown" {
+  tab = open_tab("/?subject=sovereign")
+  expect tab.texts(css(".facts .rate")) == ["82.0%", "81.1%", "49.6%"]
+  expect tab.has_text(css(".facts"), "of its 3,646 matches")
+  expect tab.texts(css(".call .stamp")) == ["Strong player"]
+
+  tab.click(css(".booth .bench", text: "Bench Halcyon"))
+  expect tab.texts(css(".facts .rate"))[0] == "49.6%"
+  expect tab.has_text(css(".facts"), "of its 617 matches")
+  expect tab.texts(css(".call .stamp")) == ["Neither"]
+
+  tab.click("Reset")
+  tab.click("Check Thorn")
+  tab.click("Countered by Vex: +18.4 in 1,021 matches")
+  expect tab.texts(css(".inspector .name")) == ["Vex", "Thorn"]
+  expect tab.texts(css(".inspector .stamp")) == ["Real counter"]
+}
+
 test "an update, a stage and a band each narrow the grid, and Reset widens it again" {
   all = seats()
   tab = open_tab("/")
