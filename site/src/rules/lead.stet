@@ -79,6 +79,7 @@ fn Lead.for_leader(self, results: Tally) -> Tally {
   if @is_deficit { results.flipped() } else { results }
 }
 
+// Whether it's a clear lead, before anyone is left out.
 pub fn Lead.is_apparent(self) -> Bool {
   claim result == is_clear(@results(), @lens)
 

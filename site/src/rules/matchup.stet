@@ -30,9 +30,8 @@ pub fn Matchup.new(history: [Rated], us: Character, them: Character) -> Matchup 
   (as_us, as_them) = split_by_player(history, us, them)
   (our_players, their_players) = (count_players(as_us), count_players(as_them))
   proof {
-    // Both sides are counted in the same way.
     counts_players(as_us, history, us, them)
-    counts_players(as_them, history, them, us)
+    counts_players(as_them, history, them, us)  // Both sides are counted in the same way.
   }
 
   total = tally(history, us, them)

@@ -179,9 +179,9 @@ proof fn spares_counters(grid: Grid, us: Character, them: Character) {
   claim if vanishes(grid.at(us, them).matchup) { not grid.is_counter(us, them) and us != them }
   claim if vanishes(grid.at(us, them).matchup) { grid.at(us, them).verdict is not :unproven(_) }
 
-  // A mirror is its own opposite, so it has no lead in either lens.
+  // A mirror is its own opposite, so it has no lead in raw wins.
   edges_cancel(grid.results(us, them), :raw)
-  edges_cancel(grid.results(us, them), :adjusted)
+  edges_cancel(grid.results(us, them), :adjusted)  // Nor one over the ratings.
 }
 
 spec fn times_listed(mirages: [Mirage], us: Character, them: Character) -> Int {

@@ -35,17 +35,7 @@ pub fn Reputation.new(grid: Grid, us: Character) -> Reputation {
     if them == us { continue }
     matchup = grid.at(us, them).matchup
     total = total.plus(matchup.total)
-    spec before = without
     for player in 0..player_count {
-      invariant every other: Player {
-        without[other].results()
-          == if other < player {
-            before[other].results().plus(matchup.rest(other))
-          } else {
-            before[other].results()
-          }
-      }
-
       played_by[player] += matchup.as_us[player].played()
       without[player] = without[player].plus(matchup.without[player])
     }

@@ -94,7 +94,7 @@ proof fn stays_on_its_side(reputation: Reputation) {
     (if rest.results().edge(:adjusted) > 0 { is_ahead(rest) })
       and (if rest.results().flipped().edge(:adjusted) > 0 { is_behind(rest) })
   } by {
-    edge_is_ahead(rest.results())
+    edge_is_ahead(rest.results())  // An edge above zero means more wins than were predicted.
     edge_is_ahead(rest.results().flipped())  // A deficit is the opponents' lead.
   }
 }
